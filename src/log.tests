@@ -1,0 +1,68 @@
+fn problem_with(text: Str) -> Text {
+  _ = parse(text) catch e { return e.message }
+  "no problem"
+}
+
+// 1.5 N at 0.25 mm.
+fn reading_on(line: Int) -> List<Reading> {
+  [Reading { line, load: 1_500_000, extension: 250_000_000 }]
+}
+
+test "a log without a header is load in N, and then extension in mm" {
+  expect parse(each("1.5,0.25", "1.5;.25\r\n", "1.5\t2.5e-1\n", "\u{feff} 1.5 , 0.25 "))
+    == reading_on(1)
+}
+
+test "a header chooses the columns and their units" {
+  expect parse(
+    each(
+      "load,extension\n1.5,0.25",
+      "Time (s),Extension (mm),Load (kN)\n9,0.25,0.0015",
+      "force_N;elongation_um;note\n1.5;250;fine",
+      "\"Force [N]\"\t\"Displacement [\u{b5}m]\"\n\"1.5\"\t\"250\"",
+      "displacement,loader,extension,load\n7,Ann,0.25,1.5",
+    )
+  ) == reading_on(2)
+}
+
+test "comments and blank lines count as lines" {
+  expect parse("# Ann's 5\" bar; cold\n\nload,extension\r\n\r\n1.5,0.25\n\n") == reading_on(5)
+}
+
+test "a line that can't be read stops the run" {
+  expect problem_with("1,2\n3,x") == `line 2: the extension "x" isn't a number`
+  expect problem_with("1,2\nnan,3") == `line 2: the load "nan" isn't a number`
+  expect problem_with("1,2\n,3") == `line 2: the load "" isn't a number`
+  expect problem_with("1,2\n3") == "line 2: expected 2 cells, but found 1"
+  expect problem_with("1,2\n3,5,4") == "line 2: expected 2 cells, but found 3"
+  expect problem_with("1;2\n3,5;4") == `line 2: the load "3,5" isn't a number`
+  expect problem_with("1,2\n\"3,4\n5\",6") == "line 2: a quote isn't closed"
+  expect problem_with("1e9,-1e6") == "no problem"
+  expect problem_with("1.1e9,2") == "line 1: the load 1.1e9 is out of range"
+  expect problem_with("1,-1e305") == "line 1: the extension -1e305 is out of range"
+}
+
+test "a header that leaves any doubt is refused" {
+  expect problem_with("Load (lbf),extension") == `line 1: the unit of "Load (lbf)" isn't supported`
+  expect problem_with("load,load,extension") == "line 1: two columns are called load"
+  expect problem_with(each("1,2,3", "1,x", "stress,strain"))
+    == "line 1: expected two numbers, or a header with a column called load"
+  expect problem_with(each("", "# nothing\n", "load,extension\n")) == "the log has no readings"
+}
+
+type Nanometers = Int where -1_000_000_000_000 <= it <= 1_000_000_000_000
+type Mm = Decimal(9)
+
+test "an extension with nine decimal places is read exactly" (whole: Nanometers, extra: u8) {
+  steps = if whole > 0 { whole * 1000 - extra } else { whole * 1000 + extra }
+  expect parse("0,{Mm.units(steps)}")[0].extension == steps
+}
+
+test "a damaged log is read in full or refused" (position: u8, character: Char) {
+  sound = "# a\nForce (kN),\"extension\"\n1.5,0.25\n-2e0,3\n"
+  at = Int(position) % sound.size
+  damaged = "{sound[..at]}{character}{sound[at + 1..]}"
+  readings = parse(damaged) catch _ { return }
+  rows = damaged.lines().count(line => not line.is_blank() and not line.trim().starts_with("#"))
+  expect rows - 1 <= readings.size <= rows
+}
