@@ -1,17 +1,21 @@
 import cli
 import io
 import system
+import ./curve { Curve, Sample }
 import ./log
 
-// Reads a pull test's log.
+// Finds a metal's strength from a pull test's log.
 data Options {
-  log: cli.FileOrDash,  // a CSV file of loads and extensions, or - for standard input
+  log: cli.FileOrDash,      // a CSV file of loads and extensions, or - for standard input
+  area: curve.Dimension,    // the sample's original cross-section, in square millimeters
+  length: curve.Dimension,  // the original length that the extension is measured over, in mm
 }
 
-Options is cli.Cli { log as "LOG" }
+Options is cli.Cli { log as "LOG", area as "--area MM2", length as "--length MM" }
 
 table Exit    | code: u8 {
   reported    | 0
+  withheld    | 1
   bad_input   | 2
   output_lost | 3
 }
@@ -37,7 +41,9 @@ fn main() -> u8 {
     }
   }
 
-  output = "{readings.size} readings\n"
+  sample = Sample { area: options.area, length: options.length }
+  pulled = Curve.of(readings, sample) else return stop(:withheld, "the load never rises above zero")
+  output = "Ultimate strength  {pulled.peak_stress().to_fixed(1)} MPa\n"
   io.with_stdout(add => add(output)) catch e {
     return stop(:output_lost, "the output is incomplete: {e}")
   }

@@ -19,11 +19,11 @@ expect_text() {
 }
 
 printf '0,0\n5,1\n' > in
-echo '2 readings' > expected
-expect_exit 0 "$PROGRAM" in
+echo 'Ultimate strength  2.5 MPa' > expected
+expect_exit 0 "$PROGRAM" in --area 2 --length 50
 diff expected out
 
-expect_exit 2 "$PROGRAM" missing
+expect_exit 2 "$PROGRAM" missing --area 2 --length 50
 expect_text err 'no such file or folder'
 
 expect_exit 0 "$PROGRAM" --help

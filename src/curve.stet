@@ -1,0 +1,55 @@
+// Turns a log into a stress-strain curve that has no trace of where the extension was zeroed, or of
+// what happened before the grips took up the load.
+import ./log { Reading }
+
+// These bounds are far beyond any sample. They keep every later sum and square finite.
+pub type Dimension = F64 where 1e-9 <= it <= 1e9, "has to be from 1e-9 to 1e9"
+
+// The sample before the test, in square millimeters and millimeters.
+pub data Sample { area: Dimension, length: Dimension }
+
+// In MPa.
+pub fn Sample.stress(self, load: Int) -> F64 { F64(load) / log.load_steps_per_newton / @area }
+
+pub fn Sample.strain(self, extension: Int) -> F64 {
+  F64(extension) / log.extension_steps_per_mm / @length
+}
+
+// Strain is measured from the peak, which slack moves by as much as it does the rest of the curve.
+pub data Point { strain: F64, stress: F64 }
+
+// `points` has one point for each reading, from the first that's under load to the end of the log.
+pub data Curve { points: List<Point>, peak: Size } where peak < points.size
+
+// The grips are taken to be settling until the load first reaches this share of its peak.
+pub const settling_percent = 5
+
+// Positions in the log: its first reading under load, and the first that has the highest load.
+pub data Landmarks { first_loaded: Size, peak: Size } where first_loaded <= peak
+
+// Returns none if the sample was never pulled.
+pub fn landmarks(readings: [Reading]) -> Landmarks? {
+  var peak = 0
+  for at, reading in readings {
+    if reading.load > readings[peak].load { peak = at }
+  }
+
+  peak_load = (try readings.get(peak)).load
+  if peak_load <= 0 { return none }
+  first_loaded = readings.find_where(reading => reading.load * 100 >= peak_load * settling_percent)
+    else panic("the peak is under load")
+  Landmarks { first_loaded, peak }
+}
+
+pub fn Curve.of(readings: [Reading], sample: Sample) -> Curve? {
+  marks = try landmarks(readings)
+  origin = readings[marks.peak].extension
+  points = readings[marks.first_loaded..].map(reading => Point {
+    strain: sample.strain(reading.extension - origin),
+    stress: sample.stress(reading.load),
+  })
+
+  Curve { points, peak: marks.peak - marks.first_loaded }
+}
+
+pub fn Curve.peak_stress(self) -> F64 { @points[@peak].stress }
