@@ -1,0 +1,76 @@
+// Makes logs of imaginary metals, whose true properties are known.
+import random
+import ./curve { Curve, Sample }
+import ./log { Reading }
+
+pub const bar = Sample { area: 20.0, length: 50.0 }
+
+// A point of a true curve: its strain, and its stress in MPa.
+pub type Truth = (F64, F64)
+
+// `count` points at even strains after `from`, up to `to`.
+pub fn sampled(from: F64, to: F64, count: Size, stress_at: fn(F64) -> F64) -> List<Truth> {
+  List.filled_by(count, i => {
+    strain = from + (to - from) * F64(i + 1) / F64(count)
+    (strain, stress_at(strain))
+  })
+}
+
+// Straight up to a sharp corner, and then straight again up to its peak at a strain of 10%.
+pub data Metal { modulus: F64 = 200_000.0, corner: F64 = 300.0, peak: F64 = 500.0 }
+
+pub fn Metal.hardening(self) -> F64 { (@peak - @corner) / (0.1 - @corner / @modulus) }
+
+pub fn Metal.pulled(self, elastic_points: Size = 100) -> List<Truth> {
+  corner_strain = @corner / @modulus
+  sampled(0.0, corner_strain, elastic_points, strain => @modulus * strain)
+    + sampled(corner_strain, 0.1, 500, strain => @corner + @hardening() * (strain - corner_strain))
+}
+
+// A Ramberg-Osgood metal, which yields gradually. Its modulus is 70 GPa and its 0.2% yield is 250
+// MPa.
+pub fn gradual(exponent: Int) -> List<Truth> {
+  var points = List<Truth>(), stress = 0.0, strain = 0.0
+  while strain < 0.1 {
+    strain = stress / 70_000.0 + 0.002 * (stress / 250.0).powi(exponent)
+    points.push((strain, stress))
+    stress += 0.5
+  }
+
+  points
+}
+
+// Adds `slack` to the strain, along a curve that's finished when the stress first reaches `until`.
+pub fn with_toe(points: [Truth], slack: F64, until: F64) -> List<Truth> {
+  var highest = 0.0
+  points.map(((strain, stress)) => {
+    highest = max(highest, stress)
+    (strain + slack * (1.0 - max(1.0 - highest / until, 0.0).powi(2)), stress)
+  })
+}
+
+// Adds normal noise with these standard deviations.
+pub fn with_noise(points: [Truth], seed: Int, in_stress: F64, in_strain: F64 = 0.0) -> List<Truth> {
+  var rng = random.new(seed)
+  points.map(((strain, stress)) => {
+    (strain + in_strain * rng.normal(), stress + in_stress * rng.normal())
+  })
+}
+
+pub fn log_text(points: [Truth]) -> Text {
+  points
+    .map(((strain, stress)) => {
+      "{(stress * bar.area).to_fixed(4)},{(strain * bar.length).to_fixed(8)}\n"
+    })
+    .join("")
+}
+
+pub fn logged(points: [Truth]) -> List<Reading> { log.parse(log_text(points)) }
+
+pub fn curve_of(points: [Truth]) -> Curve {
+  Curve.of(logged(points), bar) else panic("the metal was pulled")
+}
+
+pub fn is_within(share: F64, value: F64, truth: F64) -> Bool {
+  (value - truth).abs() <= share * truth
+}

@@ -1,0 +1,123 @@
+// Finds a curve's early straight stretch, or the reason that it has none.
+//
+// Slack bends the bottom of a curve, so the search works down from the top, and takes no more of
+// the curve than it needs. Widening the stretch downward would let slack into the answers.
+import ./curve { Curve, Point, settling_percent }
+import ./fit { Fit, min_points }
+
+// A bow of this size is a slope that changes by about 4% from one end of the stretch to the other.
+pub const max_bend = 0.0015
+pub const max_uncertainty = 0.02
+
+// This takes at least four different strains, and fewer can't show an S.
+const max_gap = 0.4
+
+// A curve whose first loaded reading is above this share of its peak may already have yielded.
+pub const latest_start = 0.25
+
+// A stretch may end just under each of a series of ceilings, which step down from the peak. In a
+// sparse log every reading counts, so it may also end at any of the first few.
+const ceiling_step = 0.98
+const early_points = 40
+
+// The highest straight stretch ends where a bend is only just too small to see, so the choice is
+// among all that end above this share of its stress.
+const back_off = 0.8
+
+// The curve's points from `first` to `last`, including both, over which the stress at least
+// doubles.
+pub data Stretch { first: Size, last: Size, fit: Fit } where last - first + 1 >= min_points
+
+pub type Flaw = sparse | bent | noisy | steeper_before | steeper_after | ends_too_low
+
+pub type Refusal =
+  | never_loaded
+  | starts_late
+  | too_few_readings
+  | never_stretches
+  | flawed(Stretch, Flaw)  // The steepest stretch, and what's wrong with it.
+
+// Returns the points at which a stretch might end, from the last to the first.
+fn ends_to_try(curve: Curve) -> List<Int> {
+  rising = curve.points[..curve.peak + 1]
+  var ends = List.filled_by(min(rising.size, early_points), at => at), share = 1.0
+  while share * 100.0 >= 2.0 * F64(settling_percent) {
+    ceiling = share * curve.peak_stress()
+    ends.push_unique((rising.find_where(point => point.stress > ceiling) else rising.size) - 1)
+    share *= ceiling_step
+  }
+
+  ends.sorted().reversed()
+}
+
+// Returns the start of the shortest run up to `last` that doubles the stress, and has enough points
+// to judge.
+fn start_for(curve: Curve, last: Int) -> Size? {
+  if last + 1 < min_points { return none }
+  half = curve.points[last].stress / 2.0
+  curve.points[..last + 2 - min_points].find_last_where(point => point.stress <= half)
+}
+
+// How far from the line a point at about this stress has to be, for noise not to explain it.
+fn Stretch.margin(self, stress: F64) -> F64 {
+  (0.05 + 3.0 * @fit.uncertainty) * stress + 5.0 * @fit.scatter
+}
+
+// Returns the points from the end of the stretch to the knee, which is where the curve has fallen
+// to half of the line's stress.
+fn Stretch.points_to_knee(self, curve: Curve) -> [Point] {
+  rest = curve.points[@last..]
+  knee = rest.find_where(point => point.stress < @fit.line.stress_at(point.strain) / 2.0)
+  rest[..knee else rest.size]
+}
+
+// Every smooth curve is straight over a small enough part, so the stretch has to get some way to
+// the knee. Noise can hide a bend, so the noisier the stretch is, the further it has to get.
+fn Stretch.required_reach(self) -> F64 { 0.25 + 20.0 * @fit.uncertainty }
+
+fn Stretch.flaw(self, curve: Curve) -> Flaw? {
+  if @fit.widest_gap > max_gap { return :sparse }
+  if @fit.bend > max_bend { return :bent }
+  if @fit.uncertainty > max_uncertainty { return :noisy }
+
+  // Hardening after yield can be straight too, but then the start of the curve is under its line.
+  // Slack can only put the start above the line.
+  top = curve.points[@last].stress
+  if curve.points[..@first].any(point => @fit.line.height_of(point) < -@margin(top)) {
+    return :steeper_before
+  }
+
+  // Slack can be straight too, but then the curve goes on to climb above its line.
+  later = @points_to_knee(curve)
+  if later.any(point => @fit.line.height_of(point) > @margin(point.stress)) {
+    return :steeper_after
+  }
+
+  if later.any(point => top < @required_reach() * point.stress) { return :ends_too_low }
+  none
+}
+
+// The least slope that the readings support, so that a short, noisy stretch isn't steepest by luck.
+fn Stretch.assured_slope(self) -> F64 { @fit.line.slope * (1.0 - 3.0 * @fit.uncertainty) }
+
+pub fn find(curve: Curve) -> Stretch fails Refusal {
+  if curve.points[0].stress > latest_start * curve.peak_stress() { fail Refusal.starts_late }
+  runs = ends_to_try(curve).filter_map(last => (try start_for(curve, last), last))
+  if runs.is_empty() { fail Refusal.too_few_readings }
+
+  stretches = runs.filter_map(((first, last)) => {
+    Stretch { first, last, fit: try Fit.of(curve.points[first..last + 1]) }
+  })
+
+  credible = stretches.filter(stretch => stretch.flaw(curve) is none)
+  highest = credible.first() else {
+    steepest =
+      stretches.max_by(stretch => stretch.assured_slope()) else fail Refusal.never_stretches
+    fail Refusal.flawed(steepest, steepest.flaw(curve) else panic("no stretch is credible"))
+  }
+
+  // Both slack and the start of yield flatten a stretch, so the steepest has the least of either.
+  lowest_top = back_off * curve.points[highest.last].stress
+  near_top = credible.filter(stretch => curve.points[stretch.last].stress >= lowest_top)
+  near_top.max_by(stretch => stretch.fit.line.slope) else panic("the highest is near the top")
+}
