@@ -1,17 +1,23 @@
 import cli
 import io
 import system
-import ./curve { Curve, Sample }
+import ./analysis
+import ./curve { Sample }
 import ./log
+import ./offset { Offset }
+import ./report { Request }
 
-// Finds a metal's strength from a pull test's log.
+// Finds a metal's modulus, offset yield and ultimate strength from a pull test's log.
 data Options {
-  log: cli.FileOrDash,      // a CSV file of loads and extensions, or - for standard input
-  area: curve.Dimension,    // the sample's original cross-section, in square millimeters
+  log: cli.FileOrDash,  // a CSV file of loads and extensions, or - for standard input
+  area: curve.Dimension,  // the sample's original cross-section, in square millimeters
   length: curve.Dimension,  // the original length that the extension is measured over, in mm
+  offset: Offset = Offset { strain: 0.002 },  // the offset line's shift, as in 0.2% or 0.002
 }
 
-Options is cli.Cli { log as "LOG", area as "--area MM2", length as "--length MM" }
+Options is cli.Cli {
+  log as "LOG", area as "--area MM2", length as "--length MM", offset as "--offset STRAIN"
+}
 
 table Exit    | code: u8 {
   reported    | 0
@@ -42,11 +48,11 @@ fn main() -> u8 {
   }
 
   sample = Sample { area: options.area, length: options.length }
-  pulled = Curve.of(readings, sample) else return stop(:withheld, "the load never rises above zero")
-  output = "Ultimate strength  {pulled.peak_stress().to_fixed(1)} MPa\n"
+  analyzed = analysis.analyze(readings, sample, options.offset.strain)
+  output = Request { readings, sample, offset: options.offset }.report(analyzed)
   io.with_stdout(add => add(output)) catch e {
     return stop(:output_lost, "the output is incomplete: {e}")
   }
 
-  Exit.reported.code
+  if analyzed is :reported(_) { Exit.reported.code } else { Exit.withheld.code }
 }

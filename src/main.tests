@@ -1,8 +1,41 @@
 // These tests run the real main on a simulated machine.
 import server/scenarios { CommandResult, run_command }
 
+// With an area of 2 and a length of 50, this has a curved start, a modulus of 200 GPa up to 400 MPa
+// with 0.1 mm of slack, and then a slope of 2 GPa up to its peak of 500 MPa.
+const bar = """
+  load,extension
+  0,0
+  30,0.07
+  100,0.11
+  200,0.125
+  300,0.1375
+  400,0.15
+  500,0.1625
+  600,0.175
+  800,0.2
+  804,0.25
+  820,0.45
+  1000,2.7
+  900,4
+  0,4.1
+  """
+
+const bar_report = """
+  Modulus            200.0 GPa
+  Offset yield       404.0 MPa at 0.2% offset
+  Ultimate strength  500.0 MPa
+
+  Straight stretch   lines 6 to 10: 5 readings, from 150.0 to 400.0 MPa
+  Standard error     0.00% of the modulus
+  Zero strain        at an extension of 0.10000 mm
+  Yield              between lines 11 and 12
+  Peak               line 13
+
+  """
+
 fn with_tool(scene: fn()) {
-  scenarios.run(main, autostart: false, files: [("bar.csv", "0,0\n5,1\n")], scene)
+  scenarios.run(main, autostart: false, files: [("bar.csv", bar)], scene)
 }
 
 fn refusal(message: Str) -> CommandResult {
@@ -11,10 +44,8 @@ fn refusal(message: Str) -> CommandResult {
 
 test "the log comes from a file or standard input" with scenarios {
   with_tool(() => {
-    expect run_command("bar.csv --area 2 --length 50")
-      == CommandResult { stdout: "Ultimate strength  2.5 MPa\n" }
-    expect run_command("- --area 2 --length 50", input: "0,0\n5,1\n")
-      == CommandResult { stdout: "Ultimate strength  2.5 MPa\n" }
+    expect run_command("bar.csv --area 2 --length 50") == CommandResult { stdout: bar_report }
+    expect run_command("- --area 2 --length 50", input: bar) == CommandResult { stdout: bar_report }
   })
 }
 
@@ -39,5 +70,46 @@ test "the sample's size has to be given, and above zero" with scenarios {
       result = run_command("bar.csv {options}")
       expect result.exit_code == 2 and result.stdout == ""
     }
+  })
+}
+
+test "the user chooses the offset" with scenarios {
+  with_tool(() => {
+    command = "bar.csv --area 2 --length 50 --offset"
+    expect run_command("{command} 1%").stdout.contains("420.2 MPa at 1% offset\n")
+    expect run_command("{command} 0").exit_code == 2
+
+    beyond = run_command("{command} 0.2")
+    expect beyond.exit_code == 0
+    expect beyond.stdout.contains("none: the curve never meets the 20% offset line\n")
+    expect beyond.stdout.contains("Ultimate strength  500.0 MPa\n")
+    expect beyond.stdout.contains("looked for on lines 10 to 13\n")
+  })
+}
+
+fn expect_withheld(input: Str, reason: Str) {
+  expect run_command("- --area 2 --length 50", input: input)
+    == CommandResult { exit_code: 1, stdout: "Results withheld: {reason}.\n" }
+}
+
+test "withheld results have a reason, and no figures" with scenarios {
+  with_tool(() => {
+    expect_withheld("0,0\n-5,1", "the load never rises above zero")
+    expect_withheld("1,5\n2,4\n3,3\n4,2\n5,1", "the extension doesn't grow as the load rises")
+    expect_withheld(
+      "0,0\n30,1\n100,2",
+      "the load is already over 25% of its peak on line 2, so the log has missed the early part "
+        + "of the curve",
+    )
+    expect_withheld(
+      "0,0\n10,1\n100,2",
+      "a straight stretch needs 5 readings between 5% of the peak load and the peak, and there "
+        + "are too few",
+    )
+    expect_withheld(
+      "0,0\n10,1\n19,2\n27,3\n34,4\n40,5",
+      "no stretch is credibly straight. The steepest, on lines 2 to 6, bows by 2.79% of its rise, "
+        + "and the limit is 0.15%",
+    )
   })
 }

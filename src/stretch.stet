@@ -31,7 +31,6 @@ pub data Stretch { first: Size, last: Size, fit: Fit } where last - first + 1 >=
 pub type Flaw = sparse | bent | noisy | steeper_before | steeper_after | ends_too_low
 
 pub type Refusal =
-  | never_loaded
   | starts_late
   | too_few_readings
   | never_stretches

@@ -18,10 +18,12 @@ expect_text() {
   grep -qF -- "$2" "$1" || { echo "expected '$2' in $1, but got: $(cat "$1")"; exit 1; }
 }
 
-printf '0,0\n5,1\n' > in
-echo 'Ultimate strength  2.5 MPa' > expected
+printf '%s\n' 0,0 100,0.01 200,0.02 300,0.03 400,0.04 500,0.05 500,1 > in
 expect_exit 0 "$PROGRAM" in --area 2 --length 50
-diff expected out
+expect_text out 'Modulus            250.0 GPa'
+
+head -n 4 in | expect_exit 1 "$PROGRAM" - --area 2 --length 50
+expect_text out 'Results withheld'
 
 expect_exit 2 "$PROGRAM" missing --area 2 --length 50
 expect_text err 'no such file or folder'

@@ -1,0 +1,104 @@
+// Puts an analysis into words, and names readings by their lines in the log.
+import ./analysis { Analysis, Results }
+import ./curve { Curve, Sample }
+import ./fit
+import ./log { Reading }
+import ./offset { Offset }
+import ./stretch { Flaw, Refusal, Stretch }
+
+// What the user gave.
+pub data Request { readings: List<Reading>, sample: Sample, offset: Offset }
+
+// Returns the reading that a point of the curve came from.
+fn Request.reading(self, pulled: Curve, at: Int) -> Reading {
+  @readings.last_items(pulled.points.size)[at]
+}
+
+fn Request.lines(self, pulled: Curve, first: Int, last: Int) -> Text {
+  "lines {@reading(pulled, first).line} to {@reading(pulled, last).line}"
+}
+
+// At least four significant digits.
+fn figure(value: F64) -> Text {
+  if value == 0.0 { return "0" }
+  rounded_up = value.abs() * 1.00005  // So that 99.999 has the places of 100.
+  value.to_fixed((3.0 - rounded_up.log10().floor()).to_int_clamped(0, 100))
+}
+
+fn percent(share: F64) -> Text { "{(share * 100.0).to_fixed(2)}%" }
+
+fn row(label: Str, value: Str) -> Text { "{label.pad_end(19)}{value}\n" }
+
+fn flaw_text(flaw: Flaw, steepest: Stretch) -> Text {
+  match flaw {
+    :sparse => "has too wide a gap between its readings"
+    :bent => "bows by {percent(steepest.fit.bend)} of its rise, "
+      + "and the limit is {percent(stretch.max_bend)}"
+    :noisy => "has a slope that's uncertain by {percent(steepest.fit.uncertainty)}, "
+      + "and the limit is {percent(stretch.max_uncertainty)}"
+    :steeper_before => "comes after a steeper part of the curve, so the sample may have yielded"
+    :steeper_after => "comes before a steeper part of the curve, so it may be slack"
+    :ends_too_low => "ends too far below the knee of the curve to rule out a gradual bend"
+  }
+}
+
+fn Request.refusal_text(self, pulled: Curve, refusal: Refusal) -> Text {
+  match refusal {
+    :starts_late => "the load is already over {stretch.latest_start * 100.0}% of its peak on line "
+      + "{@reading(pulled, 0).line}, so the log has missed the early part of the curve"
+    :too_few_readings => "a straight stretch needs {fit.min_points} readings between "
+      + "{curve.settling_percent}% of the peak load and the peak, and there are too few"
+    :never_stretches => "the extension doesn't grow as the load rises"
+    :flawed(steepest, flaw) => "no stretch is credibly straight. The steepest, on "
+      + "{@lines(pulled, steepest.first, steepest.last)}, {flaw_text(flaw, steepest)}"
+  }
+}
+
+fn Request.figures(self, results: Results) -> Text {
+  yield_text = match results.offset_yield {
+    :met(stress, _) => "{figure(stress)} MPa at {@offset} offset"
+    :never_met(_) => "none: the curve never meets the {@offset} offset line"
+    :offset_within_noise => "none: an offset of {@offset} is within the noise of the readings"
+  }
+
+  row("Modulus", "{figure(results.stretch.fit.line.slope / 1000.0)} GPa")
+    + row("Offset yield", yield_text)
+    + row("Ultimate strength", "{figure(results.curve.peak_stress())} MPa")
+}
+
+fn Request.evidence(self, results: Results) -> Text {
+  (pulled, straight) = (results.curve, results.stretch)
+  (low, high) = (pulled.points[straight.first].stress, pulled.points[straight.last].stress)
+  stretch_text = "{@lines(pulled, straight.first, straight.last)}: "
+    + "{straight.last - straight.first + 1} readings, from {figure(low)} to {figure(high)} MPa"
+
+  peak = @reading(pulled, pulled.peak)
+  zero_mm = F64(peak.extension) / log.extension_steps_per_mm
+    + straight.fit.line.zero_strain * @sample.length
+
+  yield_row = match results.offset_yield {
+    :met(_, after) => row(
+      "Yield",
+      "between lines {@reading(pulled, after - 1).line} and {@reading(pulled, after).line}",
+    )
+    :never_met(last) => row("Yield", "looked for on {@lines(pulled, straight.last, last)}")
+    :offset_within_noise => ""
+  }
+
+  row("Straight stretch", stretch_text)
+    + row("Standard error", "{percent(straight.fit.uncertainty)} of the modulus")
+    + row("Zero strain", "at an extension of {(zero_mm.round_to(5) + 0.0).to_fixed(5)} mm")
+    + yield_row
+    + row("Peak", "line {peak.line}")
+}
+
+pub fn Request.report(self, analyzed: Analysis) -> Text {
+  match analyzed {
+    :reported(results) => "{@figures(results)}\n{@evidence(results)}"
+    :withheld(pulled, refusal) => "Results withheld: {@refusal_text(pulled, refusal)}.\n"
+    :never_loaded => "Results withheld: the load never rises above zero.\n"
+  }
+}
+
+expect figure(each(99.9999, 100.0, 100.04)) == "100.0"
+expect figure(12345.6) == "12346" and figure(-0.012344) == "-0.01234"
