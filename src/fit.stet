@@ -8,8 +8,10 @@ pub const min_points = 5
 // the slope however many readings there were, and noise that drifts would look like a bend.
 const max_points = 20
 
-// Noise alone seldom makes a bend of more than this many standard deviations.
+// A bend is put down to noise up to this many standard deviations. But however noisy the points
+// are, no more than `max_excused_bend` is, or any curve would pass if it were noisy enough.
 const noise_allowance = 3.0
+const max_excused_bend = 0.005
 
 // A line that rises from zero stress at `zero_strain`.
 pub data Line { slope: F64, zero_strain: F64 }
@@ -90,7 +92,9 @@ pub fn Fit.of(points: [Point]) -> Fit? {
   heights = means.map(point => line.height_of(point))
   left_by_line = dot(heights, heights)
   noise = left_by_cubic(strains.map(strain => strain / span), heights)
-  explained_by_noise = noise_allowance.powi(2) * noise / (count - 4.0)
+  rise = slope * span
+  excused =
+    min(noise_allowance.powi(2) * noise / (count - 4.0), count * (max_excused_bend * rise).powi(2))
 
   var widest_step = 0.0
   for i in 1..means.size {
@@ -100,7 +104,7 @@ pub fn Fit.of(points: [Point]) -> Fit? {
   Fit {
     line,
     uncertainty: (left_by_line / (count - 2.0) / spread).sqrt() / slope,
-    bend: (max(left_by_line - noise - explained_by_noise, 0.0) / count).sqrt() / (slope * span),
+    bend: (max(left_by_line - noise - excused, 0.0) / count).sqrt() / rise,
     widest_gap: widest_step / span,
     scatter: (points.sum(point => line.height_of(point).powi(2)) / F64(points.size)).sqrt(),
   }

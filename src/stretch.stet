@@ -7,7 +7,7 @@ import ./fit { Fit, min_points }
 
 // A bow of this size is a slope that changes by about 4% from one end of the stretch to the other.
 pub const max_bend = 0.0015
-pub const max_uncertainty = 0.02
+pub const max_uncertainty = 0.0125
 
 // This takes at least four different strains, and fewer can't show an S.
 const max_gap = 0.4
@@ -72,9 +72,15 @@ fn Stretch.points_to_knee(self, curve: Curve) -> [Point] {
 
 // Every smooth curve is straight over a small enough part, so the stretch has to get some way to
 // the knee. Noise can hide a bend, so the noisier the stretch is, the further it has to get.
-fn Stretch.required_reach(self) -> F64 { 0.25 + 20.0 * @fit.uncertainty }
+fn Stretch.required_reach(self) -> F64 { 0.25 + 25.0 * @fit.uncertainty }
 
-fn Stretch.flaw(self, curve: Curve) -> Flaw? {
+// Whether this stretch is steeper than the other by more than noise or a permitted bend explains.
+fn Stretch.is_steeper_than(self, other: Stretch) -> Bool {
+  @assured_slope() > other.fit.line.slope * (1.03 + 2.0 * other.fit.uncertainty)
+}
+
+// `rivals` are all the stretches that were tried.
+fn Stretch.flaw(self, curve: Curve, rivals: [Stretch]) -> Flaw? {
   if @fit.widest_gap > max_gap { return :sparse }
   if @fit.bend > max_bend { return :bent }
   if @fit.uncertainty > max_uncertainty { return :noisy }
@@ -88,7 +94,8 @@ fn Stretch.flaw(self, curve: Curve) -> Flaw? {
 
   // Slack can be straight too, but then the curve goes on to climb above its line.
   later = @points_to_knee(curve)
-  if later.any(point => @fit.line.height_of(point) > @margin(point.stress)) {
+  if later.any(point => @fit.line.height_of(point) > @margin(point.stress))
+      or rivals.any(rival => rival.last > @last and rival.is_steeper_than(self)) {
     return :steeper_after
   }
 
@@ -108,11 +115,14 @@ pub fn find(curve: Curve) -> Stretch fails Refusal {
     Stretch { first, last, fit: try Fit.of(curve.points[first..last + 1]) }
   })
 
-  credible = stretches.filter(stretch => stretch.flaw(curve) is none)
+  credible = stretches.filter(stretch => stretch.flaw(curve, stretches) is none)
   highest = credible.first() else {
     steepest =
       stretches.max_by(stretch => stretch.assured_slope()) else fail Refusal.never_stretches
-    fail Refusal.flawed(steepest, steepest.flaw(curve) else panic("no stretch is credible"))
+    fail Refusal.flawed(
+      steepest,
+      steepest.flaw(curve, stretches) else panic("no stretch is credible"),
+    )
   }
 
   // Both slack and the start of yield flatten a stretch, so the steepest has the least of either.

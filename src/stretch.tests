@@ -82,3 +82,18 @@ test "an extension that's stuck or runs backward is refused" {
   points = Metal {}.pulled().map(((strain, stress)) => (direction * strain, stress))
   expect modulus_of(points) fails :never_stretches
 }
+
+test "noise doesn't get a strong bend accepted" {
+  shape = each(Shape.root, Shape.square, Shape.saturating)
+  points = sampled(0.0, 0.02, 400, strain => shape.stress(strain / 0.02))
+  expect modulus_of(with_noise(points, each(0..20), in_stress: each(1.0, 2.5, 5.0))) fails _
+}
+
+test "however high the slack and loud the noise, a modulus that's given is near the truth" {
+  points = with_toe(Metal {}.pulled(), 0.001, until: each(80.0, 180.0, 240.0, 300.0))
+  modulus = modulus_of(with_noise(points, each(0..20), in_stress: each(1.0, 2.5, 5.0))) catch _ {
+    return
+  }
+
+  expect is_within(0.06, modulus, 200_000.0)
+}
