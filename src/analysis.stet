@@ -14,3 +14,8 @@ pub fn analyze(readings: [Reading], sample: Sample, offset: F64) -> Analysis {
   yielded = offset_yield.find(pulled, straight, offset)
   :reported(Results { curve: pulled, stretch: straight, offset_yield: yielded })
 }
+
+// A point's strain, measured from where the straight stretch reaches zero stress.
+pub fn Results.rezeroed_strain(self, at: Size) -> F64 {
+  @curve.points[at].strain - @stretch.fit.line.zero_strain
+}

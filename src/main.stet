@@ -13,10 +13,15 @@ data Options {
   area: curve.Dimension,  // the sample's original cross-section, in square millimeters
   length: curve.Dimension,  // the original length that the extension is measured over, in mm
   offset: Offset = Offset { strain: 0.002 },  // the offset line's shift, as in 0.2% or 0.002
+  as_curve: Bool,  // print the rezeroed curve as CSV, in place of the report
 }
 
 Options is cli.Cli {
-  log as "LOG", area as "--area MM2", length as "--length MM", offset as "--offset STRAIN"
+  log as "LOG",
+  area as "--area MM2",
+  length as "--length MM",
+  offset as "--offset STRAIN",
+  as_curve as "--curve"
 }
 
 table Exit    | code: u8 {
@@ -49,7 +54,15 @@ fn main() -> u8 {
 
   sample = Sample { area: options.area, length: options.length }
   analyzed = analysis.analyze(readings, sample, options.offset.strain)
-  output = Request { readings, sample, offset: options.offset }.report(analyzed)
+  request = Request { readings, sample, offset: options.offset }
+  output = if not options.as_curve {
+    request.report(analyzed)
+  } else {
+    // The reason for withholding mustn't end up in a CSV file.
+    :reported(results) = analyzed else return stop(:withheld, request.report(analyzed).trim())
+    request.curve_table(results)
+  }
+
   io.with_stdout(add => add(output)) catch e {
     return stop(:output_lost, "the output is incomplete: {e}")
   }

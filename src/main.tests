@@ -113,3 +113,31 @@ test "withheld results have a reason, and no figures" with scenarios {
     )
   })
 }
+
+const bar_curve = """
+  line,strain,stress_mpa,used_for
+  4,0.00020000,50.0000,
+  5,0.00050000,100.0000,
+  6,0.00075000,150.0000,modulus
+  7,0.00100000,200.0000,modulus
+  8,0.00125000,250.0000,modulus
+  9,0.00150000,300.0000,modulus
+  10,0.00200000,400.0000,modulus
+  11,0.00300000,402.0000,yield
+  12,0.00700000,410.0000,yield
+  13,0.05200000,500.0000,peak
+  14,0.07800000,450.0000,
+  15,0.08000000,0.0000,
+
+  """
+
+test "--curve prints each loaded reading, and what it was used for" with scenarios {
+  with_tool(() => {
+    expect run_command("bar.csv --area 2 --length 50 --curve")
+      == CommandResult { stdout: bar_curve }
+    expect run_command("- --area 2 --length 50 --curve", input: "0,0") == CommandResult {
+      exit_code: 1,
+      stderr: "tensile: Results withheld: the load never rises above zero.\n",
+    }
+  })
+}

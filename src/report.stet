@@ -25,6 +25,9 @@ fn figure(value: F64) -> Text {
   value.to_fixed((3.0 - rounded_up.log10().floor()).to_int_clamped(0, 100))
 }
 
+// Adding zero keeps a tiny negative number from printing with a sign.
+fn fixed(value: F64, places: Int) -> Text { (value.round_to(places) + 0.0).to_fixed(places) }
+
 fn percent(share: F64) -> Text { "{(share * 100.0).to_fixed(2)}%" }
 
 fn row(label: Str, value: Str) -> Text { "{label.pad_end(19)}{value}\n" }
@@ -87,7 +90,7 @@ fn Request.evidence(self, results: Results) -> Text {
 
   row("Straight stretch", stretch_text)
     + row("Standard error", "{percent(straight.fit.uncertainty)} of the modulus")
-    + row("Zero strain", "at an extension of {(zero_mm.round_to(5) + 0.0).to_fixed(5)} mm")
+    + row("Zero strain", "at an extension of {fixed(zero_mm, 5)} mm")
     + yield_row
     + row("Peak", "line {peak.line}")
 }
@@ -100,5 +103,27 @@ pub fn Request.report(self, analyzed: Analysis) -> Text {
   }
 }
 
+// Returns the figures that a point was used for, with spaces between them.
+fn uses_of(results: Results, at: Size) -> Text {
+  var figures = List<Str>()
+  if results.stretch.first <= at <= results.stretch.last { figures.push("modulus") }
+  if results.offset_yield is :met(_, after) and after - 1 <= at <= after { figures.push("yield") }
+  if at == results.curve.peak { figures.push("peak") }
+  figures.join(" ")
+}
+
+// The rezeroed curve as CSV, with a row for each of its points.
+pub fn Request.curve_table(self, results: Results) -> Text {
+  var text = "line,strain,stress_mpa,used_for\n"
+  for at, point in results.curve.points {
+    strain = fixed(results.rezeroed_strain(at), 8)
+    line = @reading(results.curve, at).line
+    text.add("{line},{strain},{fixed(point.stress, 4)},{uses_of(results, at)}\n")
+  }
+
+  text
+}
+
+expect fixed(-1e-9, 5) == "0.00000" and fixed(-0.25, 2) == "-0.25"
 expect figure(each(99.9999, 100.0, 100.04)) == "100.0"
 expect figure(12345.6) == "12346" and figure(-0.012344) == "-0.01234"
