@@ -9,7 +9,14 @@ pub data Results { curve: Curve, stretch: Stretch, offset_yield: Yield }
 pub type Analysis = reported(Results) | withheld(Curve, Refusal) | never_loaded
 
 pub fn analyze(readings: [Reading], sample: Sample, offset: F64) -> Analysis {
-  pulled = Curve.of(readings, sample) else return :never_loaded
+  if Curve.of(readings, sample) is some(pulled) {
+    analyze_curve(pulled, offset)
+  } else {
+    :never_loaded
+  }
+}
+
+fn analyze_curve(take pulled: Curve, offset: F64) -> Analysis {
   straight = stretch.find(pulled) catch refusal { return :withheld(pulled, refusal) }
   yielded = offset_yield.find(pulled, straight, offset)
   :reported(Results { curve: pulled, stretch: straight, offset_yield: yielded })
@@ -18,4 +25,41 @@ pub fn analyze(readings: [Reading], sample: Sample, offset: F64) -> Analysis {
 // A point's strain, measured from where the straight stretch reaches zero stress.
 pub fn Results.rezeroed_strain(self, at: Size) -> F64 {
   @curve.points[at].strain - @stretch.fit.line.zero_strain
+}
+
+// Two logs get exactly the same analysis if they have the same loads from the first that's 5% of
+// the peak, and their extensions from there on differ by a constant. Before that, each may have any
+// number of readings, with any extensions.
+pub proof fn slack_changes_nothing(
+  tight: [Reading],
+  loose: [Reading],
+  tight_start: Size,
+  loose_start: Size,
+  peak: Size,
+  slack: Int,
+  sample: Sample,
+  offset: F64,
+) {
+  require curve.is_first_peak(tight, peak), curve.is_first_loaded(tight, tight_start, peak)
+  require loose.size - loose_start == tight.size - tight_start
+  require every i in 0..loose_start { loose[i].load * 20 < tight[peak].load }
+  require every i in loose_start..loose.size {
+    same = tight[i - loose_start + tight_start]
+    loose[i].load == same.load and loose[i].extension == same.extension + slack
+  }
+
+  claim if analyze(tight, sample, offset) returns before {
+    if analyze(loose, sample, offset) returns after { identical(before, after) }
+  }
+
+  prove curve.is_first_peak(loose, peak - tight_start + loose_start)
+  prove curve.is_first_loaded(loose, loose_start, peak - tight_start + loose_start)
+
+  if Curve.of(tight, sample) is some(a) and Curve.of(loose, sample) is some(b) {
+    prove tight.size - a.points.size + a.peak == peak
+    prove loose.size - b.points.size + b.peak == peak - tight_start + loose_start
+    prove a.points.size == tight.size - tight_start and b.points.size == a.points.size
+    prove every i in 0..a.points.size { identical(a.points[i], b.points[i]) }
+    prove identical(a, b)
+  }
 }

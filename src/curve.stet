@@ -27,8 +27,27 @@ pub const settling_percent = 5
 // Positions in the log: its first reading under load, and the first that has the highest load.
 pub data Landmarks { first_loaded: Size, peak: Size } where first_loaded <= peak
 
+pub spec fn is_first_peak(readings: [Reading], peak: Int) -> Bool {
+  0 <= peak < readings.size
+    and (every i in 0..readings.size { readings[i].load <= readings[peak].load })
+    and (every i in 0..peak { readings[i].load < readings[peak].load })
+}
+
+// Whether `first` is the first reading that has 5% of the peak's load.
+pub spec fn is_first_loaded(readings: [Reading], first: Int, peak: Int) -> Bool {
+  0 <= first <= peak < readings.size
+    and readings[first].load * 20 >= readings[peak].load
+    and (every i in 0..first { readings[i].load * 20 < readings[peak].load })
+}
+
 // Returns none if the sample was never pulled.
 pub fn landmarks(readings: [Reading]) -> Landmarks? {
+  claim (result is none) == every reading in readings { reading.load <= 0 }
+  claim if result is some(marks) {
+    is_first_peak(readings, marks.peak)
+      and is_first_loaded(readings, marks.first_loaded, marks.peak)
+  }
+
   var peak = 0
   for at, reading in readings {
     if reading.load > readings[peak].load { peak = at }
@@ -42,6 +61,25 @@ pub fn landmarks(readings: [Reading]) -> Landmarks? {
 }
 
 pub fn Curve.of(readings: [Reading], sample: Sample) -> Curve? {
+  claim (result is none) == every reading in readings { reading.load <= 0 }
+
+  // The ultimate strength is the highest load in the whole log, over the area.
+  claim if result is some(made) {
+    at = readings.size - made.points.size + made.peak
+    is_first_peak(readings, at)
+      and identical(made.peak_stress(), F64(readings[at].load) / 1e6 / sample.area)
+  }
+
+  // It holds nothing but the loaded readings, with their extensions measured from the peak's.
+  claim if result is some(made) {
+    first = readings.size - made.points.size
+    is_first_loaded(readings, first, first + made.peak) and every i, point in made.points {
+      stretched = readings[first + i].extension - readings[first + made.peak].extension
+      identical(point.strain, sample.strain(stretched))
+        and identical(point.stress, sample.stress(readings[first + i].load))
+    }
+  }
+
   marks = try landmarks(readings)
   origin = readings[marks.peak].extension
   points = readings[marks.first_loaded..].map(reading => Point {

@@ -59,7 +59,28 @@ fn stress_at_crossing(line: Line, before: Point, after: Point) -> F64 {
   before.stress + share * (after.stress - before.stress)
 }
 
+// Whether a point is above the line that's parallel to `straight`, and `offset` to its right.
+pub spec fn is_short_of(straight: Line, offset: F64, point: Point) -> Bool {
+  point.stress - straight.slope * (point.strain - (straight.zero_strain + offset)) > 0.0
+}
+
 pub fn find(curve: Curve, stretch: Stretch, offset: F64) -> Yield {
+  // There's a figure only where the curve steps across the offset line, after the stretch.
+  claim if result is :met(_, after) {
+    stretch.last < after < curve.points.size
+      and is_short_of(stretch.fit.line, offset, curve.points[after - 1])
+      and not is_short_of(stretch.fit.line, offset, curve.points[after])
+  }
+
+  // A curve that's past the line for three points before its peak isn't said never to meet it.
+  claim if result is :never_met(_) {
+    every at in stretch.last + 1..curve.peak - 1 {
+      is_short_of(stretch.fit.line, offset, curve.points[at])
+        or is_short_of(stretch.fit.line, offset, curve.points[at + 1])
+        or is_short_of(stretch.fit.line, offset, curve.points[at + 2])
+    }
+  }
+
   straight = stretch.fit.line
   line = Line { ..straight, zero_strain: straight.zero_strain + offset }
   if curve.points[stretch.first..stretch.last + 1].any(point => has_reached(line, point)) {

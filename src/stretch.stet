@@ -38,6 +38,8 @@ pub type Refusal =
 
 // Returns the points at which a stretch might end, from the last to the first.
 fn ends_to_try(curve: Curve) -> List<Int> {
+  claim every last in result { last <= curve.peak }
+
   rising = curve.points[..curve.peak + 1]
   var ends = List.filled_by(min(rising.size, early_points), at => at), share = 1.0
   while share * 100.0 >= 2.0 * F64(settling_percent) {
@@ -52,6 +54,10 @@ fn ends_to_try(curve: Curve) -> List<Int> {
 // Returns the start of the shortest run up to `last` that doubles the stress, and has enough points
 // to judge.
 fn start_for(curve: Curve, last: Int) -> Size? {
+  claim if result is some(first) {
+    curve.points[first].stress <= curve.points[last].stress / 2.0
+  }
+
   if last + 1 < min_points { return none }
   half = curve.points[last].stress / 2.0
   curve.points[..last + 2 - min_points].find_last_where(point => point.stress <= half)
@@ -82,8 +88,8 @@ fn Stretch.is_steeper_than(self, other: Stretch) -> Bool {
 // `rivals` are all the stretches that were tried.
 fn Stretch.flaw(self, curve: Curve, rivals: [Stretch]) -> Flaw? {
   if @fit.widest_gap > max_gap { return :sparse }
-  if @fit.bend > max_bend { return :bent }
-  if @fit.uncertainty > max_uncertainty { return :noisy }
+  if not (@fit.bend <= max_bend) { return :bent }
+  if not (@fit.uncertainty <= max_uncertainty) { return :noisy }
 
   // Hardening after yield can be straight too, but then the start of the curve is under its line.
   // Slack can only put the start above the line.
@@ -106,15 +112,43 @@ fn Stretch.flaw(self, curve: Curve, rivals: [Stretch]) -> Flaw? {
 // The least slope that the readings support, so that a short, noisy stretch isn't steepest by luck.
 fn Stretch.assured_slope(self) -> F64 { @fit.line.slope * (1.0 - 3.0 * @fit.uncertainty) }
 
+// Whether the stretch comes before the peak, doubles the stress, and has the line that's fitted to
+// just the points that it names.
+pub spec fn is_drawn_from(curve: Curve, stretch: Stretch) -> Bool {
+  stretch.last <= curve.peak
+    and curve.points[stretch.first].stress <= curve.points[stretch.last].stress / 2.0
+    and Fit.of(curve.points[stretch.first..stretch.last + 1]) is some(fitted)
+    and identical(fitted, stretch.fit)
+}
+
+// Returns every stretch that rises, from the highest down.
+fn stretches_to_try(curve: Curve) -> List<Stretch> fails Refusal {
+  claim if succeeds {
+    every stretch in result { is_drawn_from(curve, stretch) }
+  }
+
+  var stretches = List<Stretch>(), has_enough_points = false
+  for last in ends_to_try(curve) {
+    invariant every stretch in stretches { is_drawn_from(curve, stretch) }
+
+    first = start_for(curve, last) else continue
+    has_enough_points = true
+    fitted = Fit.of(curve.points[first..last + 1]) else continue
+    stretches.push(Stretch { first, last, fit: fitted })
+  }
+
+  if not has_enough_points { fail Refusal.too_few_readings }
+  stretches
+}
+
 pub fn find(curve: Curve) -> Stretch fails Refusal {
+  claim if succeeds { is_drawn_from(curve, result) }
+  claim if succeeds {
+    result.fit.bend <= 0.0015 and result.fit.uncertainty <= 0.0125
+  }
+
   if curve.points[0].stress > latest_start * curve.peak_stress() { fail Refusal.starts_late }
-  runs = ends_to_try(curve).filter_map(last => (try start_for(curve, last), last))
-  if runs.is_empty() { fail Refusal.too_few_readings }
-
-  stretches = runs.filter_map(((first, last)) => {
-    Stretch { first, last, fit: try Fit.of(curve.points[first..last + 1]) }
-  })
-
+  stretches = stretches_to_try(curve)
   credible = stretches.filter(stretch => stretch.flaw(curve, stretches) is none)
   highest = credible.first() else {
     steepest =
