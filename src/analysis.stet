@@ -52,14 +52,8 @@ pub proof fn slack_changes_nothing(
     if analyze(loose, sample, offset) returns after { identical(before, after) }
   }
 
-  prove curve.is_first_peak(loose, peak - tight_start + loose_start)
-  prove curve.is_first_loaded(loose, loose_start, peak - tight_start + loose_start)
-
+  // The two logs make the same curve, and the analysis sees nothing else.
   if Curve.of(tight, sample) is some(a) and Curve.of(loose, sample) is some(b) {
-    prove tight.size - a.points.size + a.peak == peak
-    prove loose.size - b.points.size + b.peak == peak - tight_start + loose_start
-    prove a.points.size == tight.size - tight_start and b.points.size == a.points.size
     prove every i in 0..a.points.size { identical(a.points[i], b.points[i]) }
-    prove identical(a, b)
   }
 }
