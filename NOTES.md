@@ -6,9 +6,12 @@
 - **What if slack is still being taken up inside the straight stretch?** The spec says that extra
   slack never changes the answers, but one log can't tell such slack from a softer metal. The
   stretch is taken from high on the straight part, to stay clear of it. Slack that reaches it and
-  bends it gets the results withheld. Slack too gentle to show as a bend lowers the modulus.
+  bends it gets the results withheld. Slack too gentle to show as a bend, or hidden by noise,
+  lowers the modulus.
 - **Does the fall in load at the break count as meeting the offset line?** Here it doesn't, or every
   brittle sample would get a yield figure.
+- **Could a metal yield under 5% of its peak load?** That's assumed not to happen, since those
+  readings are put down to the grips. If one did, straight hardening could pass for its modulus.
 
 ## Rules that must always hold
 1. Extra slack in the grips never changes the modulus, the yield or the ultimate strength.
@@ -18,3 +21,18 @@
    ends before that, I get none.
 5. The readings that the report names are the ones that the figures came from.
 6. A line of my log that can't be read stops the run. It's never skipped or guessed at.
+
+## Other rules
+- Results are withheld if the first loaded reading is already over 25% of the peak load, since the
+  sample may have yielded unseen.
+- An offset so small that a reading in the stretch is already on or past its line gets no yield.
+- The break starts after the last step that stretches the sample while the stress is at least half
+  of the peak, and falls by no more than 5% of the peak and no faster than the modulus.
+- The peak isn't smoothed, and the first of several equal peaks is the one that's named. No stray
+  reading is thrown out, so a large one before the knee can get the results withheld.
+- Loads are kept to a millionth of a newton, and may be up to 1e9 N. Extensions are kept to 1e-9 mm,
+  and may be up to 1e6 mm. The area and the length are from 1e-9 to 1e9, and the offset is above 0
+  and below 100%.
+- If a header has several names for a quantity, the first in README.md's order is used. Two columns
+  with that same name, or a unit that isn't known, stop the run.
+- With `--curve`, the reason for withholding goes to standard error. Otherwise it's the report.
