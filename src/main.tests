@@ -1,5 +1,7 @@
 // These tests run the real main on a simulated machine.
 import server/scenarios { CommandResult, run_command }
+import ./audit { Audit }
+import ./metals { Specimen }
 
 // With an area of 2 and a length of 50, this has a curved start, a modulus of 200 GPa up to 400 MPa
 // with 0.1 mm of slack, and then a slope of 2 GPa up to its peak of 500 MPa.
@@ -139,5 +141,65 @@ test "--curve prints each loaded reading, and what it was used for" with scenari
       exit_code: 1,
       stderr: "tensile: Results withheld: the load never rises above zero.\n",
     }
+  })
+}
+
+test "lines are numbered as in the file, whatever is between the readings" with scenarios {
+  annotated = bar.replace("\n", "\n\n# note\n")  // Line n becomes line 3n - 2.
+  command = "- --area 2 --length 50"
+  with_tool(() => {
+    report = run_command("- --area 2 --length 50", input: annotated).stdout
+    expect report
+      == bar_report
+        .replace("lines 6 to 10", "lines 16 to 28")
+        .replace("lines 11 and 12", "lines 31 and 34")
+        .replace("line 13", "line 37")
+
+    beyond = run_command("{command} --offset 0.2", input: annotated)
+    expect beyond.stdout.contains("looked for on lines 28 to 37\n")
+    late = run_command(command, input: "# a\n0,0\n\n30,1\n100,2")
+    expect late.stdout.contains("of its peak on line 4,")
+    bent = run_command(command, input: "0,0\n\n10,1\n19,2\n#\n27,3\n34,4\n40,5")
+    expect bent.stdout.contains("on lines 3 to 8,")
+  })
+}
+
+table Filler | text: Str {
+  blank      | "\n"
+  spaces     | "  \r\n"
+  comment    | "# 99999,1\n"
+}
+
+// Each of `fillers` goes before one of the readings.
+fn log_with(specimen: Specimen, fillers: [(u8, Filler)]) -> Text {
+  rows = metals.log_text(metals.with_toe(specimen.pulled(), 0.003, until: 12.0)).lines()
+  var text = "load,extension\n"
+  for at, row in rows {
+    for (place, filler) in fillers {
+      if Int(place) % rows.size == at { text.add(filler.text) }
+    }
+
+    text.add("{row}\n")
+  }
+
+  text
+}
+
+test "every figure can be worked out again from the lines that are named" (
+  specimen: Specimen,
+  fillers: List<(u8, Filler)>,
+  tenths: u8,
+) with scenarios {
+  (area, length, offset) = (12.5, 80.0, F64(1 + tenths % 20) / 1000.0)
+  input = log_with(specimen, fillers)
+  command = "- --area {area} --length {length} --offset {offset}"
+  with_tool(() => {
+    result = run_command(command, input: input)
+    if result.exit_code == 1 and not specimen.is_exactly_straight() { return }
+
+    expect result.exit_code == 0
+    checked = Audit { log: input, area, length, offset, report: result.stdout }
+    checked.expect_figures()
+    checked.expect_curve(run_command("{command} --curve", input: input).stdout)
   })
 }

@@ -40,6 +40,49 @@ pub fn gradual(exponent: Int) -> List<Truth> {
   points
 }
 
+// What a metal does at the end of its straight part.
+pub type Knee = sharp | rounded | drops | breaks
+
+type Gigapascals = Int where 40 <= it <= 400
+type Megapascals = Int where 100 <= it <= 1200
+type ReadingCount = Int where 15 <= it <= 150
+type Exponent = Int where 6 <= it <= 30
+type PerThousand = Int where 0 <= it <= 3
+
+// A metal and the way that it's logged, for tests to generate.
+pub data Specimen {
+  knee: Knee,
+  modulus: Gigapascals,
+  strength: Megapascals,  // The stress at the knee.
+  exponent: Exponent,     // The higher it is, the tighter a rounded knee.
+  elastic_points: ReadingCount,
+  noise: PerThousand,  // A share of the strength.
+  seed: u8,
+}
+
+// Any other specimen may fairly be refused, since it may be too bent or noisy for its few readings.
+pub fn Specimen.is_exactly_straight(self) -> Bool { @noise == 0 and @knee != :rounded }
+
+// The whole test, from no load to the break.
+pub fn Specimen.pulled(self) -> List<Truth> {
+  (modulus, strength) = (F64(@modulus) * 1000.0, F64(@strength))
+  corner = strength / modulus
+  elastic = sampled(0.0, corner, @elastic_points, strain => modulus * strain)
+  bearing = match @knee {
+    :sharp =>
+      elastic + sampled(corner, corner + 0.1, 60, x => strength * (1.0 + 5.0 * (x - corner)))
+    :rounded => List.filled_by(@elastic_points * 5 / 4, i => {
+      share = F64(i + 1) / F64(@elastic_points)
+      (share * corner + 0.002 * share.powi(@exponent), share * strength)
+    })
+    :drops => elastic + sampled(corner, corner + 0.03, 60, _ => 0.85 * strength)
+    :breaks => elastic
+  }
+
+  broken = (bearing[bearing.size - 1].0 + 0.001, 0.0)
+  with_noise(bearing + [broken], @seed, in_stress: strength * F64(@noise) / 1000.0)
+}
+
 // Adds `slack` to the strain, along a curve that's finished when the stress first reaches `until`.
 pub fn with_toe(points: [Truth], slack: F64, until: F64) -> List<Truth> {
   var highest = 0.0
