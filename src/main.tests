@@ -89,6 +89,15 @@ test "the user chooses the offset" with scenarios {
   })
 }
 
+test "an offset that's within the noise gets a reason, and names no readings" with scenarios {
+  noisy = bar.replace("400,0.15", "401,0.15")
+  with_tool(() => {
+    result = run_command("- --area 2 --length 50 --offset 0.00001%", input: noisy)
+    expect result.exit_code == 0 and not result.stdout.contains("\nYield")
+    expect result.stdout.contains("none: an offset of 0.00001% is within the noise of the readings")
+  })
+}
+
 fn expect_withheld(input: Str, reason: Str) {
   expect run_command("- --area 2 --length 50", input: input)
     == CommandResult { exit_code: 1, stdout: "Results withheld: {reason}.\n" }

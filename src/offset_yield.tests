@@ -49,7 +49,69 @@ test "one stray reading isn't yield" {
   expect yield_of(points) == truth
 }
 
+test "nor are two in a row, but three are" {
+  var points = Metal {}.pulled()
+  truth = yield_of(points)
+  for at in 102..104 { points[at].0 += 0.01 }
+  expect yield_of(points) == truth
+
+  points[104].0 += 0.01
+  expect yield_of(points) is :met(stress, _) and points[101].1 < stress < points[102].1
+}
+
+test "fewer than three are enough if the test ends there" {
+  past: List<Truth> = each([(0.008, 800.0)], [(0.008, 800.0), (0.009, 800.0)])
+  ending: List<Truth> = each([], [(0.0091, 0.0)])
+  expect yield_of(elastic(800.0) + past + ending) == :met(800.0, 96)
+}
+
+test "a curve that crosses the line twice yields at the first crossing" {
+  points = elastic(400.0)
+    + sampled(0.002, 0.0045, 25, _ => 400.0)
+    + sampled(0.0045, 0.005, 5, strain => 400.0 + 5e5 * (strain - 0.0045))
+    + sampled(0.005, 0.01, 50, _ => 650.0)
+  expect yield_of(points) is :met(stress, _) and stress == 400.0
+}
+
+test "a very ductile metal yields at any offset that it reaches" {
+  offset = each(0.1, 0.31, 0.6, 0.999)
+  points = elastic(300.0) + sampled(0.0015, 1.2, 200, strain => 300.0 + 100.0 * (strain - 0.0015))
+  truth = 300.0 + offset / (1.0 / 100.0 - 1.0 / 2e5)
+  expect yield_of(points, offset) is :met(stress, _) and is_within(1e-6, stress, truth)
+}
+
+// It peaks at 800 MPa, falls at once to this stress, and goes on stretching.
+fn holding(stress: F64) -> List<Truth> { elastic(800.0) + sampled(0.004, 0.02, 50, _ => stress) }
+
+test "a sample that still holds half of its peak load hasn't broken" {
+  expect yield_of(holding(each(400.0, 500.0, 660.0)), offset: 0.005) is :met(_, _)
+  expect yield_of(holding(399.9), offset: 0.005) == :never_met(95)
+}
+
+test "a last step is part of the break if it loses more than 5% of the peak" {
+  expect yield_of(elastic(800.0) + [(0.01, 760.0)]) is :met(_, 96)
+  expect yield_of(elastic(800.0) + [(0.01, 759.9)]) == :never_met(95)
+}
+
+test "or if it falls faster than the modulus, or doesn't stretch the sample" {
+  expect yield_of(elastic(800.0) + [(0.0041, 781.0)], offset: 0.0001) is :met(_, 96)
+  expect yield_of(elastic(800.0) + [(0.0041, 779.0)], offset: 0.0001) == :never_met(95)
+  expect yield_of(elastic(800.0) + [(0.004, 800.0)]) == :never_met(95)
+}
+
 test "an offset that's within the noise gives no figure" {
   expect yield_of(with_noise(Metal {}.pulled(), 1, in_stress: 1.0), offset: 1e-6)
     == :offset_within_noise
+}
+
+test "an offset is within the noise just if a reading in the stretch reaches its line" {
+  pulled = curve_of(with_noise(Metal {}.pulled(), each(0..10), in_stress: 1.0))
+  straight = stretch.find(pulled)
+  line = straight.fit.line
+  shifts = pulled.points[straight.first..straight.last + 1].map(
+    point => point.strain - line.zero_strain - point.stress / line.slope
+  )
+  furthest = shifts.max() else panic("a stretch has points")
+  expect find(pulled, straight, 0.999 * furthest) == :offset_within_noise
+  expect find(pulled, straight, 1.001 * furthest) is :met(_, _)
 }
