@@ -30,6 +30,9 @@ fn is_bearing(from: Point, to: Point, modulus: F64, peak_stress: F64) -> Bool {
 // Returns the number of points before the break. The fall to zero load crosses every offset line,
 // but says nothing about yield.
 fn unbroken_size(curve: Curve, modulus: F64) -> Size {
+  claim curve.peak < result <= curve.points.size
+  claim every at in 0..curve.points.size { is_unbroken(curve, modulus, at) == (at < result) }
+
   peak_stress = curve.peak_stress()
   var size = curve.peak + 1
   for at in curve.peak + 1..curve.points.size {
@@ -59,12 +62,74 @@ fn stress_at_crossing(line: Line, before: Point, after: Point) -> F64 {
   before.stress + share * (after.stress - before.stress)
 }
 
-// Whether a point is above the line that's parallel to `straight`, and `offset` to its right.
+// The rules, for the claims. They spell out their limits, so that changing a constant above doesn't
+// change what's claimed.
+
+// How far a point is above the line that's parallel to `straight`, and `offset` to its right.
+pub spec fn height_above(straight: Line, offset: F64, point: Point) -> F64 {
+  point.stress - straight.slope * (point.strain - (straight.zero_strain + offset))
+}
+
 pub spec fn is_short_of(straight: Line, offset: F64, point: Point) -> Bool {
-  point.stress - straight.slope * (point.strain - (straight.zero_strain + offset)) > 0.0
+  height_above(straight, offset, point) > 0.0
+}
+
+// Whether the step to this point, which is after the peak, shows that the sample is still whole.
+spec fn shows_it_whole(curve: Curve, modulus: F64, at: Int) -> Bool {
+  if not (curve.peak < at < curve.points.size) { return false }
+  (from, to, peak) = (curve.points[at - 1], curve.points[at], curve.points[curve.peak])
+  to.strain > from.strain
+    and from.stress - to.stress <= modulus * (to.strain - from.strain)
+    and from.stress - to.stress <= 0.05 * peak.stress
+    and every i in curve.peak + 1..at + 1 { not (curve.points[i].stress < 0.5 * peak.stress) }
+}
+
+// Whether a point comes before the break.
+pub spec fn is_unbroken(curve: Curve, modulus: F64, at: Int) -> Bool {
+  at <= curve.peak or any later in at..curve.points.size { shows_it_whole(curve, modulus, later) }
+}
+
+// Whether the curve is on or past the offset line at this point, and stays so for two more or until
+// it breaks or ends.
+pub spec fn stays_past(curve: Curve, straight: Line, offset: F64, at: Int) -> Bool {
+  0 <= at < curve.points.size
+    and is_unbroken(curve, straight.slope, at)
+    and every i in at..min(at + 3, curve.points.size) {
+      if is_unbroken(curve, straight.slope, i) {
+        not is_short_of(straight, offset, curve.points[i])
+      }
+    }
+}
+
+// The stress at which the straight step from one point to the next meets the offset line.
+pub spec fn stress_between(straight: Line, offset: F64, from: Point, to: Point) -> F64 {
+  (above, below) = (height_above(straight, offset, from), height_above(straight, offset, to))
+  from.stress + above / (above - below) * (to.stress - from.stress)
+}
+
+// Whether `answer` is the one right answer for this curve, stretch and offset.
+pub spec fn is_yield_of(curve: Curve, stretch: Stretch, offset: F64, answer: Yield) -> Bool {
+  (line, points) = (stretch.fit.line, curve.points)
+  if stretch.last >= points.size { return false }
+  is_clear = every at in stretch.first..stretch.last + 1 { is_short_of(line, offset, points[at]) }
+  match answer {
+    :offset_within_noise => not is_clear
+    :never_met(last) => is_clear
+      and last < points.size
+      and (every at in 0..points.size { is_unbroken(curve, line.slope, at) == (at <= last) })
+      and every at in stretch.last + 1..points.size { not stays_past(curve, line, offset, at) }
+    :met(stress, after) => is_clear
+      and stretch.last < after < points.size
+      and is_short_of(line, offset, points[after - 1])
+      and stays_past(curve, line, offset, after)
+      and (every at in stretch.last + 1..after { not stays_past(curve, line, offset, at) })
+      and identical(stress, stress_between(line, offset, points[after - 1], points[after]))
+  }
 }
 
 pub fn find(curve: Curve, stretch: Stretch, offset: F64) -> Yield {
+  claim is_yield_of(curve, stretch, offset, result)
+
   // There's a figure only where the curve steps across the offset line, after the stretch.
   claim if result is :met(_, after) {
     stretch.last < after < curve.points.size
