@@ -1,4 +1,6 @@
 // Finds where a curve meets the offset line.
+part interpolation
+
 import ./curve { Curve, Point }
 import ./fit { Line }
 import ./stretch { Stretch }
