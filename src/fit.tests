@@ -43,3 +43,15 @@ test "points that don't rise to the right have no fit" {
   expect Fit.of(sampled(9, x => x).reversed()) is none
   expect Fit.of(List.filled_by(9, i => Point { strain: 0.1, stress: F64(i) })) is none
 }
+
+// The squares of the bow add up to 14 and those of the zigzag to 70, and the rise is 4.
+test "noise excuses a bend of up to three standard deviations, but never over 0.5% of the rise" {
+  (bow, zigzag) = ([2.0, -1.0, -2.0, -1.0, 2.0], [1.0, -4.0, 6.0, -4.0, 1.0])
+  (bow_size, noise_size, excused) =
+    each((0.01, 0.001, 9.0 * 70e-6), (0.02, 0.01, 5.0 * 0.02 * 0.02))
+  fit = fitted(List.filled_by(5, i => {
+    Point { strain: F64(i), stress: F64(i) + bow_size * bow[i] + noise_size * zigzag[i] }
+  }))
+
+  expect fit.bend.is_near(((14.0 * bow_size * bow_size - excused) / 5.0).sqrt() / 4.0, 1e-9)
+}

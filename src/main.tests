@@ -125,6 +125,32 @@ test "withheld results have a reason, and no figures" with scenarios {
   })
 }
 
+fn expect_flaw(input: Str, flaw: Str) {
+  expect_withheld(input, "no stretch is credibly straight. The steepest, on lines {flaw}")
+}
+
+test "each flaw in a stretch has its own reason" with scenarios {
+  with_tool(() => {
+    expect_flaw("10,1\n20,2\n30,3\n40,4\n90,9", "1 to 5, has too wide a gap between its readings")
+    expect_flaw(
+      "10.1,1\n19.6,2\n30.6,3\n39.6,4\n50.1,5",
+      "1 to 5, has a slope that's uncertain by 1.53%, and the limit is 1.25%",
+    )
+    expect_flaw(
+      "20,0.9\n60,1\n80,2\n100,3\n120,4\n140,5",
+      "2 to 6, comes after a steeper part of the curve, so the sample may have yielded",
+    )
+    expect_flaw(
+      "10,1\n20,2\n30,3\n40,4\n50,5\n58,5",
+      "1 to 5, comes before a steeper part of the curve, so it may be slack",
+    )
+    expect_flaw(
+      "11,1.1\n20,2\n30,3\n40,4\n50,5\n210,40",
+      "1 to 5, ends too far below the knee of the curve to rule out a gradual bend",
+    )
+  })
+}
+
 const bar_curve = """
   line,strain,stress_mpa,used_for
   4,0.00020000,50.0000,

@@ -97,3 +97,104 @@ test "however high the slack and loud the noise, a modulus that's given is near 
 
   expect is_within(0.06, modulus, 200_000.0)
 }
+
+test "sound logs aren't withheld for noise of 0.5% of the peak" {
+  points = with_noise(Metal {}.pulled(), each(0..100), in_stress: 2.5)
+  expect is_within(0.05, modulus_of(points), 200_000.0)
+}
+
+// Only one reading shows the climb, so there's no steeper stretch to give the slack away.
+test "straight slack is refused if the curve then climbs above its line" {
+  slack = sampled(0.0, 0.004, 100, x => 5e4 * x)
+  expect modulus_of(slack + [(0.0043, each(230.0, 260.0)), (0.05, 270.0)]) fails :flawed(
+    _, :steeper_after,
+  )
+}
+
+// Each of the next tests puts a log just inside one of the limits, and another just outside it.
+
+// Five readings, 0.02% of strain apart, on a line of 200 GPa but for `size` times each of `errors`.
+fn five_readings(errors: [F64], size: F64) -> List<Truth> {
+  List.filled_by(5, i => (0.0002 * F64(i + 1), 40.0 * F64(i + 1) + size * errors[i]))
+}
+
+test "a gap may be 40% of the stretch's strain" {
+  place = each(0..4)
+  expect modulus_of(with_gap(place, 0.399)) succeeds
+  expect modulus_of(with_gap(place, 0.401)) fails :flawed(_, :sparse)
+}
+
+// Five readings on a line, with this share of their span after the one at `place`.
+fn with_gap(place: Int, share: F64) -> List<Truth> {
+  step = (1.0 - share) / 3.0
+  List.filled_by(5, i => {
+    strain = 0.0002 + 0.001 * (F64(i) * step + if i > place { share - step } else { 0.0 })
+    (strain, 2e5 * strain)
+  })
+}
+
+// The bow's root mean square is 1.673 times its size, and the rise is 160 MPa.
+test "a stretch may bow by 0.15% of its rise" {
+  bow = each([2.0, -1.0, -2.0, -1.0, 2.0], [-2.0, 1.0, 2.0, 1.0, -2.0])
+  expect modulus_of(five_readings(bow, 0.143)) succeeds
+  expect modulus_of(five_readings(bow, 0.144)) fails :flawed(_, :bent)
+}
+
+// The standard error is 3.819% of the slope for each MPa of size.
+test "the slope's standard error may be 1.25%" {
+  zigzag = [1.0, -4.0, 6.0, -4.0, 1.0]
+  expect modulus_of(five_readings(zigzag, 0.327)) succeeds
+  expect modulus_of(five_readings(zigzag, 0.328)) fails :flawed(_, :noisy)
+}
+
+test "the first loaded reading may be a quarter of the peak" {
+  expect modulus_of(sampled(0.0, 0.002, 20, x => 2e5 * x)[4..]) succeeds
+  expect modulus_of(sampled(0.0, 0.002, 20, x => 2e5 * x)[4..19]) fails :starts_late
+}
+
+// Readings on a line of 200 GPa, from 100 to 200 MPa.
+fn upper_half() -> List<Truth> { sampled(0.000375, 0.001, 5, x => 2e5 * x) }
+
+test "an earlier reading may be under the line by 5% of the stretch's top" {
+  expect modulus_of([(0.0001, 20.0), (0.00025, 40.1)] + upper_half()) succeeds
+  expect modulus_of([(0.0001, 20.0), (0.00025, 39.9)] + upper_half()) fails :flawed(_, _)
+}
+
+test "a later reading may be above the line by 5% of its own stress" {
+  expect modulus_of([(0.0001, 20.0)] + upper_half() + [(0.001, 210.5)]) succeeds
+  expect modulus_of([(0.0001, 20.0)] + upper_half() + [(0.001, 210.6)]) fails :flawed(_, _)
+}
+
+// It's 200 GPa up to 200 MPa. Then it's this much steeper, with too wide a gap to be used itself.
+fn stiffening(share: F64) -> List<Truth> {
+  rises: List<F64> = [1.0, 2.0, 3.0, 200.0]
+  [(0.00025, 50.0)]
+    + upper_half()
+    + rises.map(rise => (0.001 + rise / (2e5 * (1.0 + share)), 200.0 + rise))
+}
+
+test "a later stretch may be 3% steeper" {
+  expect modulus_of(stiffening(0.029)) succeeds
+  expect modulus_of(stiffening(0.032)) fails :flawed(_, _)
+}
+
+test "a stretch without noise has to get a quarter of the way to the knee" {
+  expect modulus_of([(0.00025, 50.0)] + upper_half() + [(0.007, 799.0)]) succeeds
+  expect modulus_of([(0.00025, 50.0)] + upper_half() + [(0.007, 801.0)]) fails :flawed(
+    _, :ends_too_low,
+  )
+}
+
+test "with a standard error of 1%, it has to get halfway" {
+  noisy = five_readings([1.0, -4.0, 6.0, -4.0, 1.0], 0.2619)
+  expect modulus_of(noisy + [(0.0035, 398.0)]) succeeds
+  expect modulus_of(noisy + [(0.0035, 403.0)]) fails :flawed(_, :ends_too_low)
+}
+
+test "the stretch is high on the straight part, and no longer than it has to be" {
+  pulled = curve_of(with_noise(Metal {}.pulled(300), each(0..10), in_stress: 0.1))
+  found = find(pulled)
+  top = pulled.points[found.last].stress
+  expect 235.0 < top < 301.0
+  expect pulled.points[found.first].stress <= top / 2.0 < pulled.points[found.first + 1].stress
+}
