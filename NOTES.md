@@ -10,8 +10,10 @@
   lowers the modulus.
 - **Does the fall in load at the break count as meeting the offset line?** Here it doesn't, or every
   brittle sample would get a yield figure.
-- **Could a metal yield under 5% of its peak load?** That's assumed not to happen, since those
-  readings are put down to the grips. If one did, straight hardening could pass for its modulus.
+- **Could a metal yield at only a small share of its peak load?** Readings under 5% are put down to
+  the grips, and it takes a little more than that to see a steep start. So straight hardening can
+  pass for the modulus of a metal that yields under about 7% of its peak, or under about 12% with
+  noise of 0.5% of the peak.
 
 ## Rules that must always hold
 1. Extra slack in the grips never changes the modulus, the yield or the ultimate strength.
@@ -25,6 +27,8 @@
 ## Other rules
 - Results are withheld if the first loaded reading is already over 25% of the peak load, since the
   sample may have yielded unseen.
+- An extension that sticks until about 6% of the peak load or more, and lags from then on, looks just
+  like an early yield. So it gets the results withheld.
 - An offset so small that a reading in the stretch is already on or past its line gets no yield.
 - The break starts after the last step that stretches the sample while the stress is at least half
   of the peak, and falls by no more than 5% of the peak and no faster than the modulus.

@@ -64,8 +64,19 @@ fn start_for(curve: Curve, last: Int) -> Size? {
 }
 
 // How far from the line a point at about this stress has to be, for noise not to explain it.
-fn Stretch.margin(self, stress: F64) -> F64 {
-  (0.05 + 3.0 * @fit.uncertainty) * stress + 5.0 * @fit.scatter
+// `share` is what's allowed on top of the noise, and its default covers a permitted bend.
+fn Stretch.margin(self, stress: F64, share: F64 = 0.05) -> F64 {
+  (share + 3.0 * @fit.uncertainty) * stress + 5.0 * @fit.scatter
+}
+
+// Whether the curve starts under the line, and then rises more than twice as steeply. No permitted
+// bend does that, so this needs less of a margin, and can see a yield that's early in the curve.
+fn Stretch.follows_steep_start(self, curve: Curve) -> Bool {
+  start = curve.points[0]
+  margin = @margin(curve.points[@last].stress, share: 0.01)
+  @fit.line.height_of(start) < -margin and curve.points[..@first].any(point => {
+    point.stress - start.stress > 2.0 * @fit.line.slope * (point.strain - start.strain) + margin
+  })
 }
 
 // Returns the points from the end of the stretch to the knee, which is where the curve has fallen
@@ -94,7 +105,8 @@ fn Stretch.flaw(self, curve: Curve, rivals: [Stretch]) -> Flaw? {
   // Hardening after yield can be straight too, but then the start of the curve is under its line.
   // Slack can only put the start above the line.
   top = curve.points[@last].stress
-  if curve.points[..@first].any(point => @fit.line.height_of(point) < -@margin(top)) {
+  if curve.points[..@first].any(point => @fit.line.height_of(point) < -@margin(top))
+      or @follows_steep_start(curve) {
     return :steeper_before
   }
 

@@ -42,6 +42,18 @@ test "hardening isn't taken for the stretch when the readings before it are too 
   expect modulus_of(Metal { corner: 200.0 }.pulled(1)) fails :starts_late
 }
 
+// These once got the slope of their hardening, which is 4.5 GPa, as their modulus.
+test "hardening isn't taken for the stretch when the yield is early" {
+  points = Metal { corner: each(33.0, 40.0, 48.0) }.pulled(each(30, 100, 1000))
+  expect modulus_of(points) fails :flawed(_, _)
+}
+
+test "nor when an early yield is noisy" {
+  (corner, noise) = each((45.0, 1.0), (60.0, 2.5), (70.0, 2.5))
+  points = with_noise(Metal { corner }.pulled(), each(0..15), in_stress: noise)
+  expect modulus_of(points) fails :flawed(_, _)
+}
+
 test "slack that's straight isn't taken for the stretch" {
   points = sampled(0.0, 0.004, 100, x => 5e4 * x)
     + Metal {}.pulled().filter(point => point.1 > 200.0).map(((x, y)) => (x + 0.003, y))
@@ -158,6 +170,13 @@ fn upper_half() -> List<Truth> { sampled(0.000375, 0.001, 5, x => 2e5 * x) }
 test "an earlier reading may be under the line by 5% of the stretch's top" {
   expect modulus_of([(0.0001, 20.0), (0.00025, 40.1)] + upper_half()) succeeds
   expect modulus_of([(0.0001, 20.0), (0.00025, 39.9)] + upper_half()) fails :flawed(_, _)
+}
+
+test "but only by 1% if it's the first, and the curve then rises twice as steeply" {
+  expect modulus_of([(0.0001, 18.1), (0.0001, 21.0)] + upper_half()) succeeds
+  expect modulus_of([(0.0001, 17.9), (0.0001, 21.0)] + upper_half()) fails :flawed(_, _)
+  expect modulus_of([(0.0001, 12.0), (0.00012, 21.9)] + upper_half()) succeeds
+  expect modulus_of([(0.0001, 12.0), (0.00012, 22.1)] + upper_half()) fails :flawed(_, _)
 }
 
 test "a later reading may be above the line by 5% of its own stress" {
