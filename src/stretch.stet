@@ -2,6 +2,8 @@
 //
 // Slack bends the bottom of a curve, so the search works down from the top, and takes no more of
 // the curve than it needs. Widening the stretch downward would let slack into the answers.
+part credibility
+
 import ./curve { Curve, Point, settling_percent }
 import ./fit { Fit, min_points }
 
@@ -39,6 +41,7 @@ pub type Refusal =
 // Returns the points at which a stretch might end, from the last to the first.
 fn ends_to_try(curve: Curve) -> List<Int> {
   claim every last in result { last <= curve.peak }
+  claim every i in 1..result.size { result[i - 1] >= result[i] }
 
   rising = curve.points[..curve.peak + 1]
   var ends = List.filled_by(min(rising.size, early_points), at => at), share = 1.0
@@ -98,6 +101,9 @@ fn Stretch.is_steeper_than(self, other: Stretch) -> Bool {
 
 // `rivals` are all the stretches that were tried.
 fn Stretch.flaw(self, curve: Curve, rivals: [Stretch]) -> Flaw? {
+  claim (result is none) == is_credible(curve, self, rivals)
+  claim if result is some(found) { has_flaw(curve, self, rivals, found) }
+
   if @fit.widest_gap > max_gap { return :sparse }
   if not (@fit.bend <= max_bend) { return :bent }
   if not (@fit.uncertainty <= max_uncertainty) { return :noisy }
@@ -134,13 +140,25 @@ pub spec fn is_drawn_from(curve: Curve, stretch: Stretch) -> Bool {
 }
 
 // Returns every stretch that rises, from the highest down.
-fn stretches_to_try(curve: Curve) -> List<Stretch> fails Refusal {
+pub fn stretches_to_try(curve: Curve) -> List<Stretch> fails Refusal {
   claim if succeeds {
     every stretch in result { is_drawn_from(curve, stretch) }
   }
 
+  claim if succeeds {
+    every i in 1..result.size { result[i - 1].last >= result[i].last }
+  }
+
+  claim if fails refusal { refusal is :too_few_readings }
+
   var stretches = List<Stretch>(), has_enough_points = false
-  for last in ends_to_try(curve) {
+  ends = ends_to_try(curve)
+  for at, last in ends {
+    invariant every i in 1..stretches.size { stretches[i - 1].last >= stretches[i].last }
+    invariant if stretches.size > 0 {
+      at > 0 and stretches[stretches.size - 1].last >= ends[at - 1]
+    }
+
     invariant every stretch in stretches { is_drawn_from(curve, stretch) }
 
     first = start_for(curve, last) else continue
@@ -158,6 +176,14 @@ pub fn find(curve: Curve) -> Stretch fails Refusal {
   claim if succeeds {
     result.fit.bend <= 0.0015 and result.fit.uncertainty <= 0.0125
   }
+
+  claim if succeeds {
+    not starts_late(curve)
+      and stretches_to_try(curve) returns tried
+      and is_best(curve, result, tried)
+  }
+
+  claim if fails refusal { is_fair(curve, refusal) }
 
   if curve.points[0].stress > latest_start * curve.peak_stress() { fail Refusal.starts_late }
   stretches = stretches_to_try(curve)

@@ -1,0 +1,112 @@
+// What it means for a stretch to be credible, for the claims. It spells out its limits and shares
+// no helper with the search, so that a slip there can't change what's claimed.
+part of stretch
+
+spec fn line_stress(stretch: Stretch, point: Point) -> F64 {
+  stretch.fit.line.slope * (point.strain - stretch.fit.line.zero_strain)
+}
+
+spec fn height(stretch: Stretch, point: Point) -> F64 { point.stress - line_stress(stretch, point) }
+
+// This share of a stress, and what noise could add to it.
+spec fn with_noise_of(stretch: Stretch, share: F64, stress: F64) -> F64 {
+  (share + 3.0 * stretch.fit.uncertainty) * stress + 5.0 * stretch.fit.scatter
+}
+
+spec fn is_steeper_before(curve: Curve, stretch: Stretch) -> Bool {
+  (start, top) = (curve.points[0], curve.points[stretch.last].stress)
+  (wide, narrow) = (with_noise_of(stretch, 0.05, top), with_noise_of(stretch, 0.01, top))
+  dips_under = any at in 0..stretch.first { height(stretch, curve.points[at]) < -wide }
+  starts_steeply = any at in 0..stretch.first {
+    (rise, run) = (curve.points[at].stress - start.stress, curve.points[at].strain - start.strain)
+    rise > 2.0 * stretch.fit.line.slope * run + narrow
+  }
+
+  dips_under or (height(stretch, start) < -narrow and starts_steeply)
+}
+
+// Whether the curve holds half of the line's stress from the end of the stretch up to this point.
+spec fn is_before_knee(curve: Curve, stretch: Stretch, at: Int) -> Bool {
+  at < curve.points.size and every i in stretch.last..at + 1 {
+    not (curve.points[i].stress < line_stress(stretch, curve.points[i]) / 2.0)
+  }
+}
+
+spec fn is_steeper_after(curve: Curve, stretch: Stretch, rivals: [Stretch]) -> Bool {
+  climbs_above = any at in stretch.last..curve.points.size {
+    point = curve.points[at]
+    is_before_knee(curve, stretch, at)
+      and height(stretch, point) > with_noise_of(stretch, 0.05, point.stress)
+  }
+
+  climbs_above or any rival in rivals {
+    rival.last > stretch.last
+      and rival.fit.line.slope * (1.0 - 3.0 * rival.fit.uncertainty)
+        > stretch.fit.line.slope * (1.03 + 2.0 * stretch.fit.uncertainty)
+  }
+}
+
+spec fn ends_too_low(curve: Curve, stretch: Stretch) -> Bool {
+  reach = 0.25 + 25.0 * stretch.fit.uncertainty
+  any at in stretch.last..curve.points.size {
+    is_before_knee(curve, stretch, at)
+      and curve.points[stretch.last].stress < reach * curve.points[at].stress
+  }
+}
+
+// `rivals` are all the stretches that were tried.
+pub spec fn has_flaw(curve: Curve, stretch: Stretch, rivals: [Stretch], flaw: Flaw) -> Bool {
+  if stretch.last >= curve.points.size { return true }
+  match flaw {
+    :sparse => stretch.fit.widest_gap > 0.4
+    :bent => not (stretch.fit.bend <= 0.0015)
+    :noisy => not (stretch.fit.uncertainty <= 0.0125)
+    :steeper_before => is_steeper_before(curve, stretch)
+    :steeper_after => is_steeper_after(curve, stretch, rivals)
+    :ends_too_low => ends_too_low(curve, stretch)
+  }
+}
+
+pub spec fn is_credible(curve: Curve, stretch: Stretch, rivals: [Stretch]) -> Bool {
+  not has_flaw(curve, stretch, rivals, :sparse)
+    and not has_flaw(curve, stretch, rivals, :bent)
+    and not has_flaw(curve, stretch, rivals, :noisy)
+    and not has_flaw(curve, stretch, rivals, :steeper_before)
+    and not has_flaw(curve, stretch, rivals, :steeper_after)
+    and not has_flaw(curve, stretch, rivals, :ends_too_low)
+}
+
+pub spec fn starts_late(curve: Curve) -> Bool {
+  curve.points[0].stress > 0.25 * curve.points[curve.peak].stress
+}
+
+// Whether `chosen` is credible, and the steepest of the credible stretches that end within 20% of
+// the highest. `tried` runs from the highest down.
+pub spec fn is_best(curve: Curve, chosen: Stretch, tried: [Stretch]) -> Bool {
+  highest = tried.filter(stretch => is_credible(curve, stretch, tried)).first() else return false
+  is_credible(curve, chosen, tried)
+    and is_near_top(curve, chosen, highest)
+    and every other in tried {
+      if is_credible(curve, other, tried) and is_near_top(curve, other, highest) {
+        not (other.fit.line.slope > chosen.fit.line.slope)
+      }
+    }
+}
+
+// Whether results have to be withheld, and the reason is true.
+pub spec fn is_fair(curve: Curve, refusal: Refusal) -> Bool {
+  match refusal {
+    :starts_late => starts_late(curve)
+    :too_few_readings => stretches_to_try(curve) fails :too_few_readings
+    :never_stretches => stretches_to_try(curve) returns tried and tried.is_empty()
+    :flawed(named, flaw) => stretches_to_try(curve) returns tried
+      and is_drawn_from(curve, named)
+      and has_flaw(curve, named, tried, flaw)
+      and every stretch in tried { not is_credible(curve, stretch, tried) }
+  }
+}
+
+spec fn is_near_top(curve: Curve, stretch: Stretch, highest: Stretch) -> Bool {
+  max(stretch.last, highest.last) < curve.points.size
+    and curve.points[stretch.last].stress >= 0.8 * curve.points[highest.last].stress
+}
