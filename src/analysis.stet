@@ -9,6 +9,16 @@ pub data Results { curve: Curve, stretch: Stretch, offset_yield: Yield }
 pub type Analysis = reported(Results) | withheld(Curve, Refusal) | never_loaded
 
 pub fn analyze(readings: [Reading], sample: Sample, offset: F64) -> Analysis {
+  // What each part proves holds of the whole, for this log, this sample and this offset.
+  claim match result {
+    :reported(results) => curve.is_made_from(readings, sample, results.curve)
+      and stretch.is_right_choice(results.curve, results.stretch)
+      and offset_yield.is_yield_of(results.curve, results.stretch, offset, results.offset_yield)
+    :withheld(pulled, refusal) =>
+      curve.is_made_from(readings, sample, pulled) and stretch.is_fair(pulled, refusal)
+    :never_loaded => every reading in readings { reading.load <= 0 }
+  }
+
   if Curve.of(readings, sample) is some(pulled) {
     analyze_curve(pulled, offset)
   } else {

@@ -55,7 +55,7 @@ spec fn ends_too_low(curve: Curve, stretch: Stretch) -> Bool {
 }
 
 // `rivals` are all the stretches that were tried.
-pub spec fn has_flaw(curve: Curve, stretch: Stretch, rivals: [Stretch], flaw: Flaw) -> Bool {
+spec fn has_flaw(curve: Curve, stretch: Stretch, rivals: [Stretch], flaw: Flaw) -> Bool {
   if stretch.last >= curve.points.size { return true }
   match flaw {
     :sparse => stretch.fit.widest_gap > 0.4
@@ -67,7 +67,7 @@ pub spec fn has_flaw(curve: Curve, stretch: Stretch, rivals: [Stretch], flaw: Fl
   }
 }
 
-pub spec fn is_credible(curve: Curve, stretch: Stretch, rivals: [Stretch]) -> Bool {
+spec fn is_credible(curve: Curve, stretch: Stretch, rivals: [Stretch]) -> Bool {
   not has_flaw(curve, stretch, rivals, :sparse)
     and not has_flaw(curve, stretch, rivals, :bent)
     and not has_flaw(curve, stretch, rivals, :noisy)
@@ -76,13 +76,13 @@ pub spec fn is_credible(curve: Curve, stretch: Stretch, rivals: [Stretch]) -> Bo
     and not has_flaw(curve, stretch, rivals, :ends_too_low)
 }
 
-pub spec fn starts_late(curve: Curve) -> Bool {
+spec fn starts_late(curve: Curve) -> Bool {
   curve.points[0].stress > 0.25 * curve.points[curve.peak].stress
 }
 
 // Whether `chosen` is credible, and the steepest of the credible stretches that end within 20% of
 // the highest. `tried` runs from the highest down.
-pub spec fn is_best(curve: Curve, chosen: Stretch, tried: [Stretch]) -> Bool {
+spec fn is_best(curve: Curve, chosen: Stretch, tried: [Stretch]) -> Bool {
   highest = tried.filter(stretch => is_credible(curve, stretch, tried)).first() else return false
   is_credible(curve, chosen, tried)
     and is_near_top(curve, chosen, highest)
@@ -91,6 +91,14 @@ pub spec fn is_best(curve: Curve, chosen: Stretch, tried: [Stretch]) -> Bool {
         not (other.fit.line.slope > chosen.fit.line.slope)
       }
     }
+}
+
+// Whether this is the stretch that the figures should come from.
+pub spec fn is_right_choice(curve: Curve, chosen: Stretch) -> Bool {
+  not starts_late(curve)
+    and is_drawn_from(curve, chosen)
+    and stretches_to_try(curve) returns tried
+    and is_best(curve, chosen, tried)
 }
 
 // Whether results have to be withheld, and the reason is true.

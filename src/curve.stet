@@ -60,24 +60,28 @@ pub fn landmarks(readings: [Reading]) -> Landmarks? {
   Landmarks { first_loaded, peak }
 }
 
+// Whether a curve holds nothing but the log's loaded readings, with their extensions measured from
+// the peak's. So its peak stress is the highest load in the whole log, over the area.
+pub spec fn is_made_from(readings: [Reading], sample: Sample, made: Curve) -> Bool {
+  first = readings.size - made.points.size
+  is_first_peak(readings, first + made.peak)
+    and is_first_loaded(readings, first, first + made.peak)
+    and every i, point in made.points {
+      stretched = readings[first + i].extension - readings[first + made.peak].extension
+      identical(point.strain, F64(stretched) / 1e9 / sample.length)
+        and identical(point.stress, F64(readings[first + i].load) / 1e6 / sample.area)
+    }
+}
+
 pub fn Curve.of(readings: [Reading], sample: Sample) -> Curve? {
   claim (result is none) == every reading in readings { reading.load <= 0 }
+  claim if result is some(made) { is_made_from(readings, sample, made) }
 
   // The ultimate strength is the highest load in the whole log, over the area.
   claim if result is some(made) {
     at = readings.size - made.points.size + made.peak
     is_first_peak(readings, at)
       and identical(made.peak_stress(), F64(readings[at].load) / 1e6 / sample.area)
-  }
-
-  // It holds nothing but the loaded readings, with their extensions measured from the peak's.
-  claim if result is some(made) {
-    first = readings.size - made.points.size
-    is_first_loaded(readings, first, first + made.peak) and every i, point in made.points {
-      stretched = readings[first + i].extension - readings[first + made.peak].extension
-      identical(point.strain, sample.strain(stretched))
-        and identical(point.stress, sample.stress(readings[first + i].load))
-    }
   }
 
   marks = try landmarks(readings)

@@ -43,7 +43,35 @@ fn read_log(file: cli.FileOrDash) -> List<log.Reading> {
   log.parse(bytes.utf8_lossy())
 }
 
+spec fn is_for(request: Request, readings: [log.Reading], sample: Sample, offset: F64) -> Bool {
+  request.readings == readings
+    and identical(request.sample, sample)
+    and identical(request.offset.strain, offset)
+}
+
 fn main() -> u8 {
+  // It analyzes the log that it read, with the size and the offset that the user gave.
+  claim before analysis.analyze(readings, sample, offset) {
+    any cli.read<Options>(_, _, _, _, _) returned options {
+      read_log(options.log) returned readings
+        and identical(sample, Sample { area: options.area, length: options.length })
+        and identical(offset, options.offset.strain)
+    }
+  }
+
+  // What it prints is that analysis, and it names readings from the same log.
+  claim before Request.report(request, analyzed) {
+    any analysis.analyze(readings, sample, offset) returned made {
+      is_for(request, readings, sample, offset) and identical(made, analyzed)
+    }
+  }
+
+  claim before Request.curve_table(request, results) {
+    any analysis.analyze(readings, sample, offset) returned :reported(made) {
+      is_for(request, readings, sample, offset) and identical(made, results)
+    }
+  }
+
   options = cli.read<Options>("tensile") catch e { return cli.report(e) }
   readings = read_log(options.log) catch e {
     return match e {

@@ -11,6 +11,11 @@ pub data Request { readings: List<Reading>, sample: Sample, offset: Offset }
 
 // Returns the reading that a point of the curve came from.
 fn Request.reading(self, pulled: Curve, at: Int) -> Reading {
+  claim if curve.is_made_from(@readings, @sample, pulled) {
+    result == @readings[@readings.size - pulled.points.size + at]
+      and identical(pulled.points[at].stress, F64(result.load) / 1e6 / @sample.area)
+  }
+
   @readings.last_items(pulled.points.size)[at]
 }
 

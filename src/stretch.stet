@@ -140,7 +140,7 @@ pub spec fn is_drawn_from(curve: Curve, stretch: Stretch) -> Bool {
 }
 
 // Returns every stretch that rises, from the highest down.
-pub fn stretches_to_try(curve: Curve) -> List<Stretch> fails Refusal {
+fn stretches_to_try(curve: Curve) -> List<Stretch> fails Refusal {
   claim if succeeds {
     every stretch in result { is_drawn_from(curve, stretch) }
   }
@@ -177,12 +177,7 @@ pub fn find(curve: Curve) -> Stretch fails Refusal {
     result.fit.bend <= 0.0015 and result.fit.uncertainty <= 0.0125
   }
 
-  claim if succeeds {
-    not starts_late(curve)
-      and stretches_to_try(curve) returns tried
-      and is_best(curve, result, tried)
-  }
-
+  claim if succeeds { is_right_choice(curve, result) }
   claim if fails refusal { is_fair(curve, refusal) }
 
   if curve.points[0].stress > latest_start * curve.peak_stress() { fail Refusal.starts_late }
@@ -200,5 +195,11 @@ pub fn find(curve: Curve) -> Stretch fails Refusal {
   // Both slack and the start of yield flatten a stretch, so the steepest has the least of either.
   lowest_top = back_off * curve.points[highest.last].stress
   near_top = credible.filter(stretch => curve.points[stretch.last].stress >= lowest_top)
-  near_top.max_by(stretch => stretch.fit.line.slope) else panic("the highest is near the top")
+  chosen =
+    near_top.max_by(stretch => stretch.fit.line.slope) else panic("the highest is near the top")
+
+  // Without these two steps, the proof needs a much longer search.
+  prove is_drawn_from(curve, chosen)
+  prove is_best(curve, chosen, stretches)
+  chosen
 }
