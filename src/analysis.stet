@@ -1,4 +1,6 @@
 // All that's worked out from a log. It depends on the log only through its Curve.
+part slack
+
 import ./curve { Curve, Sample }
 import ./log { Reading }
 import ./offset_yield { Yield }
@@ -35,35 +37,4 @@ fn analyze_curve(take pulled: Curve, offset: F64) -> Analysis {
 // A point's strain, measured from where the straight stretch reaches zero stress.
 pub fn Results.rezeroed_strain(self, at: Size) -> F64 {
   @curve.points[at].strain - @stretch.fit.line.zero_strain
-}
-
-// Two logs get exactly the same analysis if they have the same loads from the first that's 5% of
-// the peak, and their extensions from there on differ by a constant. Before that, each may have any
-// number of readings, with any extensions.
-pub proof fn slack_changes_nothing(
-  tight: [Reading],
-  loose: [Reading],
-  tight_start: Size,
-  loose_start: Size,
-  peak: Size,
-  slack: Int,
-  sample: Sample,
-  offset: F64,
-) {
-  require curve.is_first_peak(tight, peak), curve.is_first_loaded(tight, tight_start, peak)
-  require loose.size - loose_start == tight.size - tight_start
-  require every i in 0..loose_start { loose[i].load * 20 < tight[peak].load }
-  require every i in loose_start..loose.size {
-    same = tight[i - loose_start + tight_start]
-    loose[i].load == same.load and loose[i].extension == same.extension + slack
-  }
-
-  claim if analyze(tight, sample, offset) returns before {
-    if analyze(loose, sample, offset) returns after { identical(before, after) }
-  }
-
-  // The two logs make the same curve, and the analysis sees nothing else.
-  if Curve.of(tight, sample) is some(a) and Curve.of(loose, sample) is some(b) {
-    prove every i in 0..a.points.size { identical(a.points[i], b.points[i]) }
-  }
 }

@@ -77,7 +77,7 @@ pub spec fn is_short_of(straight: Line, offset: F64, point: Point) -> Bool {
 }
 
 // Whether the step to this point, which is after the peak, shows that the sample is still whole.
-spec fn shows_it_whole(curve: Curve, modulus: F64, at: Int) -> Bool {
+pub spec fn shows_it_whole(curve: Curve, modulus: F64, at: Int) -> Bool {
   if not (curve.peak < at < curve.points.size) { return false }
   (from, to, peak) = (curve.points[at - 1], curve.points[at], curve.points[curve.peak])
   to.strain > from.strain

@@ -1,0 +1,99 @@
+// Proves how far slack in the grips is sure to leave the answers alone.
+part of analysis
+
+// Two logs get exactly the same analysis if they have the same loads from the first that's 5% of
+// the peak, and their extensions from there on differ by a constant. Before that, each may have any
+// number of readings, with any extensions.
+pub proof fn slack_changes_nothing(
+  tight: [Reading],
+  loose: [Reading],
+  tight_start: Size,
+  loose_start: Size,
+  peak: Size,
+  slack: Int,
+  sample: Sample,
+  offset: F64,
+) {
+  require curve.is_first_peak(tight, peak), curve.is_first_loaded(tight, tight_start, peak)
+  require loose.size - loose_start == tight.size - tight_start
+  require every i in 0..loose_start { loose[i].load * 20 < tight[peak].load }
+  require every i in loose_start..loose.size {
+    same = tight[i - loose_start + tight_start]
+    loose[i].load == same.load and loose[i].extension == same.extension + slack
+  }
+
+  claim if analyze(tight, sample, offset) returns before {
+    if analyze(loose, sample, offset) returns after { identical(before, after) }
+  }
+
+  // The two logs make the same curve, and the analysis sees nothing else.
+  if Curve.of(tight, sample) is some(a) and Curve.of(loose, sample) is some(b) {
+    prove every i in 0..a.points.size { identical(a.points[i], b.points[i]) }
+  }
+}
+
+// Slack that lasts longer can change which stretch is chosen. But if it doesn't, and it's over by
+// the start of that stretch, the answers are exactly the same.
+pub proof fn slack_below_the_stretch_changes_no_figure(
+  tight: [Reading],
+  loose: [Reading],
+  settled: Size,
+  slack: Int,
+  sample: Sample,
+  offset: F64,
+) {
+  require loose.size == tight.size
+  require every i in 0..tight.size { loose[i].load == tight[i].load }
+  require every i in settled..tight.size { loose[i].extension == tight[i].extension + slack }
+
+  claim if analyze(tight, sample, offset) returns :reported(a)
+      and analyze(loose, sample, offset) returns :reported(b)
+      and a.stretch.first == b.stretch.first
+      and a.stretch.last == b.stretch.last
+      and tight.size - a.curve.points.size + a.stretch.first >= settled {
+    identical(a.stretch.fit, b.stretch.fit)
+      and identical(a.offset_yield, b.offset_yield)
+      and identical(a.curve.peak_stress(), b.curve.peak_stress())
+  }
+
+  if analyze(tight, sample, offset) returns :reported(a)
+      and analyze(loose, sample, offset) returns :reported(b)
+      and a.stretch.first == b.stretch.first
+      and a.stretch.last == b.stretch.last
+      and tight.size - a.curve.points.size + a.stretch.first >= settled {
+    prove a.curve.points.size - a.curve.peak == b.curve.points.size - b.curve.peak
+    prove a.curve.points.size == b.curve.points.size
+    prove every i in a.stretch.first..a.curve.points.size {
+      identical(a.curve.points[i], b.curve.points[i])
+    }
+
+    prove identical(
+      a.curve.points[a.stretch.first..a.stretch.last + 1],
+      b.curve.points[b.stretch.first..b.stretch.last + 1],
+    )
+    prove identical(a.stretch, b.stretch)
+    same_yield(a.curve, b.curve, a.stretch, offset, a.offset_yield, b.offset_yield)
+  }
+}
+
+// The yield depends on nothing before the stretch.
+proof fn same_yield(a: Curve, b: Curve, used: Stretch, offset: F64, of_a: Yield, of_b: Yield) {
+  require a.points.size == b.points.size, a.peak == b.peak, used.last <= a.peak
+  require every i in used.first..a.points.size { identical(a.points[i], b.points[i]) }
+  require offset_yield.is_yield_of(a, used, offset, of_a),
+    offset_yield.is_yield_of(b, used, offset, of_b)
+  claim identical(of_a, of_b)
+
+  line = used.fit.line
+  prove every at: Int {
+    offset_yield.shows_it_whole(a, line.slope, at) == offset_yield.shows_it_whole(b, line.slope, at)
+  }
+
+  prove every at in 0..a.points.size {
+    offset_yield.is_unbroken(a, line.slope, at) == offset_yield.is_unbroken(b, line.slope, at)
+  }
+
+  prove every at in used.first..a.points.size {
+    offset_yield.stays_past(a, line, offset, at) == offset_yield.stays_past(b, line, offset, at)
+  }
+}
