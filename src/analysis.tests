@@ -1,4 +1,6 @@
-import ./metals { Metal, Truth, bar, gradual, logged, with_noise, with_toe }
+import ./metals {
+  Metal, Specimen, Truth, bar, gradual, is_within, logged, sampled, with_noise, with_toe,
+}
 
 type Material = sharp | rounded | brittle
 
@@ -31,6 +33,127 @@ test "a curved start that ends below the stretch changes no answer" {
   exact = logged(points).map(reading => (F64(reading.extension) / 5e10, F64(reading.load) / 2e7))
   slack = with_toe(exact, each(0.0001, 0.002, 0.1), until: each(10.0, 30.0, 55.0))
   expect answers(slack) == answers(exact)
+}
+
+// How slack is taken up as the load rises.
+type Toe = curved | even | sudden
+
+// The share of the slack that's taken up, at this share of the load that ends it.
+fn Toe.taken_up(self, share: F64) -> F64 {
+  if share >= 1.0 { return 1.0 }
+  match self {
+    :curved => 1.0 - (1.0 - share).powi(2)
+    :even => share
+    :sudden => 0.0
+  }
+}
+
+// Adds slack that's all taken up when the stress first reaches `until`.
+fn with_slack(readings: [Reading], toe: Toe, mm: F64, until: F64) -> List<Reading> {
+  var highest = 0.0
+  readings.map(reading => {
+    highest = max(highest, bar.stress(reading.load))
+    steps = (mm * 1e9 * toe.taken_up(highest / until)).round().to_int() else panic("too much slack")
+    Reading { ..reading, extension: reading.extension + steps }
+  })
+}
+
+fn results_of(readings: [Reading]) -> Results? {
+  if analyze(readings, bar, 0.002) is :reported(results) { results } else { none }
+}
+
+fn Results.modulus(self) -> F64 { @stretch.fit.line.slope }
+
+fn Results.stretch_start(self) -> F64 { @curve.points[@stretch.first].stress }
+
+// From a tenth of a micrometer to 5 mm.
+fn slack_mm(size: u8) -> F64 { 1e-4 * 5e4.pow(F64(size) / 255.0) }
+
+// Returns whether the slack changed the stretch, which it may do in just one way.
+fn check_slack(specimen: Specimen, toe: Toe, mm: F64, share_of_start: F64) -> Bool {
+  readings = logged(specimen.pulled())
+  tight = results_of(readings) else {
+    expect not specimen.is_exactly_straight()
+    return false
+  }
+
+  until = tight.stretch_start() * share_of_start
+  loose = results_of(with_slack(readings, toe, mm, until)) else panic("slack got it withheld")
+  expect loose.curve.peak_stress() == tight.curve.peak_stress()
+  if loose.stretch == tight.stretch {
+    expect loose.offset_yield == tight.offset_yield
+    return false
+  }
+
+  // It straightened a lower stretch that was bent or noisy, and that one was then chosen.
+  expect not specimen.is_exactly_straight() and loose.stretch_start() < until
+  true
+}
+
+test "slack that ends below the stretch changes nothing, unless it draws the stretch into itself" (
+  specimen: Specimen,
+  toe: Toe,
+  size: u8,
+  depth: u8,
+) {
+  _ = check_slack(specimen, toe, slack_mm(size), share_of_start: 1.0 - F64(depth) / 320.0)
+}
+
+test "in a sparse log, slack that ends only halfway up to the stretch can do that" {
+  sparse = Specimen {
+    knee: :rounded,
+    modulus: 91,
+    strength: 100,
+    exponent: 7,
+    elastic_points: 15,
+    noise: 1,
+    seed: 7,
+  }
+
+  expect check_slack(sparse, :sudden, 1e-4, share_of_start: 0.5)
+}
+
+// A Ramberg-Osgood steel of 200 GPa, with a reading every 0.5 MPa up to 400.
+fn steel(exponent: Int) -> List<Reading> {
+  logged(List.filled_by(801, i => {
+    stress = F64(i) / 2.0
+    (stress / 2e5 + 0.002 * (stress / 250.0).powi(exponent), stress)
+  }))
+}
+
+fn modulus_of(readings: [Reading]) -> F64 {
+  (results_of(readings) else panic("the results were withheld")).modulus()
+}
+
+test "slack that ends right at the stretch moves the figures only a little" {
+  points = with_noise(each(Material.all).pulled(), each(0..4), in_stress: each(0.0, 0.5))
+  readings = logged(points)
+  tight = results_of(readings) else panic("these logs are sound")
+  loose = with_slack(readings, each(Toe.all), each(0.001, 0.03, 2.0), tight.stretch_start())
+  expect is_within(0.005, modulus_of(loose), tight.modulus())
+}
+
+// The last three tests about slack show where rule 1 stops. They keep the figures in README.md
+// true, so change those if these get better.
+
+// The slack straightens a lower stretch, which then becomes credible and is chosen.
+test "slack that ends just below the stretch can change which stretch is used" {
+  tight = results_of(steel(5)) else panic("this log is sound")
+  loose = results_of(with_slack(steel(5), :curved, 0.05, until: 30.0)) else panic("so is this")
+  expect tight.stretch_start() == 30.5 and loose.stretch_start() == 29.5
+  expect tight.modulus().is_near(198_000.0, 50.0) and loose.modulus().is_near(198_200.0, 50.0)
+}
+
+test "slack that cancels the bend of a gradual yield lowers the modulus, even with no noise" {
+  expect modulus_of(steel(7)).is_near(199_400.0, 50.0)
+  expect modulus_of(with_slack(steel(7), :curved, 0.005, until: 125.0)).is_near(178_200.0, 50.0)
+}
+
+test "slack that's taken up evenly until yield makes the very log of a softer metal" {
+  stiff = logged(sampled(0.0, 0.0015, 100, x => 2e5 * x) + [(0.05, 400.0)])
+  soft = logged(sampled(0.0, 0.003, 100, x => 1e5 * x) + [(0.0515, 400.0)])
+  expect with_slack(stiff, :even, 0.075, until: 300.0) == soft
+  expect is_within(1e-9, modulus_of(soft), 100_000.0)
 }
 
 // Any loads and extensions at all, in any order.
