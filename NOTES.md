@@ -37,6 +37,8 @@
 - Loads are kept to a millionth of a newton, and may be up to 1e9 N. Extensions are kept to 1e-9 mm,
   and may be up to 1e6 mm. The area and the length are from 1e-9 to 1e9, and the offset is above 0
   and below 100%.
+- A line that starts with `#` isn't a comment if its first cell is a spreadsheet's error, such as
+  `#N/A`, or if it has a CR in the middle. Either could hide a reading, so it's read as a row.
 - If a header has several names for a quantity, the first in README.md's order is used. Two columns
   with that same name, or a unit that isn't known, stop the run.
 - With `--curve`, the reason for withholding goes to standard error. Otherwise it's the report.

@@ -90,7 +90,19 @@ fn Layout.read(self, row: [Text], line: Int) -> Reading {
   Reading { line, load: @load.read(row, line), extension: @extension.read(row, line) }
 }
 
-fn is_blank_or_comment(line: Str) -> Bool { line.is_blank() or line.trim().starts_with("#") }
+// What a spreadsheet writes in a cell that it has no value for.
+const cell_errors = "#N/A #DIV/0! #VALUE! #REF! #NUM! #NAME? #NULL!"
+const separators = ascii_set(",;\t|")
+
+// A line that starts with # isn't a comment if it may hide a reading. That's so if its first cell
+// is a spreadsheet's error, or if it holds a lone CR, which some programs take for the end of a
+// line.
+fn is_blank_or_comment(line: Str) -> Bool {
+  content = line.trim()
+  if not content.starts_with("#") { return content.is_empty() }
+  first_cell = content[..content.find_in(separators) else content.size].trim()
+  not content.has('\r') and not cell_errors.words().has(first_cell)
+}
 
 // A row is always one line, so that the report can name readings by their line numbers.
 fn cells_of(text: Str, separator: csv.Separator, line: Int) -> List<Text> {

@@ -42,6 +42,20 @@ test "a line that can't be read stops the run" {
   expect problem_with("1,-1e305") == "line 1: the extension -1e305 is out of range"
 }
 
+test "a reading isn't skipped as a comment" {
+  cell = each("#N/A", "#DIV/0!", "#VALUE!", "#REF!", "#NUM!", "#NAME?", "#NULL!")
+  separator = each(",", ";", "\t")
+  expect problem_with("1{separator}2\n{cell} {separator}3")
+    == "line 2: the load \"{cell}\" isn't a number"
+  expect parse("time,load,extension\n{cell},1.5,0.25") == reading_on(2)
+  expect problem_with("1,2\n# note\r3,4\n5,6") == "line 2: a CR isn't followed by an LF"
+}
+
+test "but a comment may look like a reading, or mention an error" {
+  comment = each("#9,9", "# 9,9\r", "#N/A means no reading, here", "  #", "####")
+  expect parse("{comment}\n1.5,0.25") == reading_on(2)
+}
+
 test "a header that leaves any doubt is refused" {
   expect problem_with("Load (lbf),extension") == `line 1: the unit of "Load (lbf)" isn't supported`
   expect problem_with("load,load,extension") == "line 1: two columns are called load"
@@ -65,4 +79,39 @@ test "a damaged log is read in full or refused" (position: u8, character: Char) 
   readings = parse(damaged) catch _ { return }
   rows = damaged.lines().count(line => not line.is_blank() and not line.trim().starts_with("#"))
   expect rows - 1 <= readings.size <= rows
+}
+
+table Damage      | row: Str {
+  word            | "12,high"
+  empty_cell      | ",0.5"
+  missing_cell    | "12"
+  extra_cell      | "12,0.5,7"
+  other_separator | "12;0.5"
+  second_header   | "load,extension"
+  cell_error      | "#N/A,0.5"
+  too_large       | "1e10,0.5"
+}
+
+test "every row becomes its own reading, and a bad one anywhere stops the run" (
+  rows: List<(i16, i16, Bool)>,
+  place: u8,
+  damage: Damage,
+) {
+  var lines: List<Text> = ["load,extension", "0,0"]
+  var expected: List<Reading> = [Reading { line: 2, load: 0, extension: 0 }]
+  for (load, extension, is_after_note) in rows {
+    if is_after_note { lines.append(["", "# note"]) }
+    lines.push("{load},{extension}e-3")
+    expected.push(Reading {
+      line: lines.size,
+      load: Int(load) * 1_000_000,
+      extension: Int(extension) * 1_000_000,
+    })
+  }
+
+  expect parse(lines.join("\n")) == expected
+
+  at = 1 + Int(place) % lines.size
+  lines.insert(at, damage.row)
+  expect problem_with(lines.join("\n")).starts_with("line {at + 1}: ")
 }
