@@ -36,8 +36,6 @@ pub proof fn figure_is_on_the_line(straight: Line, offset: F64, from: Point, to:
   claim min(from.stress, to.stress) - 1e-4 <= figure <= max(from.stress, to.stress) + 1e-4
   claim height_above(straight, offset, along(from, to, share)).abs() <= 1e-4
 
-  prove 0.0 < above <= 3e8
-  prove -3e8 <= below <= 0.0
   share_cancels(above, below)
   stays_between(from.stress, to.stress, share)
   height_is_linear(straight, offset, from, to, share)

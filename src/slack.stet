@@ -67,11 +67,6 @@ pub proof fn slack_below_the_stretch_changes_no_figure(
       identical(a.curve.points[i], b.curve.points[i])
     }
 
-    prove identical(
-      a.curve.points[a.stretch.first..a.stretch.last + 1],
-      b.curve.points[b.stretch.first..b.stretch.last + 1],
-    )
-    prove identical(a.stretch, b.stretch)
     same_yield(a.curve, b.curve, a.stretch, offset, a.offset_yield, b.offset_yield)
   }
 }

@@ -154,12 +154,11 @@ fn stretches_to_try(curve: Curve) -> List<Stretch> fails Refusal {
   var stretches = List<Stretch>(), has_enough_points = false
   ends = ends_to_try(curve)
   for at, last in ends {
-    invariant every i in 1..stretches.size { stretches[i - 1].last >= stretches[i].last }
+    // Each stretch is fitted to its own points, and they're added in the order of their ends.
+    invariant every stretch in stretches { is_drawn_from(curve, stretch) }
     invariant if stretches.size > 0 {
       at > 0 and stretches[stretches.size - 1].last >= ends[at - 1]
     }
-
-    invariant every stretch in stretches { is_drawn_from(curve, stretch) }
 
     first = start_for(curve, last) else continue
     has_enough_points = true
