@@ -3,11 +3,16 @@
 ## Open questions
 - **Is the ultimate strength withheld too?** It doesn't need a straight stretch, but the spec says
   that "results are withheld", so all three figures are.
-- **What if slack is still being taken up inside the straight stretch?** The spec says that extra
-  slack never changes the answers, but one log can't tell such slack from a softer metal. The
-  stretch is taken from high on the straight part, to stay clear of it. Slack that reaches it and
-  bends it gets the results withheld. Slack too gentle to show as a bend, or hidden by noise,
-  lowers the modulus.
+- **What if slack is still being taken up above 5% of the peak load?** The spec says that extra
+  slack never changes the answers, but one log can't tell such slack from a softer metal. So rule 1
+  holds in full only for slack that's over by then. The stretch is taken from high on the straight
+  part, to stay clear of the rest.
+  - Slack that ends below the stretch nearly always changes nothing. But it can straighten a lower
+    stretch, which is then chosen. That has moved the modulus by up to 5%.
+  - Slack that reaches the stretch and bends it gets the results withheld. If it doesn't show as a
+    bend, it lowers the modulus, with no limit and no warning, even on a log with no noise. As
+    little as 0.005 mm has cost 11%. README.md has the figures.
+  - Slack can also hide the flaw in a log whose results would have been withheld.
 - **Does the fall in load at the break count as meeting the offset line?** Here it doesn't, or every
   brittle sample would get a yield figure.
 - **Could a metal yield at only a small share of its peak load?** Readings under 5% are put down to
@@ -16,8 +21,10 @@
   noise of 0.5% of the peak.
 
 ## Rules that must always hold
-1. Extra slack in the grips never changes the modulus, the yield or the ultimate strength.
-2. I get no figures from a curve that has no credibly straight early stretch, and I'm told why.
+1. Extra slack in the grips never changes the modulus, the yield or the ultimate strength. (This
+   isn't met for all slack that lasts past 5% of the peak load. See the open questions.)
+2. I get no figures from a curve that has no credibly straight early stretch, and I'm told why. (A very
+   early yield can defeat this. See the open questions.)
 3. The ultimate strength is the highest load in my log, over the area.
 4. A yield figure is a place where my curve meets the offset line. If the sample breaks or the log
    ends before that, I get none.
@@ -30,8 +37,9 @@
 - An extension that sticks until about 6% of the peak load or more, and lags from then on, looks just
   like an early yield. So it gets the results withheld.
 - An offset so small that a reading in the stretch is already on or past its line gets no yield.
-- The break starts after the last step that stretches the sample while the stress is at least half
-  of the peak, and falls by no more than 5% of the peak and no faster than the modulus.
+- The break starts after the last step that stretches the sample, and falls by no more than 5% of
+  the peak and no faster than the modulus. No step counts once the stress has fallen under half of
+  the peak.
 - The peak isn't smoothed, and the first of several equal peaks is the one that's named. No stray
   reading is thrown out, so a large one before the knee can get the results withheld.
 - Loads are kept to a millionth of a newton, and may be up to 1e9 N. Extensions are kept to 1e-9 mm,

@@ -26,7 +26,7 @@ Build it with `stet build -o tmp/tensile`, and then:
 ## The log
 It's a file, or `-` for standard input, with a reading on each line in the order they were taken.
 Cells are separated by commas, semicolons or tabs, and numbers have a decimal point. Blank lines and
-lines that start with `#` are skipped.
+comments, which start with `#`, are skipped. A spreadsheet's `#N/A` isn't taken for a comment.
 
 With no header, there are two columns: load in N, and then extension in mm. With one, the columns
 are found by name, and others are ignored. They're `load` or `force` (N or kN), and `extension`,
@@ -51,26 +51,81 @@ it for three readings, or to its end. The fall in load at the break doesn't coun
 
 Noise can hide a gentle bend, and the standard error doesn't include that. In trials with noise of
 up to 0.5% of the peak load, the modulus of a metal with a clear straight part was within a few
-percent. For one that bends very gradually, it could be over 10% too low. With slack that lasted
-right up to yield, noise let up to 2 logs in 300 through with a wrong modulus.
+percent. For one that bends very gradually, it could be over 10% too low. If a metal yields under
+about 7% of its peak load, or 12% with that much noise, straight hardening can pass for its modulus.
+
+## How far the correction for slack reaches
+It depends on where the slack ends. The figures are from trials on made-up curves.
+
+**Under 5% of the peak load,** it changes nothing at all.
+
+**Above that, but below the stretch,** it nearly always changes nothing. But it can straighten a
+lower stretch, which is then chosen in place of the right one. With slack that ended just below the
+stretch, that happened to about 1 noisy log in 100, and moved the modulus by up to 5%. It's rarer
+with no noise, but it does happen. Such slack can also hide a flaw, so that a log gets figures that
+would have been withheld, and those can be far out.
+
+**In the stretch or above it,** slack gets the results withheld only if it shows as a bend.
+Otherwise it lowers the modulus and shifts the yield, with no warning, even on a log with no noise.
+
+- Slack bends a curve one way and gradual yield bends it the other, so the two can cancel. Take
+  strain = stress/200000 + 0.002 × (stress/250)^7, in steps of 0.5 MPa up to 400, with an area of 20
+  and a length of 50. That gives 199.4 GPa. Add 0.005 × (1 − (1 − stress/125)²) mm of slack, which
+  stays at 0.005 mm above 125 MPa, and it gives 178.2 GPa. With more slack of that shape, lasting to
+  300 MPa, it gave as little as 109 GPa.
+- There's no limit to the error. Slack that's taken up evenly until yield makes exactly the log of a
+  softer metal, so no analysis could tell them apart.
+
+The ultimate strength depends only on the loads, so slack can get it withheld but can't change it.
 
 ## What's proved
-These are about the analysis of readings that have been read.
+These start from the readings that have been read, and stop at the analysis that's handed to the
+report. They cover the runs that don't crash. The command analyzes the log that it read, with the
+area, length and offset that it parsed, and hands the report that same analysis and those readings.
 
-- Slack changes nothing in the analysis, to the last bit, if it's taken up before the load reaches
-  5% of its peak. That covers any shift of the extension, and any number of extra readings.
-- The curve's peak stress is the highest load in the log, over the area.
-- A stretch that's used comes before the peak, has at least 5 readings and doubles the stress. Its
-  line is fitted to just those readings, and its measured bow and standard error are within the
-  limits. The fit and those measures are themselves only tested.
-- There's a yield figure only where the curve steps across the offset line, after the stretch. A
-  curve that's past the line for three readings between the stretch and the peak is never said not
-  to meet it.
+**Slack**
+- It changes nothing in the analysis, to the last bit, if it's taken up before the load reaches 5%
+  of its peak. That covers any shift of the extension, and any number of extra readings.
+- If it's over by the start of the stretch, and the same stretch is chosen with it as without, all
+  three figures are the same to the last bit. That the same stretch is chosen isn't proved, and
+  isn't always so.
+
+**The curve and its peak**
+- The curve has one point for each reading from the first that's under load, with that reading's
+  load over the area and extension over the length. The report looks up the right reading for a
+  point.
+- Its peak is the first reading with the highest load in the log.
+
+**The stretch**
+- A stretch that's used ends no later than the peak, has at least 5 readings and doubles the stress.
+  Its line is fitted to just those readings.
+- It meets all five conditions above, and no credible stretch that was tried, and ends within 20% of
+  the highest, is steeper.
+- Results are withheld only if there's no load, the log starts above 25% of its peak, or none of the
+  stretches that were tried is credible. A flaw that's given as the reason is one that the stretch
+  named really has.
+- These proofs take two things as they come, and those are only tested: which stretches are tried,
+  and the fit, with its measures of gap, bow, scatter and standard error.
+
+**The yield**
+- There's a figure just when the curve crosses the offset line after the stretch and before the
+  break, and stays past it for three readings or until it breaks or ends. The one exception is an
+  offset whose line a reading in the stretch already reaches, and only that is called noise. The
+  break is as NOTES.md defines it.
+- The figure is interpolated at the first such crossing, between the two readings on either side.
+- That puts it on the curve and on the offset line, to within 0.0001 MPa. This is proved for
+  stresses up to 100 GPa, strains up to 10 and a modulus up to 10,000 GPa, if the step's height
+  above the line changes by at least 1e-30 MPa.
 
 ## What's only tested
-- That slack which lasts past 5% of the peak, but ends below the stretch, changes no answer.
-- That real straight stretches are found, and bent, noisy and sparse curves are refused.
-- The value of the yield, and telling a break from yield.
-- Reading the log, printing the report and its line numbers, and not crashing on odd input.
+- That the printed lines are the ones used. On generated logs with comments and blank lines,
+  separate code works each figure out again from the lines that are printed, and checks `--curve`.
+- That slack which ends below the stretch changes nothing on generated metals, unless it gets a
+  stretch chosen that reaches into it.
+- That the conditions are good ones: real straight stretches are found, even in noisy logs, and
+  bent, noisy and sparse curves and straight hardening are refused.
+- That the rule for the break tells a real break from yield.
+- Reading the options and the log, stopping at a line that can't be read, the report's wording, the
+  exit codes, and not crashing on odd input.
 
 A million readings take about a second, and 60 MB.
