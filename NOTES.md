@@ -23,8 +23,8 @@
 ## Rules that must always hold
 1. Extra slack in the grips never changes the modulus, the yield or the ultimate strength. (This
    isn't met for all slack that lasts past 5% of the peak load. See the open questions.)
-2. I get no figures from a curve that has no credibly straight early stretch, and I'm told why. (A very
-   early yield can defeat this. See the open questions.)
+2. I get no figures from a curve that has no credibly straight early stretch, and I'm told why. (A
+   very early yield can defeat this. See the open questions.)
 3. The ultimate strength is the highest load in my log, over the area.
 4. A yield figure is a place where my curve meets the offset line. If the sample breaks or the log
    ends before that, I get none.
@@ -34,8 +34,8 @@
 ## Other rules
 - Results are withheld if the first loaded reading is already over 25% of the peak load, since the
   sample may have yielded unseen.
-- An extension that sticks until about 6% of the peak load or more, and lags from then on, looks just
-  like an early yield. So it gets the results withheld.
+- An extension that sticks until about 6% of the peak load or more, and lags from then on, looks
+  just like an early yield. So it gets the results withheld.
 - An offset so small that a reading in the stretch is already on or past its line gets no yield.
 - The break starts after the last step that stretches the sample, and falls by no more than 5% of
   the peak and no faster than the modulus. No step counts once the stress has fallen under half of
