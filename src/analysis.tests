@@ -1,5 +1,6 @@
 import ./metals {
-  Metal, Specimen, Truth, bar, gradual, is_within, logged, sampled, with_noise, with_toe,
+  Metal, Specimen, Truth, bar, gradual, is_within, logged, sampled, with_noise, with_reload,
+  with_toe,
 }
 
 type Material = sharp | rounded | brittle
@@ -154,6 +155,12 @@ test "slack that's taken up evenly until yield makes the very log of a softer me
   soft = logged(sampled(0.0, 0.003, 100, x => 1e5 * x) + [(0.0515, 400.0)])
   expect with_slack(stiff, :even, 0.075, until: 300.0) == soft
   expect is_within(1e-9, modulus_of(soft), 100_000.0)
+}
+
+test "a reload after yield isn't taken for the straight stretch" {
+  points = Metal {}.pulled(20)
+  reloaded = with_reload(points, each(300..320), 200_000.0, share: 0.1, count: 20)
+  expect answers(reloaded) == answers(points)
 }
 
 // Any loads and extensions at all, in any order.

@@ -92,6 +92,22 @@ pub fn with_toe(points: [Truth], slack: F64, until: F64) -> List<Truth> {
   })
 }
 
+// After the point `at`, the load is let off to `share` of what it was and then put back, along a
+// line of this modulus, with `count` points each way.
+pub fn with_reload(
+  points: [Truth],
+  at: Size,
+  modulus: F64,
+  share: F64,
+  count: Size,
+) -> List<Truth> {
+  (strain, stress) = points[at]
+  bottom = strain - (1.0 - share) * stress / modulus
+  down = sampled(strain, bottom, count, x => stress - modulus * (strain - x))
+  back_up = sampled(bottom, strain, count, x => stress - modulus * (strain - x))
+  points[..at + 1] + down + back_up + points[at + 1..]
+}
+
 // Adds normal noise with these standard deviations.
 pub fn with_noise(points: [Truth], seed: Int, in_stress: F64, in_strain: F64 = 0.0) -> List<Truth> {
   var rng = random.new(seed)
