@@ -163,6 +163,30 @@ test "a reload after yield isn't taken for the straight stretch" {
   expect answers(reloaded) == answers(points)
 }
 
+test "no unloading and reloading after yield changes a figure" (
+  specimen: Specimen,
+  place: u8,
+  depth: u8,
+  extra_points: u8,
+) {
+  points = specimen.pulled()
+  steady = results_of(logged(points)) else return
+  :met(_, after) = steady.offset_yield else return
+  confirmed = points.size - steady.curve.points.size + after + 2
+  if confirmed >= points.size - 1 { return }
+
+  at = confirmed + Int(place) % (points.size - 1 - confirmed)
+  (share, count) = (F64(depth) / 320.0, 5 + Int(extra_points) % 40)
+  reloaded = with_reload(points, at, F64(specimen.modulus) * 1000.0, share, count)
+  if results_of(logged(reloaded)) is none {
+    // A reload that's steeper than a bent or noisy stretch casts fair doubt on it.
+    expect not specimen.is_exactly_straight()
+    return
+  }
+
+  expect answers(reloaded) == answers(points)
+}
+
 // Any loads and extensions at all, in any order.
 test "a log of nonsense is analyzed without a panic" (pairs: List<(log.Steps, log.Steps)>) {
   readings = pairs.map(((load, extension)) => Reading { line: 0, load, extension })
