@@ -36,6 +36,7 @@
   sample may have yielded unseen.
 - An extension that sticks until about 6% of the peak load or more, and lags from then on, looks
   just like an early yield. So it gets the results withheld.
+- If a sample is unloaded and reloaded after it yields, its figures come from the first loading.
 - An offset so small that a reading in the stretch is already on or past its line gets no yield.
 - The break starts after the last step that stretches the sample, and falls by no more than 5% of
   the peak and no faster than the modulus. No step counts once the stress has fallen under half of

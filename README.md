@@ -40,7 +40,8 @@ over which the stress doubles, each with at least 5 readings. A stretch is avera
 - no gap between its points is more than 40% of its strain;
 - it bows by no more than 0.15% of its rise, beyond what noise explains;
 - the standard error of its slope is at most 1.25%;
-- the curve isn't clearly steeper before it or after it; and
+- the curve isn't clearly steeper before it or after it;
+- it isn't a reload of a sample that has already borne 85% of its top stress and taken a set; and
 - it gets at least a quarter of the way up to the curve's knee, and further if it's noisy.
 
 Of the credible stretches that end within 20% of the highest, the steepest is used. That's usually
@@ -99,7 +100,7 @@ area, length and offset that it parsed, and hands the report that same analysis 
 **The stretch**
 - A stretch that's used ends no later than the peak, has at least 5 readings and doubles the stress.
   Its line is fitted to just those readings.
-- It meets all five conditions above, and no credible stretch that was tried, and ends within 20% of
+- It meets all six conditions above, and no credible stretch that was tried, and ends within 20% of
   the highest, is steeper.
 - Results are withheld only if there's no load, the log starts above 25% of its peak, or none of the
   stretches that were tried is credible. A flaw that's given as the reason is one that the stretch
@@ -122,6 +123,7 @@ area, length and offset that it parsed, and hands the report that same analysis 
   separate code works each figure out again from the lines that are printed, and checks `--curve`.
 - That slack which ends below the stretch changes nothing on generated metals, unless it gets a
   stretch chosen that reaches into it.
+- That the figures come from the first loading, if the sample is unloaded and reloaded after yield.
 - That the conditions are good ones: real straight stretches are found, even in noisy logs, and
   bent, noisy and sparse curves and straight hardening are refused.
 - That the rule for the break tells a real break from yield.

@@ -163,7 +163,7 @@ test "a reload after yield isn't taken for the straight stretch" {
   expect answers(reloaded) == answers(points)
 }
 
-test "no unloading and reloading after yield changes a figure" (
+test "however it's unloaded and reloaded after yield, the figures are from the first loading" (
   specimen: Specimen,
   place: u8,
   depth: u8,
@@ -178,13 +178,15 @@ test "no unloading and reloading after yield changes a figure" (
   at = confirmed + Int(place) % (points.size - 1 - confirmed)
   (share, count) = (F64(depth) / 320.0, 5 + Int(extra_points) % 40)
   reloaded = with_reload(points, at, F64(specimen.modulus) * 1000.0, share, count)
-  if results_of(logged(reloaded)) is none {
-    // A reload that's steeper than a bent or noisy stretch casts fair doubt on it.
-    expect not specimen.is_exactly_straight()
+  results = results_of(logged(reloaded))
+  if results?.stretch == steady.stretch {
+    expect answers(reloaded) == answers(points)
     return
   }
 
-  expect answers(reloaded) == answers(points)
+  // A bent or noisy stretch is judged by what follows it, so it may be refused, or lose its place.
+  expect not specimen.is_exactly_straight()
+  if results is some(other) { expect other.stretch.last < after }
 }
 
 // Any loads and extensions at all, in any order.

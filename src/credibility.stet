@@ -25,6 +25,17 @@ spec fn is_steeper_before(curve: Curve, stretch: Stretch) -> Bool {
   dips_under or (height(stretch, start) < -narrow and starts_steeply)
 }
 
+spec fn follows_a_set(curve: Curve, stretch: Stretch) -> Bool {
+  top = curve.points[stretch.last].stress
+  was_as_high = any at in 0..stretch.first { curve.points[at].stress >= 0.85 * top }
+  was_shorter = any at in 0..stretch.first {
+    point = curve.points[at]
+    point.stress > top / 2.0 and height(stretch, point) > with_noise_of(stretch, 0.01, top)
+  }
+
+  was_as_high and was_shorter
+}
+
 // Whether the curve holds half of the line's stress from the end of the stretch up to this point.
 spec fn is_before_knee(curve: Curve, stretch: Stretch, at: Int) -> Bool {
   at < curve.points.size and every i in stretch.last..at + 1 {
@@ -62,6 +73,7 @@ spec fn has_flaw(curve: Curve, stretch: Stretch, rivals: [Stretch], flaw: Flaw) 
     :bent => not (stretch.fit.bend <= 0.0015)
     :noisy => not (stretch.fit.uncertainty <= 0.0125)
     :steeper_before => is_steeper_before(curve, stretch)
+    :reloading => follows_a_set(curve, stretch)
     :steeper_after => is_steeper_after(curve, stretch, rivals)
     :ends_too_low => ends_too_low(curve, stretch)
   }
@@ -72,6 +84,7 @@ spec fn is_credible(curve: Curve, stretch: Stretch, rivals: [Stretch]) -> Bool {
     and not has_flaw(curve, stretch, rivals, :bent)
     and not has_flaw(curve, stretch, rivals, :noisy)
     and not has_flaw(curve, stretch, rivals, :steeper_before)
+    and not has_flaw(curve, stretch, rivals, :reloading)
     and not has_flaw(curve, stretch, rivals, :steeper_after)
     and not has_flaw(curve, stretch, rivals, :ends_too_low)
 }

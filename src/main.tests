@@ -141,6 +141,10 @@ test "each flaw in a stretch has its own reason" with scenarios {
       "2 to 6, comes after a steeper part of the curve, so the sample may have yielded",
     )
     expect_flaw(
+      "10,0\n45,3.5\n50,9\n10,5\n20,6\n30,7\n40,8\n51,9.1",
+      "4 to 8, comes after the sample was loaded and unloaded, so it may have yielded",
+    )
+    expect_flaw(
       "10,1\n20,2\n30,3\n40,4\n50,5\n58,5",
       "1 to 5, comes before a steeper part of the curve, so it may be slack",
     )

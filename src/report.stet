@@ -45,6 +45,7 @@ fn flaw_text(flaw: Flaw, steepest: Stretch) -> Text {
     :noisy => "has a slope that's uncertain by {percent(steepest.fit.uncertainty)}, "
       + "and the limit is {percent(stretch.max_uncertainty)}"
     :steeper_before => "comes after a steeper part of the curve, so the sample may have yielded"
+    :reloading => "comes after the sample was loaded and unloaded, so it may have yielded"
     :steeper_after => "comes before a steeper part of the curve, so it may be slack"
     :ends_too_low => "ends too far below the knee of the curve to rule out a gradual bend"
   }

@@ -26,11 +26,15 @@ const early_points = 40
 // among all that end above this share of its stress.
 const back_off = 0.8
 
+// A sample that has yielded reloads in a straight line to about its highest load so far. So that
+// load has to be under this share of a stretch's top, for the stretch to show that it hadn't.
+const reload_share = 0.85
+
 // The curve's points from `first` to `last`, including both, over which the stress at least
 // doubles.
 pub data Stretch { first: Size, last: Size, fit: Fit } where last - first + 1 >= min_points
 
-pub type Flaw = sparse | bent | noisy | steeper_before | steeper_after | ends_too_low
+pub type Flaw = sparse | bent | noisy | steeper_before | reloading | steeper_after | ends_too_low
 
 pub type Refusal =
   | starts_late
@@ -82,6 +86,15 @@ fn Stretch.follows_steep_start(self, curve: Curve) -> Bool {
   })
 }
 
+// Whether the sample has borne about this much before, and took a set under such loads. The line
+// would put that set down to slack, though it may have been yield.
+fn Stretch.is_reloading(self, curve: Curve) -> Bool {
+  (earlier, top) = (curve.points[..@first], curve.points[@last].stress)
+  margin = @margin(top, share: 0.01)
+  earlier.any(point => point.stress >= reload_share * top)
+    and earlier.any(point => point.stress > top / 2.0 and @fit.line.height_of(point) > margin)
+}
+
 // Returns the points from the end of the stretch to the knee, which is where the curve has fallen
 // to half of the line's stress.
 fn Stretch.points_to_knee(self, curve: Curve) -> [Point] {
@@ -115,6 +128,8 @@ fn Stretch.flaw(self, curve: Curve, rivals: [Stretch]) -> Flaw? {
       or @follows_steep_start(curve) {
     return :steeper_before
   }
+
+  if @is_reloading(curve) { return :reloading }
 
   // Slack can be straight too, but then the curve goes on to climb above its line.
   later = @points_to_knee(curve)

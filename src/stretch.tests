@@ -179,6 +179,19 @@ test "but only by 1% if it's the first, and the curve then rises twice as steepl
   expect modulus_of([(0.0001, 12.0), (0.00012, 22.1)] + upper_half()) fails :flawed(_, _)
 }
 
+test "a sample that took a set may have borne up to 85% of the stretch's top" {
+  expect modulus_of([(0.0001, 20.0), (0.0005, 169.9)] + upper_half()) succeeds
+  expect modulus_of([(0.0001, 20.0), (0.0005, 170.1)] + upper_half()) fails :flawed(_, _)
+}
+
+test "or more, if its set in the stretch's range of stress was under 1% of that top" {
+  preload = (0.00095, 190.0)
+  expect modulus_of([(0.0001, 20.0), (0.00055, 111.9), preload] + upper_half()) succeeds
+  expect modulus_of([(0.0001, 20.0), (0.00055, 112.1), preload] + upper_half()) fails :flawed(_, _)
+  expect modulus_of([(0.0001, 20.0), (0.0002, 99.9), preload] + upper_half()) succeeds
+  expect modulus_of([(0.0001, 20.0), (0.0002, 100.1), preload] + upper_half()) fails :flawed(_, _)
+}
+
 test "a later reading may be above the line by 5% of its own stress" {
   expect modulus_of([(0.0001, 20.0)] + upper_half() + [(0.001, 210.5)]) succeeds
   expect modulus_of([(0.0001, 20.0)] + upper_half() + [(0.001, 210.6)]) fails :flawed(_, _)
