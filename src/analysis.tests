@@ -1,6 +1,6 @@
 import ./metals {
   Metal, Specimen, Truth, bar, gradual, is_within, logged, sampled, with_noise, with_reload,
-  with_toe,
+  with_slip, with_toe,
 }
 
 type Material = sharp | rounded | brittle
@@ -187,6 +187,18 @@ test "however it's unloaded and reloaded after yield, the figures are from the f
   // A bent or noisy stretch is judged by what follows it, so it may be refused, or lose its place.
   expect not specimen.is_exactly_straight()
   if results is some(other) { expect other.stretch.last < after }
+}
+
+// The metal yields at 304 MPa, and these slips are at 165 and 240.
+test "a slip of the grips isn't taken for yield" {
+  expect answers(with_slip(Metal {}.pulled(), each(54, 79), 0.003)).1 is none
+}
+
+// The load falls from 285 MPa with no change in the extension, and is then taken up again.
+test "nor is a slip that lets the load off" {
+  points = Metal { modulus: 100_000.0 }.pulled()
+  fall = List.filled_by(25, i => (points[94].0, 275.0 - 10.0 * F64(i)))
+  expect answers(points[..95] + fall + with_slip(points, 0, 0.0025)[12..]).1 is none
 }
 
 // Any loads and extensions at all, in any order.

@@ -108,6 +108,11 @@ pub fn with_reload(
   points[..at + 1] + down + back_up + points[at + 1..]
 }
 
+// After the point `at`, the grips slip by this strain.
+pub fn with_slip(points: [Truth], at: Size, slip: F64) -> List<Truth> {
+  points[..at + 1] + points[at + 1..].map(((strain, stress)) => (strain + slip, stress))
+}
+
 // Adds normal noise with these standard deviations.
 pub fn with_noise(points: [Truth], seed: Int, in_stress: F64, in_strain: F64 = 0.0) -> List<Truth> {
   var rng = random.new(seed)
