@@ -201,6 +201,37 @@ test "nor is a slip that lets the load off" {
   expect answers(points[..95] + fall + with_slip(points, 0, 0.0025)[12..]).1 is none
 }
 
+// What the load does while the grips slip.
+type Slipping = holds | falls_at_once | falls_slowly
+
+test "no slip that leaves a quarter of the straight part, or lets the load off, gives a low yield" (
+  specimen: Specimen,
+  slipping: Slipping,
+  place: u8,
+  size: u8,
+) {
+  // After a slip in a rounded knee, there's no straight part left to give it away.
+  if specimen.knee is :rounded { return }
+
+  (points, strength) = (specimen.pulled(), F64(specimen.strength))
+  corner = strength / (F64(specimen.modulus) * 1000.0)
+  room = if slipping is :holds { specimen.elastic_points * 3 / 4 } else { specimen.elastic_points }
+  at = Int(place) % (room - 1)
+  slip = max(0.0025, corner / 4.0) * (1.0 + F64(size) / 64.0)
+  (strain, stress) = points[at]
+  fall = List.filled_by(50, i => (strain, stress * (1.0 - F64(i + 1) / 50.0)))
+  again = points.map(((x, y)) => (x + slip, y))
+  slipped = match slipping {
+    :holds => with_slip(points, at, slip)
+    :falls_at_once => points[..at + 1] + again
+    :falls_slowly => points[..at + 1] + fall + again
+  }
+
+  if results_of(logged(slipped))?.offset_yield is :met(figure, _) {
+    expect specimen.knee != :breaks and figure > 0.8 * strength
+  }
+}
+
 // Any loads and extensions at all, in any order.
 test "a log of nonsense is analyzed without a panic" (pairs: List<(log.Steps, log.Steps)>) {
   readings = pairs.map(((load, extension)) => Reading { line: 0, load, extension })
