@@ -38,6 +38,8 @@
   just like an early yield. So it gets the results withheld.
 - If a sample is unloaded and reloaded after it yields, its figures come from the first loading.
 - An offset so small that a reading in the stretch is already on or past its line gets no yield.
+- A crossing that looks like a slip of the grips costs only the yield figure, and the exit code is 0.
+  A metal that really climbs at its modulus again after yield, as a superelastic one may, gets none.
 - The break starts after the last step that stretches the sample, and falls by no more than 5% of
   the peak and no faster than the modulus. No step counts once the stress has fallen under half of
   the peak.

@@ -50,6 +50,10 @@ from about 40% to 80% of the way up the straight part, clear of both slack and y
 The yield is interpolated at the first place where the curve crosses the offset line and stays past
 it for three readings, or to its end. The fall in load at the break doesn't count.
 
+There's no yield figure if the crossing looks like a slip of the grips. That's so if the curve falls
+far behind its line and then climbs parallel to it by about a sixth, or if half of the load is lost
+at the crossing and the peak is still to come.
+
 Noise can hide a gentle bend, and the standard error doesn't include that. In trials with noise of
 up to 0.5% of the peak load, the modulus of a metal with a clear straight part was within a few
 percent. For one that bends very gradually, it could be over 10% too low. If a metal yields under
@@ -74,6 +78,9 @@ Otherwise it lowers the modulus and shifts the yield, with no warning, even on a
   and a length of 50. That gives 199.4 GPa. Add 0.005 × (1 − (1 − stress/125)²) mm of slack, which
   stays at 0.005 mm above 125 MPa, and it gives 178.2 GPa. With more slack of that shape, lasting to
   300 MPa, it gave as little as 109 GPa.
+- A sudden slip above the stretch still lowers the yield if it's small, or if too little of the
+  straight part follows it. With a sharp knee, that's the last quarter, or third if the log is
+  noisy. A slip in a rounded knee has halved the figure.
 - There's no limit to the error. Slack that's taken up evenly until yield makes exactly the log of a
   softer metal, so no analysis could tell them apart.
 
@@ -110,9 +117,10 @@ area, length and offset that it parsed, and hands the report that same analysis 
 
 **The yield**
 - There's a figure just when the curve crosses the offset line after the stretch and before the
-  break, and stays past it for three readings or until it breaks or ends. The one exception is an
-  offset whose line a reading in the stretch already reaches, and only that is called noise. The
-  break is as NOTES.md defines it.
+  break, and stays past it for three readings or until it breaks or ends. There are two
+  exceptions. One is an offset whose line a reading in the stretch already reaches, and only that is
+  called noise. The other is a crossing that looks like a slip, and spotting those is only tested.
+  The break is as NOTES.md defines it.
 - The figure is interpolated at the first such crossing, between the two readings on either side.
 - That puts it on the curve and on the offset line, to within 0.0001 MPa. This is proved for
   stresses up to 100 GPa, strains up to 10 and a modulus up to 10,000 GPa, if the step's height

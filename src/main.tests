@@ -98,6 +98,18 @@ test "an offset that's within the noise gets a reason, and names no readings" wi
   })
 }
 
+test "a slip of the grips gets a reason, and names the crossing" with scenarios {
+  slipped = bar.replace("804,0.25\n820,0.45", "800,0.4\n850,0.4062\n900,0.4125\n950,0.4187")
+  with_tool(() => {
+    result = run_command("- --area 2 --length 50", input: slipped)
+    expect result.exit_code == 0 and result.stdout.contains("Modulus            200.0 GPa\n")
+    expect result.stdout.contains(
+      "none: the curve meets the 0.2% offset line, but the grips may have slipped\n"
+    )
+    expect result.stdout.contains("not taken from the crossing on lines 10 to 11\n")
+  })
+}
+
 fn expect_withheld(input: Str, reason: Str) {
   expect run_command("- --area 2 --length 50", input: input)
     == CommandResult { exit_code: 1, stdout: "Results withheld: {reason}.\n" }

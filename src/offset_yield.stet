@@ -3,6 +3,7 @@ part interpolation
 
 import ./curve { Curve, Point }
 import ./fit { Line }
+import ./slip
 import ./stretch { Stretch }
 
 // The curve has to stay past the line for this many points, or to its end, so that one stray
@@ -17,6 +18,7 @@ const sudden_drop = 0.05
 
 pub type Yield =
   | met(stress: F64, after: Size)  // The line is between the points `after - 1` and `after`.
+  | slipped(after: Size)  // The curve crosses there too, but perhaps only by a slip of the grips.
   | never_met(last: Size)  // `last` is the last point before the break, or the end of the log.
   | offset_within_noise
 
@@ -64,6 +66,10 @@ fn stress_at_crossing(line: Line, before: Point, after: Point) -> F64 {
   before.stress + share * (after.stress - before.stress)
 }
 
+fn may_be_slip(curve: Curve, stretch: Stretch, after: Int) -> Bool {
+  slip.is_suspected(curve.points[stretch.last..curve.peak + 1], stretch.fit, after - stretch.last)
+}
+
 // The rules, for the claims. They spell out their limits, so that changing a constant above doesn't
 // change what's claimed.
 
@@ -109,6 +115,16 @@ pub spec fn stress_between(straight: Line, offset: F64, from: Point, to: Point) 
   from.stress + above / (above - below) * (to.stress - from.stress)
 }
 
+// Whether the step to this point is the first after the stretch that takes the curve past the line
+// to stay.
+pub spec fn is_first_crossing(curve: Curve, stretch: Stretch, offset: F64, after: Int) -> Bool {
+  line = stretch.fit.line
+  stretch.last < after < curve.points.size
+    and is_short_of(line, offset, curve.points[after - 1])
+    and stays_past(curve, line, offset, after)
+    and every at in stretch.last + 1..after { not stays_past(curve, line, offset, at) }
+}
+
 // Whether `answer` is the one right answer for this curve, stretch and offset.
 pub spec fn is_yield_of(curve: Curve, stretch: Stretch, offset: F64, answer: Yield) -> Bool {
   (line, points) = (stretch.fit.line, curve.points)
@@ -120,11 +136,12 @@ pub spec fn is_yield_of(curve: Curve, stretch: Stretch, offset: F64, answer: Yie
       and last < points.size
       and (every at in 0..points.size { is_unbroken(curve, line.slope, at) == (at <= last) })
       and every at in stretch.last + 1..points.size { not stays_past(curve, line, offset, at) }
+    :slipped(after) => is_clear
+      and is_first_crossing(curve, stretch, offset, after)
+      and may_be_slip(curve, stretch, after)
     :met(stress, after) => is_clear
-      and stretch.last < after < points.size
-      and is_short_of(line, offset, points[after - 1])
-      and stays_past(curve, line, offset, after)
-      and (every at in stretch.last + 1..after { not stays_past(curve, line, offset, at) })
+      and is_first_crossing(curve, stretch, offset, after)
+      and not may_be_slip(curve, stretch, after)
       and identical(stress, stress_between(line, offset, points[after - 1], points[after]))
   }
 }
@@ -156,5 +173,6 @@ pub fn find(curve: Curve, stretch: Stretch, offset: F64) -> Yield {
 
   unbroken = curve.points[..unbroken_size(curve, straight.slope)]
   after = first_crossing(unbroken, line, stretch.last) else return :never_met(unbroken.size - 1)
+  if may_be_slip(curve, stretch, after) { return :slipped(after) }
   :met(stress_at_crossing(line, unbroken[after - 1], unbroken[after]), after)
 }

@@ -99,6 +99,36 @@ test "or if it falls faster than the modulus, or doesn't stretch the sample" {
   expect yield_of(elastic(800.0) + [(0.004, 800.0)]) == :never_met(95)
 }
 
+// It's flat at 300 MPa for 1% of strain. Then it climbs this much at this slope, and is flat again.
+fn climbing(rise: F64, slope: F64) -> List<Truth> {
+  top = 0.0115 + rise / slope
+  elastic(300.0)
+    + sampled(0.0015, 0.0115, 20, _ => 300.0)
+    + sampled(0.0115, top, 200, strain => 300.0 + slope * (strain - 0.0115))
+    + [(0.1, 301.0 + rise)]
+}
+
+// It takes two whole steps of 5%, and the climb may start anywhere in the step before them.
+test "a later climb at about the modulus marks a slip if it's by a sixth, but not by a tenth" {
+  expect yield_of(climbing(each(50.0, 100.0), each(1.51e5, 2e5, 2.99e5))) is :slipped(_)
+  expect yield_of(climbing(30.0, 2e5)) is :met(_, _)
+  expect yield_of(climbing(100.0, each(1.49e5, 3.01e5))) is :met(_, _)
+}
+
+test "an extension that stops being logged after yield isn't a slip" {
+  last = 0.005 + F64(each(0..100)) * 1e-4
+  points = Metal {}.pulled().map(((strain, stress)) => (min(strain, last), stress))
+  expect yield_of(points) is :met(stress, _) and is_within(1e-3, stress, 304.1)
+}
+
+test "a rounded knee isn't a slip, however small the offset" {
+  expect yield_of(gradual(each(5, 6, 10, 40)), each(0.00002, 0.0001)) is :met(_, _)
+}
+
+test "a brittle break isn't yield even if a stray reading after it is the peak" {
+  expect yield_of(elastic(800.0) + List.filled(5, (0.0041, 0.0)) + [(0.0041, 900.0)]) is :slipped(_)
+}
+
 test "an offset that's within the noise gives no figure" {
   expect yield_of(with_noise(Metal {}.pulled(), 1, in_stress: 1.0), offset: 1e-6)
     == :offset_within_noise

@@ -66,6 +66,7 @@ fn Request.refusal_text(self, pulled: Curve, refusal: Refusal) -> Text {
 fn Request.figures(self, results: Results) -> Text {
   yield_text = match results.offset_yield {
     :met(stress, _) => "{figure(stress)} MPa at {@offset} offset"
+    :slipped(_) => "none: the curve meets the {@offset} offset line, but the grips may have slipped"
     :never_met(_) => "none: the curve never meets the {@offset} offset line"
     :offset_within_noise => "none: an offset of {@offset} is within the noise of the readings"
   }
@@ -90,6 +91,8 @@ fn Request.evidence(self, results: Results) -> Text {
       "Yield",
       "between lines {@reading(pulled, after - 1).line} and {@reading(pulled, after).line}",
     )
+    :slipped(after) =>
+      row("Yield", "not taken from the crossing on {@lines(pulled, after - 1, after)}")
     :never_met(last) => row("Yield", "looked for on {@lines(pulled, straight.last, last)}")
     :offset_within_noise => ""
   }
