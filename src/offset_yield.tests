@@ -37,6 +37,17 @@ test "nor is a fall that a fast logger catches in many steps" {
   expect yield_of(points, offset: 0.001) == :never_met(95)
 }
 
+test "nor is such a fall if the extension has a micrometer of noise" {
+  points = elastic(1200.0) + sampled(0.006, 0.0061, 200, strain => (0.0061 - strain) * 12e6)
+  expect yield_of(with_noise(points, each(0..5), in_stress: 0.0, in_strain: 2e-5)) is :never_met(_)
+}
+
+test "nor is a fall in which the logger repeats each load" {
+  fall = [950.0, 950.0, 700.0, 700.0, 400.0, 400.0, 0.0]
+  points = elastic(1200.0) + List.filled_by(fall.size, i => (0.006 + 1e-6 * F64(i + 1), fall[i]))
+  expect yield_of(points) is :never_met(_)
+}
+
 test "a curve may meet the line after its peak, as mild steel's can" {
   points = elastic(400.0) + sampled(0.002, 0.02, 200, _ => 340.0) + [(0.021, 0.0)]
   expect yield_of(points) is :met(stress, _) and stress == 340.0
