@@ -48,6 +48,22 @@ test "nor is a fall in which the logger repeats each load" {
   expect yield_of(points) is :never_met(_)
 }
 
+// It may neck by up to half of the offset. Then the load falls in any steps, while the extension
+// wanders by up to a tenth of the offset.
+test "no fall in load gives a yield figure to a sample that hasn't stretched that far" (
+  necking: u8,
+  fall: List<(u8, i8)>,
+) {
+  broken_at = 0.006 + 0.001 * F64(necking) / 255.0
+  var points = elastic(1200.0) + [(broken_at, 1199.0)], stress = 1199.0
+  for (drop, wander) in fall {
+    stress = max(stress - F64(drop), 0.0)
+    points.push((broken_at + 0.0002 * F64(wander) / 128.0, stress))
+  }
+
+  expect yield_of(points) is :never_met(_)
+}
+
 test "a curve may meet the line after its peak, as mild steel's can" {
   points = elastic(400.0) + sampled(0.002, 0.02, 200, _ => 340.0) + [(0.021, 0.0)]
   expect yield_of(points) is :met(stress, _) and stress == 340.0
