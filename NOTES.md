@@ -14,7 +14,12 @@
     little as 0.005 mm has cost 11%. README.md has the figures.
   - Slack can also hide the flaw in a log whose results would have been withheld.
 - **Does the fall in load at the break count as meeting the offset line?** Here it doesn't, or every
-  brittle sample would get a yield figure.
+  brittle sample would get a yield figure. One log can't always show which is which:
+  - A sample that's unloaded to under half after its peak is taken to have broken there, even if
+    it's loaded again. So is one that drops sharply, and then stretches too little to make up for
+    that before the log ends. Either may get no yield figure.
+  - If the extension jumps at the break a reading before the load falls, that looks like flow, and a
+    brittle sample gets its peak as its yield.
 - **Could a metal yield at only a small share of its peak load?** Readings under 5% are put down to
   the grips, and it takes a little more than that to see a steep start. So straight hardening can
   pass for the modulus of a metal that yields under about 7% of its peak, or under about 12% with
@@ -40,9 +45,9 @@
 - An offset so small that a reading in the stretch is already on or past its line gets no yield.
 - A crossing that looks like a slip of the grips costs only the yield figure, and the exit code is 0.
   A metal that really climbs at its modulus again after yield, as a superelastic one may, gets none.
-- The break starts after the last step that stretches the sample, and falls by no more than 5% of
-  the peak and no faster than the modulus. No step counts once the stress has fallen under half of
-  the peak.
+- The break starts after the last step that stretches the sample, falls by no more than 5% of the
+  peak, and ends where the stress has fallen no faster than the modulus from any reading since the
+  peak. No step counts once the stress has fallen under half of the peak.
 - The peak isn't smoothed, and the first of several equal peaks is the one that's named. No stray
   reading is thrown out, so a large one before the knee can get the results withheld.
 - Loads are kept to a millionth of a newton, and may be up to 1e9 N. Extensions are kept to 1e-9 mm,

@@ -179,8 +179,14 @@ test "however it's unloaded and reloaded after yield, the figures are from the f
   (share, count) = (F64(depth) / 320.0, 5 + Int(extra_points) % 40)
   reloaded = with_reload(points, at, F64(specimen.modulus) * 1000.0, share, count)
   results = results_of(logged(reloaded))
-  if results?.stretch == steady.stretch {
-    expect answers(reloaded) == answers(points)
+  if results is some(same) and same.stretch == steady.stretch {
+    // After the peak, a fall to under half of it is the break, and what follows doesn't count.
+    peak = steady.curve.peak_stress()
+    is_broken = at >= points.size - steady.curve.points.size + steady.curve.peak
+      and share * points[at].1 < peak / 2.0
+    counted = metals.curve_of(if is_broken { points[..at + 1] } else { points[..] })
+    expect same.offset_yield == offset_yield.find(counted, steady.stretch, 0.002)
+    expect same.curve.peak_stress() == peak
     return
   }
 

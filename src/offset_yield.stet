@@ -22,14 +22,13 @@ pub type Yield =
   | never_met(last: Size)  // `last` is the last point before the break, or the end of the log.
   | offset_within_noise
 
-// Whether a step stretches the sample while it still bears its load. In a break, the load drops
-// suddenly, or faster than the sample's own stiffness would let it.
-fn is_bearing(from: Point, to: Point, modulus: F64, peak_stress: F64) -> Bool {
-  drop = from.stress - to.stress
-  to.strain > from.strain
-    and drop <= modulus * (to.strain - from.strain)
-    and drop <= sudden_drop * peak_stress
+// Whether a step stretches the sample, with no sudden drop in its load.
+fn is_bearing(from: Point, to: Point, peak_stress: F64) -> Bool {
+  to.strain > from.strain and from.stress - to.stress <= sudden_drop * peak_stress
 }
+
+// This falls just when the load drops faster than the sample's own stiffness would let it.
+fn progress(point: Point, modulus: F64) -> F64 { point.stress + modulus * point.strain }
 
 // Returns the number of points before the break. The fall to zero load crosses every offset line,
 // but says nothing about yield.
@@ -38,10 +37,22 @@ fn unbroken_size(curve: Curve, modulus: F64) -> Size {
   claim every at in 0..curve.points.size { is_unbroken(curve, modulus, at) == (at < result) }
 
   peak_stress = curve.peak_stress()
-  var size = curve.peak + 1
+  var size = curve.peak + 1, furthest = -F64.infinity()
   for at in curve.peak + 1..curve.points.size {
-    if curve.points[at].stress < broken_share * peak_stress { break }
-    if is_bearing(curve.points[at - 1], curve.points[at], modulus, peak_stress) { size = at + 1 }
+    // `furthest` is the most progress so far, and `size` ends at the last step that's shown whole.
+    invariant every i in curve.peak..at - 1 { not (progress(curve.points[i], modulus) > furthest) }
+    invariant furthest == -F64.infinity()
+      or any i in curve.peak..at - 1 { progress(curve.points[i], modulus) == furthest }
+    invariant size == curve.peak + 1 or shows_it_whole(curve, modulus, size - 1)
+    invariant every i in size..at { not shows_it_whole(curve, modulus, i) }
+
+    (from, to) = (curve.points[at - 1], curve.points[at])
+    if to.stress < broken_share * peak_stress { break }
+
+    // Noise can make any one step of a break look gentle, but it can't make up for those before.
+    if progress(from, modulus) > furthest { furthest = progress(from, modulus) }
+    if progress(to, modulus) < furthest { continue }
+    if is_bearing(from, to, peak_stress) { size = at + 1 }
   }
 
   size
@@ -82,13 +93,18 @@ pub spec fn is_short_of(straight: Line, offset: F64, point: Point) -> Bool {
   height_above(straight, offset, point) > 0.0
 }
 
+// Whether the stress falls faster than the modulus, from one point to a later one.
+spec fn falls_too_fast(from: Point, to: Point, modulus: F64) -> Bool {
+  to.stress + modulus * to.strain < from.stress + modulus * from.strain
+}
+
 // Whether the step to this point, which is after the peak, shows that the sample is still whole.
 pub spec fn shows_it_whole(curve: Curve, modulus: F64, at: Int) -> Bool {
   if not (curve.peak < at < curve.points.size) { return false }
   (from, to, peak) = (curve.points[at - 1], curve.points[at], curve.points[curve.peak])
   to.strain > from.strain
-    and from.stress - to.stress <= modulus * (to.strain - from.strain)
     and from.stress - to.stress <= 0.05 * peak.stress
+    and (every i in curve.peak..at { not falls_too_fast(curve.points[i], to, modulus) })
     and every i in curve.peak + 1..at + 1 { not (curve.points[i].stress < 0.5 * peak.stress) }
 }
 
