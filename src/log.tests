@@ -25,6 +25,13 @@ test "a header chooses the columns and their units" {
   ) == reading_on(2)
 }
 
+// That's how NumPy's savetxt writes one.
+test "a header may be behind a #" {
+  expect parse("# Load (kN),Extension (mm)\n0.0015,0.25") == reading_on(2)
+  expect problem_with("# Load (lbf),Extension (mm)\n1.5,0.25")
+    == `line 1: the unit of "Load (lbf)" isn't supported`
+}
+
 test "comments and blank lines count as lines" {
   expect parse("# Ann's 5\" bar; cold\n\nload,extension\r\n\r\n1.5,0.25\n\n") == reading_on(5)
 }
