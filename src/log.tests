@@ -32,6 +32,19 @@ test "a header may be behind a #" {
     == `line 1: the unit of "Load (lbf)" isn't supported`
 }
 
+test "any header means the same behind a #, wherever it is among the other comments" {
+  separator = each(",", ";", "\t", ", ")
+  load = each("load", "Force [kN]", "LOAD_KN", "Load (kgf)")
+  extension = each("extension", "Elongation (um)", "Displacement (in)")
+  columns: List<Text> = each([load, extension], [extension, load], ["time", load, extension])
+  header = columns.join(separator)
+  rest = "\n\n# cold\n{columns.map(_ => "2").join(separator)}"
+  (plain, commented) =
+    ("# bar 7\n{header}{rest}", "# bar 7\n{each("#", "# ", "## ")}{header}{rest}")
+  expect problem_with(commented) == problem_with(plain)
+  expect (parse(commented) catch _ { [] }) == (parse(plain) catch _ { [] })
+}
+
 test "comments and blank lines count as lines" {
   expect parse("# Ann's 5\" bar; cold\n\nload,extension\r\n\r\n1.5,0.25\n\n") == reading_on(5)
 }
