@@ -33,6 +33,9 @@ table steps_per_unit(quantity: Quantity, unit: Str) -> F64? {
 type Column { quantity: Quantity, position: Size, steps_per_unit: F64 }
 type Layout { cell_count: Size, load: Column, extension: Column }
 
+// A line's number, and its cells.
+type Header { line: Int, cells: List<Text> }
+
 const around_unit = ascii_set(" _()[]/")
 
 fn invalid_line(line: Int, message: Str) -> InvalidLog {
@@ -48,30 +51,26 @@ fn unit_in(heading: Str, name: Str) -> Text? {
   rest.trim_chars(around_unit)
 }
 
-fn find_column(header: [Text], quantity: Quantity, line: Int) -> Column {
+fn Header.find_column(self, quantity: Quantity) -> Column {
   for name in quantity.headings.words() {
     var found: Column? = none
-    for position, heading in header {
+    for position, heading in @cells {
       unit = unit_in(heading, name) else continue
-      if found is not none { fail invalid_line(line, "two columns are called {name}") }
+      if found is not none { fail invalid_line(@line, "two columns are called {name}") }
       known_unit = if unit.is_empty() { quantity.usual_unit.lower_ascii() } else { unit }
       steps = steps_per_unit(quantity, known_unit)
-        else fail invalid_line(line, "the unit of \"{heading.trim()}\" isn't supported")
+        else fail invalid_line(@line, "the unit of \"{heading.trim()}\" isn't supported")
       found = Column { quantity, position, steps_per_unit: steps }
     }
 
     if found is some(column) { return column }
   }
 
-  fail invalid_line(line, "expected two numbers, or a header with a column called {quantity.name}")
+  fail invalid_line(@line, "expected two numbers, or a header with a column called {quantity.name}")
 }
 
-fn layout_of(header: [Text], line: Int) -> Layout {
-  Layout {
-    cell_count: header.size,
-    load: find_column(header, :load, line),
-    extension: find_column(header, :extension, line),
-  }
+fn Header.layout(self) -> Layout {
+  Layout { cell_count: @cells.size, load: @find_column(:load), extension: @find_column(:extension) }
 }
 
 fn Column.read(self, row: [Text], line: Int) -> Steps {
@@ -110,27 +109,58 @@ fn cells_of(text: Str, separator: csv.Separator, line: Int) -> List<Text> {
   rows.pop() else []
 }
 
-// Returns the log's readings in order. It fails unless there's at least one.
-pub fn parse(text: Str) -> List<Reading> {
-  var readings = List<Reading>(), layout: Layout? = none, separator: csv.Separator = ','
-  var line = 0
-  for raw_line in text.trim_prefix("\u{feff}").split('\n') {
+// Returns the header that a comment holds, if it has a cell that's named for each quantity.
+fn header_in(comment: Str, line: Int) -> Header? {
+  content = comment.trim().trim_chars("#")
+  cells = cells_of(content, csv.guess_separator(content), line) catch _ { return none }
+  names_both = Quantity.all.all(quantity => {
+    quantity.headings.words().any(name => cells.any(cell => unit_in(cell, name) is not none))
+  })
+
+  if names_both { Header { line, cells } } else { none }
+}
+
+// Returns the log's header, and the separator of its cells. If the first row is all numbers, the
+// header is the last comment above it that holds one, or else the usual one, on line 0.
+fn find_header(text: Str) -> (Header, csv.Separator) {
+  var commented: Header? = none, line = 0
+  for raw_line in text.split('\n') {
     line += 1
-    if is_blank_or_comment(raw_line) { continue }
-    content = raw_line.trim_suffix("\r")
-    if layout is none { separator = csv.guess_separator(content) }
-    row = cells_of(content, separator, line)
-    if layout is none and row.size == 2 and row.all(cell => cell.trim().to_float() is not none) {
-      layout = layout_of(["load", "extension"], line)
+    if is_blank_or_comment(raw_line) {
+      commented = header_in(raw_line, line) else commented
+      continue
     }
 
-    if layout is some(known) {
-      readings.push(known.read(row, line))
-    } else {
-      layout = layout_of(row, line)
+    content = raw_line.trim_suffix("\r")
+    separator = csv.guess_separator(content)
+    cells = cells_of(content, separator, line)
+    if cells.all(cell => cell.trim().to_float() is not none) {
+      if commented is some(header) { return (header, separator) }
+      if cells.size == 2 {
+        return (Header { line: 0, cells: ["load", "extension"] }, separator)
+      }
     }
+
+    return (Header { line, cells }, separator)
   }
 
-  if readings.is_empty() { fail InvalidLog { message: "the log has no readings" } }
+  fail no_readings()
+}
+
+fn no_readings() -> InvalidLog { InvalidLog { message: "the log has no readings" } }
+
+// Returns the log's readings in order. It fails unless there's at least one.
+pub fn parse(text: Str) -> List<Reading> {
+  body = text.trim_prefix("\u{feff}")
+  (header, separator) = find_header(body)
+  layout = header.layout()
+  var readings = List<Reading>(), line = 0
+  for raw_line in body.split('\n') {
+    line += 1
+    if line <= header.line or is_blank_or_comment(raw_line) { continue }
+    readings.push(layout.read(cells_of(raw_line.trim_suffix("\r"), separator, line), line))
+  }
+
+  if readings.is_empty() { fail no_readings() }
   readings
 }

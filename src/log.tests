@@ -45,6 +45,12 @@ test "any header means the same behind a #, wherever it is among the other comme
   expect (parse(commented) catch _ { [] }) == (parse(plain) catch _ { [] })
 }
 
+test "a comment isn't the header if there's a real one, or if it doesn't name both columns" {
+  expect parse("# Load (lbf),Extension (in)\nload,extension\n1.5,0.25") == reading_on(3)
+  comment = each("# Load (kN) was zeroed", "# load cell 4, bar 7", "# load, \"extension")
+  expect parse("{comment}\n1.5,0.25") == reading_on(2)
+}
+
 test "comments and blank lines count as lines" {
   expect parse("# Ann's 5\" bar; cold\n\nload,extension\r\n\r\n1.5,0.25\n\n") == reading_on(5)
 }
