@@ -77,6 +77,11 @@ test "a reading isn't skipped as a comment" {
   expect problem_with("1,2\n# note\r3,4\n5,6") == "line 2: a CR isn't followed by an LF"
 }
 
+test "nor is one with an error that isn't among the usual seven" {
+  cell = each("#SPILL!", "#NV", "#WERT!", "########")
+  expect problem_with("1,2\n{cell},3\n4,5").starts_with("line 2: ")
+}
+
 test "but a comment may look like a reading, or mention an error" {
   comment = each("#9,9", "# 9,9\r", "#N/A means no reading, here", "  #", "####")
   expect parse("{comment}\n1.5,0.25") == reading_on(2)
