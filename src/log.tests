@@ -82,6 +82,24 @@ test "nor is one with an error that isn't among the usual seven" {
   expect problem_with("1,2\n{cell},3\n4,5").starts_with("line 2: ")
 }
 
+// Spreadsheets write their errors in capitals, in the user's language.
+const error_letters = "ABCDEFGHIJKLMNOPQRSTUVWXYZ#\u{a1}\u{c1}\u{41d}\u{414}"
+
+test "no row that starts with an error is skipped, in any language or place" (
+  letters: List<u8>,
+  first_letter: u8,
+  place: u8,
+) {
+  alphabet = error_letters.char_list()
+  name = ([first_letter] + letters).map(at => "{alphabet[Int(at) % alphabet.size]}").join("")
+  separator = each(",", ";", "\t")
+  header = each("# no header", "load{separator}extension", "# load{separator}extension")
+  var lines: List<Text> = [header, "1{separator}2", "3{separator}4"]
+  at = 1 + Int(place) % lines.size
+  lines.insert(at, "#{name}{each("", "!", "?", "/0!")}{separator}5")
+  expect problem_with(lines.join("\n")).starts_with("line {at + 1}: ")
+}
+
 test "but a comment may look like a reading, or mention an error" {
   comment = each("#9,9", "# 9,9\r", "#N/A means no reading, here", "  #", "####")
   expect parse("{comment}\n1.5,0.25") == reading_on(2)
