@@ -55,6 +55,8 @@
   and below 100%.
 - A line that starts with `#` isn't a comment if its first cell is a spreadsheet's error, such as
   `#N/A`, or if it has a CR in the middle. Either could hide a reading, so it's read as a row.
+- Any other line that starts like `#SPILL!,` stops the run, unless it's above the header. That's a
+  `#`, one word in capitals and a separator. A space after the `#` makes it a comment.
 - If the first row is all numbers, the last comment above it that has a cell named for each quantity
   is the header. Units that a comment gives in any other way aren't seen.
 - If a header has several names for a quantity, the first in README.md's order is used. Two columns

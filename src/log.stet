@@ -103,6 +103,17 @@ fn is_blank_or_comment(line: Str) -> Bool {
   not content.has('\r') and not cell_errors.words().has(first_cell)
 }
 
+// Spreadsheets have too many errors to list, in too many languages. So among the readings, a
+// comment isn't trusted if it has several cells, and the first is a # joined to one word in
+// capitals.
+fn may_be_a_row(comment: Str) -> Bool {
+  content = comment.trim()
+  end = content.find_in(separators) else return false
+  word = content[..end].trim().trim_prefix("#")
+  word.get(0) is some('A'..='Z' | '#' | 0x80..=0xff)
+    and not word.bytes.any(byte => byte is 'a'..='z' | ' ')
+}
+
 // A row is always one line, so that the report can name readings by their line numbers.
 fn cells_of(text: Str, separator: csv.Separator, line: Int) -> List<Text> {
   var rows = csv.rows(text, separator) catch e { fail invalid_line(line, "{e.kind.message()}") }
@@ -157,8 +168,12 @@ pub fn parse(text: Str) -> List<Reading> {
   var readings = List<Reading>(), line = 0
   for raw_line in body.split('\n') {
     line += 1
-    if line <= header.line or is_blank_or_comment(raw_line) { continue }
-    readings.push(layout.read(cells_of(raw_line.trim_suffix("\r"), separator, line), line))
+    if line <= header.line { continue }
+    if not is_blank_or_comment(raw_line) {
+      readings.push(layout.read(cells_of(raw_line.trim_suffix("\r"), separator, line), line))
+    } else if may_be_a_row(raw_line) {
+      fail invalid_line(line, "this may be a row with an error. If not, put a space after the #")
+    }
   }
 
   if readings.is_empty() { fail no_readings() }

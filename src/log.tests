@@ -105,6 +105,13 @@ test "but a comment may look like a reading, or mention an error" {
   expect parse("{comment}\n1.5,0.25") == reading_on(2)
 }
 
+test "a comment in capitals is safe above the header, or with a space after its #" {
+  expect parse(each("#AREA,78.5\nload,extension\n1.5,0.25", "# AREA,78.5\n#Area,78.5\n1.5,0.25"))
+    == reading_on(3)
+  expect problem_with("#AREA,78.5\n1.5,0.25")
+    == "line 1: this may be a row with an error. If not, put a space after the #"
+}
+
 test "a header that leaves any doubt is refused" {
   expect problem_with("Load (lbf),extension") == `line 1: the unit of "Load (lbf)" isn't supported`
   expect problem_with("load,load,extension") == "line 1: two columns are called load"
