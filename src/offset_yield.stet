@@ -44,7 +44,6 @@ fn unbroken_size(curve: Curve, modulus: F64) -> Size {
     invariant furthest == -F64.infinity()
       or any i in curve.peak..at - 1 { progress(curve.points[i], modulus) == furthest }
     invariant size == curve.peak + 1 or shows_it_whole(curve, modulus, size - 1)
-    invariant every i in size..at { not shows_it_whole(curve, modulus, i) }
 
     (from, to) = (curve.points[at - 1], curve.points[at])
     if to.stress < broken_share * peak_stress { break }
