@@ -13,6 +13,9 @@
     bend, it lowers the modulus, with no limit and no warning, even on a log with no noise. As
     little as 0.005 mm has cost 11%. README.md has the figures.
   - Slack can also hide the flaw in a log whose results would have been withheld.
+- **Should a slip of the grips above the stretch be corrected?** Here it isn't. If it's seen,
+  there's no yield figure, even for a slip so small that it would hardly have moved it. If it's too
+  near the knee to be seen, its stress is given as the yield.
 - **Does the fall in load at the break count as meeting the offset line?** Here it doesn't, or every
   brittle sample would get a yield figure. One log can't always show which is which:
   - A sample that's unloaded to under half after its peak is taken to have broken there, even if
@@ -24,6 +27,11 @@
   the grips, and it takes a little more than that to see a steep start. So straight hardening can
   pass for the modulus of a metal that yields under about 7% of its peak, or under about 12% with
   noise of 0.5% of the peak.
+- **Should a log be checked for readings after the break?** Here all of it is one test. So a spike
+  at the break can be the ultimate strength, and two tests in one file get the first's modulus and
+  yield with the stronger one's peak.
+- **How far apart may the readings at the yield be?** There's no limit, and the figure is on the
+  straight line between them. One step from 280 MPa to 2% strain gave 286 MPa, for a true 304.
 
 ## Rules that must always hold
 1. Extra slack in the grips never changes the modulus, the yield or the ultimate strength. (This
@@ -32,7 +40,8 @@
    very early yield can defeat this. See the open questions.)
 3. The ultimate strength is the highest load in my log, over the area.
 4. A yield figure is a place where my curve meets the offset line. If the sample breaks or the log
-   ends before that, I get none.
+   ends before that, I get none. (A jump in the extension at the break can defeat this. See the open
+   questions.)
 5. The readings that the report names are the ones that the figures came from.
 6. A line of my log that can't be read stops the run. It's never skipped or guessed at.
 
@@ -43,8 +52,8 @@
   just like an early yield. So it gets the results withheld.
 - If a sample is unloaded and reloaded after it yields, its figures come from the first loading.
 - An offset so small that a reading in the stretch is already on or past its line gets no yield.
-- A crossing that looks like a slip of the grips costs only the yield figure, and the exit code is 0.
-  A metal that really climbs at its modulus again after yield, as a superelastic one may, gets none.
+- A crossing that looks like a slip of the grips costs only the yield, and the exit code is 0. A
+  metal that really climbs at its modulus again after yield, as a superelastic one may, gets none.
 - The break starts after the last step that stretches the sample, falls by no more than 5% of the
   peak, and ends where the stress has fallen no faster than the modulus from any reading since the
   peak. No step counts once the stress has fallen under half of the peak.

@@ -71,8 +71,9 @@ stretch, that happened to about 1 noisy log in 100, and moved the modulus by up 
 with no noise, but it does happen. Such slack can also hide a flaw, so that a log gets figures that
 would have been withheld, and those can be far out.
 
-**In the stretch or above it,** slack gets the results withheld only if it shows as a bend.
-Otherwise it lowers the modulus and shifts the yield, with no warning, even on a log with no noise.
+**In the stretch or above it,** slack that shows as a bend gets the results withheld, and slack
+that shows as a slip leaves no yield figure. Otherwise it lowers the modulus and shifts the yield,
+with no warning, even on a log with no noise.
 
 - Slack bends a curve one way and gradual yield bends it the other, so the two can cancel. Take
   strain = stress/200000 + 0.002 × (stress/250)^7, in steps of 0.5 MPa up to 400, with an area of 20
@@ -135,7 +136,7 @@ area, length and offset that it parsed, and hands the report that same analysis 
 - That the figures come from the first loading, if the sample is unloaded and reloaded after yield.
 - That the conditions are good ones: real straight stretches are found, even in noisy logs, and
   bent, noisy and sparse curves and straight hardening are refused.
-- That the rule for the break tells a real break from yield.
+- That the rules for the break and for a slip tell those from yield.
 - Reading the options and the log, stopping at a line that can't be read, the report's wording, the
   exit codes, and not crashing on odd input.
 
