@@ -18,6 +18,9 @@ const bar = """
   800,0.2
   804,0.25
   820,0.45
+  840,0.7
+  860,0.95
+  880,1.2
   1000,2.7
   900,4
   0,4.1
@@ -32,7 +35,7 @@ const bar_report = """
   Standard error     0.00% of the modulus
   Zero strain        at an extension of 0.10000 mm
   Yield              between lines 11 and 12
-  Peak               line 13
+  Peak               line 16
 
   """
 
@@ -85,7 +88,7 @@ test "the user chooses the offset" with scenarios {
     expect beyond.exit_code == 0
     expect beyond.stdout.contains("none: the curve never meets the 20% offset line\n")
     expect beyond.stdout.contains("Ultimate strength  500.0 MPa\n")
-    expect beyond.stdout.contains("looked for on lines 10 to 13\n")
+    expect beyond.stdout.contains("looked for on lines 10 to 16\n")
   })
 }
 
@@ -178,9 +181,12 @@ const bar_curve = """
   10,0.00200000,400.0000,modulus
   11,0.00300000,402.0000,yield
   12,0.00700000,410.0000,yield
-  13,0.05200000,500.0000,peak
-  14,0.07800000,450.0000,
-  15,0.08000000,0.0000,
+  13,0.01200000,420.0000,
+  14,0.01700000,430.0000,
+  15,0.02200000,440.0000,
+  16,0.05200000,500.0000,peak
+  17,0.07800000,450.0000,
+  18,0.08000000,0.0000,
 
   """
 
@@ -204,10 +210,10 @@ test "lines are numbered as in the file, whatever is between the readings" with 
       == bar_report
         .replace("lines 6 to 10", "lines 16 to 28")
         .replace("lines 11 and 12", "lines 31 and 34")
-        .replace("line 13", "line 37")
+        .replace("line 16", "line 46")
 
     beyond = run_command("{command} --offset 0.2", input: annotated)
-    expect beyond.stdout.contains("looked for on lines 28 to 37\n")
+    expect beyond.stdout.contains("looked for on lines 28 to 46\n")
     late = run_command(command, input: "# a\n0,0\n\n30,1\n100,2")
     expect late.stdout.contains("of its peak on line 4,")
     bent = run_command(command, input: "0,0\n\n10,1\n19,2\n#\n27,3\n34,4\n40,5")
