@@ -260,3 +260,45 @@ test "every figure can be worked out again from the lines that are named" (
     checked.expect_curve(run_command("{command} --curve", input: input).stdout)
   })
 }
+
+// With an area of 20 and a length of 50, these 11 lines are straight up to 400 MPa.
+const straight_start = "0,0\n800,0.0101\n1600,0.0199\n2400,0.0301\n3200,0.04\n4000,0.0499\n"
+  + "4800,0.0601\n5600,0.07\n6400,0.0799\n7200,0.0901\n8000,0.1\n"
+
+// `rest` is the readings that follow that start, with spaces between them.
+fn run_with_rest(rest: Str, options: Str = "") -> CommandResult {
+  run_command("- --area 20 --length 50 {options}", input: straight_start + rest.replace(" ", "\n"))
+}
+
+fn expect_report(rest: Str, offset_yield: Str, ultimate: Str, yield_row: Str, peak_line: Int) {
+  report = """
+    Modulus            200.2 GPa
+    Offset yield       {offset_yield}
+    Ultimate strength  {ultimate} MPa
+
+    Straight stretch   lines 5 to 9: 5 readings, from 160.0 to 320.0 MPa
+    Standard error     0.30% of the modulus
+    Zero strain        at an extension of 0.00004 mm
+    Yield              {yield_row}
+    Peak               line {peak_line}
+
+    """
+  expect run_with_rest(rest) == CommandResult { stdout: report }
+
+  plotted = run_with_rest(rest, "--curve")
+  expect plotted.exit_code == 0
+  expect plotted.stdout.count("yield") == if offset_yield.starts_with("none") { 0 } else { 2 }
+}
+
+const doesnt_stay = "none: the curve doesn't stay past the 0.2% offset line for three readings"
+
+test "a jump in the extension at a brittle break isn't yield" with scenarios {
+  with_tool(() => {
+    expect_report("7950,0.3 0,0.35", doesnt_stay, "400.0", "looked for on lines 9 to 12", 11)
+  })
+}
+
+test "nor are two readings past the line at the end of the log" with scenarios {
+  rest = "8100,0.15 8200,0.25 8300,0.35"
+  with_tool(() => expect_report(rest, doesnt_stay, "415.0", "looked for on lines 9 to 14", 14))
+}
