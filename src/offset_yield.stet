@@ -164,11 +164,15 @@ pub spec fn is_yield_of(curve: Curve, stretch: Stretch, offset: F64, answer: Yie
 pub fn find(curve: Curve, stretch: Stretch, offset: F64) -> Yield {
   claim is_yield_of(curve, stretch, offset, result)
 
-  // There's a figure only where the curve steps across the offset line, after the stretch.
+  // There's a figure only where the curve steps across the offset line, after the stretch, and
+  // stays past it for three readings before the break.
   claim if result is :met(_, after) {
-    stretch.last < after < curve.points.size
+    stretch.last < after < curve.points.size - 2
       and is_short_of(stretch.fit.line, offset, curve.points[after - 1])
-      and not is_short_of(stretch.fit.line, offset, curve.points[after])
+      and every at in after..after + 3 {
+        is_unbroken(curve, stretch.fit.line.slope, at)
+          and not is_short_of(stretch.fit.line, offset, curve.points[at])
+      }
   }
 
   // A curve that's past the line for three points before its peak isn't said never to meet it.

@@ -64,6 +64,28 @@ test "no fall in load gives a yield figure to a sample that hasn't stretched tha
   expect yield_of(points) is :never_met(_)
 }
 
+type OneOrTwoJumps = List<(u8, i8)> where 1 <= it.size <= 2
+
+// The extension jumps by up to 1% a reading, at about the same load. Then the load falls to under
+// half, and anything but a new peak may follow.
+test "no two readings at a brittle break give a yield figure" (
+  jumps: OneOrTwoJumps,
+  after_break: List<(u8, u8)>,
+) {
+  var points = elastic(800.0), strain = 0.004
+  for (jump, change) in jumps {
+    strain += F64(jump) / 25_000.0
+    points.push((strain, 800.0 + F64(change) / 4.0))
+  }
+
+  for at, (jump, stress) in after_break {
+    strain += F64(jump) / 25_000.0
+    points.push((strain, F64(stress) * if at == 0 { 1.5 } else { 3.0 }))
+  }
+
+  expect yield_of(points) is not :met(_, _)
+}
+
 test "a curve may meet the line after its peak, as mild steel's can" {
   points = elastic(400.0) + sampled(0.002, 0.02, 200, _ => 340.0) + [(0.021, 0.0)]
   expect yield_of(points) is :met(stress, _) and stress == 340.0
