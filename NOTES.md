@@ -21,8 +21,6 @@
   - A sample that's unloaded to under half after its peak is taken to have broken there, even if
     it's loaded again. So is one that drops sharply, and then stretches too little to make up for
     that before the log ends. Either may get no yield figure.
-  - If the extension jumps at the break a reading before the load falls, that looks like flow, and a
-    brittle sample gets its peak as its yield.
 - **Could a metal yield at only a small share of its peak load?** Readings under 5% are put down to
   the grips, and it takes a little more than that to see a steep start. So straight hardening can
   pass for the modulus of a metal that yields under about 7% of its peak, or under about 12% with
@@ -39,9 +37,8 @@
 2. I get no figures from a curve that has no credibly straight early stretch, and I'm told why. (A
    very early yield can defeat this. See the open questions.)
 3. The ultimate strength is the highest load in my log, over the area.
-4. A yield figure is a place where my curve meets the offset line. If the sample breaks or the log
-   ends before that, I get none. (A jump in the extension at the break can defeat this. See the open
-   questions.)
+4. I get a yield figure only where my curve crosses the offset line and stays past it for three
+   readings before the break.
 5. The readings that the report names are the ones that the figures came from.
 6. A line of my log that can't be read stops the run. It's never skipped or guessed at.
 
@@ -51,6 +48,8 @@
 - An extension that sticks until about 6% of the peak load or more, and lags from then on, looks
   just like an early yield. So it gets the results withheld.
 - If a sample is unloaded and reloaded after it yields, its figures come from the first loading.
+- With no such crossing, the report says that the curve "doesn't stay past" the offset line if any
+  reading between the stretch and the break is on or past it, and otherwise that it "never meets" it.
 - An offset so small that a reading in the stretch is already on or past its line gets no yield.
 - A crossing that looks like a slip of the grips costs only the yield, and the exit code is 0. A
   metal that really climbs at its modulus again after yield, as a superelastic one may, gets none.

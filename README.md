@@ -49,7 +49,9 @@ Of the credible stretches that end within 20% of the highest, the steepest is us
 from about 40% to 80% of the way up the straight part, clear of both slack and yield.
 
 The yield is interpolated at the first place where the curve crosses the offset line and stays past
-it for three readings, or to its end. The fall in load at the break doesn't count.
+it for three readings in a row, all before the break. With fewer there's no figure, even if the log
+ends there. The fall in load at the break doesn't count. But if the extension jumps three readings
+or more before the load falls, that looks like flow, and a brittle sample can still get a yield.
 
 There's no yield figure if the crossing looks like a slip of the grips. That's so if the curve falls
 far behind its line and then climbs parallel to it by about a sixth, or if half of the load is lost
@@ -119,7 +121,7 @@ area, length and offset that it parsed, and hands the report that same analysis 
 
 **The yield**
 - There's a figure just when the curve crosses the offset line after the stretch and before the
-  break, and stays past it for three readings or until it breaks or ends. There are two
+  break, and stays past it for three readings, all before the break. There are two
   exceptions. One is an offset whose line a reading in the stretch already reaches, and only that is
   called noise. The other is a crossing that looks like a slip, and spotting those is only tested.
   The break is as NOTES.md defines it.

@@ -98,17 +98,21 @@ pub fn Audit.expect_figures(self) {
 
 fn Audit.expect_yield(self, line: Regression) {
   intercept = line.intercept - line.slope * @offset
-  if @report.contains("never meets") {
+  if @report.contains("looked for") {
     named = @printed("Yield")
     expect named[0] == @printed("Straight stretch")[1]
     is_short =
       @rows_between(named[0], named[1]).map(row => row.stress > intercept + line.slope * row.strain)
-    for at in 0..is_short.size { expect is_short[at..].first_items(3).has(true) }
+    for at in 0..is_short.size - 2 { expect is_short[at..at + 3].has(true) }
+    expect @report.contains(if is_short.has(false) { "doesn't stay past" } else { "never meets" })
     return
   }
 
-  // Where the line through the two readings meets the offset line.
   [before, after] = @yield_rows() else panic("the yield isn't between two neighbors")
+  confirming = @rows().filter(row => row.line >= after.line).first_items(3)
+  expect confirming.count(row => row.stress <= intercept + line.slope * row.strain + 1e-6) == 3
+
+  // Where the line through the two readings meets the offset line.
   step_slope = (after.stress - before.stress) / (after.strain - before.strain)
   strain = (before.stress - step_slope * before.strain - intercept) / (line.slope - step_slope)
   expect before.strain - 1e-12 <= strain <= after.strain + 1e-12

@@ -6,8 +6,8 @@ import ./fit { Line }
 import ./slip
 import ./stretch { Stretch }
 
-// The curve has to stay past the line for this many points, or to its end, so that one stray
-// reading can't pass for yield.
+// The curve has to stay past the line for this many points, so that neither a stray reading nor a
+// jump at the break can pass for yield.
 const confirming_points = 3
 
 // A sample has broken once the stress is under this share of its peak.
@@ -20,6 +20,7 @@ pub type Yield =
   | met(stress: F64, after: Size)  // The line is between the points `after - 1` and `after`.
   | slipped(after: Size)  // The curve crosses there too, but perhaps only by a slip of the grips.
   | never_met(last: Size)  // `last` is the last point before the break, or the end of the log.
+  | unconfirmed(last: Size)  // Some points up to there reach the line, but too few in a row.
   | offset_within_noise
 
 // Whether a step stretches the sample, with no sudden drop in its load.
@@ -61,10 +62,8 @@ fn has_reached(line: Line, point: Point) -> Bool { not (line.height_of(point) > 
 
 // Returns the first point after `start` from which the points stay on or past the line.
 fn first_crossing(points: [Point], line: Line, start: Size) -> Size? {
-  for at in start + 1..points.size {
-    if points[at..].first_items(confirming_points).all(point => has_reached(line, point)) {
-      return at
-    }
+  for at in start + 1..points.size - confirming_points + 1 {
+    if points[at..at + confirming_points].all(point => has_reached(line, point)) { return at }
   }
 
   none
@@ -112,16 +111,21 @@ pub spec fn is_unbroken(curve: Curve, modulus: F64, at: Int) -> Bool {
   at <= curve.peak or any later in at..curve.points.size { shows_it_whole(curve, modulus, later) }
 }
 
-// Whether the curve is on or past the offset line at this point, and stays so for two more or until
-// it breaks or ends.
-pub spec fn stays_past(curve: Curve, straight: Line, offset: F64, at: Int) -> Bool {
+// Whether this point comes before the break, and is on or past the offset line.
+pub spec fn is_past(curve: Curve, straight: Line, offset: F64, at: Int) -> Bool {
   0 <= at < curve.points.size
     and is_unbroken(curve, straight.slope, at)
-    and every i in at..min(at + 3, curve.points.size) {
-      if is_unbroken(curve, straight.slope, i) {
-        not is_short_of(straight, offset, curve.points[i])
-      }
-    }
+    and not is_short_of(straight, offset, curve.points[at])
+}
+
+// Whether that's so of this point and the next two.
+pub spec fn stays_past(curve: Curve, straight: Line, offset: F64, at: Int) -> Bool {
+  every i in at..at + 3 { is_past(curve, straight, offset, i) }
+}
+
+spec fn is_last_unbroken(curve: Curve, modulus: F64, last: Int) -> Bool {
+  last < curve.points.size
+    and every at in 0..curve.points.size { is_unbroken(curve, modulus, at) == (at <= last) }
 }
 
 // The stress at which the straight step from one point to the next meets the offset line.
@@ -148,8 +152,11 @@ pub spec fn is_yield_of(curve: Curve, stretch: Stretch, offset: F64, answer: Yie
   match answer {
     :offset_within_noise => not is_clear
     :never_met(last) => is_clear
-      and last < points.size
-      and (every at in 0..points.size { is_unbroken(curve, line.slope, at) == (at <= last) })
+      and is_last_unbroken(curve, line.slope, last)
+      and every at in stretch.last + 1..points.size { not is_past(curve, line, offset, at) }
+    :unconfirmed(last) => is_clear
+      and is_last_unbroken(curve, line.slope, last)
+      and (any at in stretch.last + 1..points.size { is_past(curve, line, offset, at) })
       and every at in stretch.last + 1..points.size { not stays_past(curve, line, offset, at) }
     :slipped(after) => is_clear
       and is_first_crossing(curve, stretch, offset, after)
@@ -175,8 +182,8 @@ pub fn find(curve: Curve, stretch: Stretch, offset: F64) -> Yield {
       }
   }
 
-  // A curve that's past the line for three points before its peak isn't said never to meet it.
-  claim if result is :never_met(_) {
+  // A curve that's past the line for three points before its peak isn't said to fall short.
+  claim if result is :never_met(_) | :unconfirmed(_) {
     every at in stretch.last + 1..curve.peak - 1 {
       is_short_of(stretch.fit.line, offset, curve.points[at])
         or is_short_of(stretch.fit.line, offset, curve.points[at + 1])
@@ -191,7 +198,12 @@ pub fn find(curve: Curve, stretch: Stretch, offset: F64) -> Yield {
   }
 
   unbroken = curve.points[..unbroken_size(curve, straight.slope)]
-  after = first_crossing(unbroken, line, stretch.last) else return :never_met(unbroken.size - 1)
+  after = first_crossing(unbroken, line, stretch.last) else {
+    last = unbroken.size - 1
+    is_reached = unbroken[stretch.last + 1..].any(point => has_reached(line, point))
+    return if is_reached { :unconfirmed(last) } else { :never_met(last) }
+  }
+
   if may_be_slip(curve, stretch, after) { return :slipped(after) }
   :met(stress_at_crossing(line, unbroken[after - 1], unbroken[after]), after)
 }

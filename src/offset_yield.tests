@@ -108,10 +108,18 @@ test "nor are two in a row, but three are" {
   expect yield_of(points) is :met(stress, _) and points[101].1 < stress < points[102].1
 }
 
-test "fewer than three are enough if the test ends there" {
-  past: List<Truth> = each([(0.008, 800.0)], [(0.008, 800.0), (0.009, 800.0)])
-  ending: List<Truth> = each([], [(0.0091, 0.0)])
+test "it takes three even if the test ends there" {
+  past: List<Truth> = [(0.008, 800.0), (0.009, 800.0), (0.01, 800.0)]
+  ending: List<Truth> = each([], [(0.0101, 0.0)], List.filled(3, (0.0101, 0.0)))
+  expect yield_of(elastic(800.0) + past[..1] + ending) == :unconfirmed(96)
+  expect yield_of(elastic(800.0) + past[..2] + ending) == :unconfirmed(97)
   expect yield_of(elastic(800.0) + past + ending) == :met(800.0, 96)
+}
+
+test "a curve that's past the line for just one stray reading isn't said never to meet it" {
+  var points = elastic(800.0)
+  points[98].0 += 0.01
+  expect yield_of(points) == :unconfirmed(95)
 }
 
 test "a curve that crosses the line twice yields at the first crossing" {
@@ -138,12 +146,12 @@ test "a sample that still holds half of its peak load hasn't broken" {
 }
 
 test "a last step is part of the break if it loses more than 5% of the peak" {
-  expect yield_of(elastic(800.0) + [(0.01, 760.0)]) is :met(_, 96)
+  expect yield_of(elastic(800.0) + [(0.01, 760.0)]) == :unconfirmed(96)
   expect yield_of(elastic(800.0) + [(0.01, 759.9)]) == :never_met(95)
 }
 
 test "or if it falls faster than the modulus, or doesn't stretch the sample" {
-  expect yield_of(elastic(800.0) + [(0.0041, 781.0)], offset: 0.0001) is :met(_, 96)
+  expect yield_of(elastic(800.0) + [(0.0041, 781.0)], offset: 0.0001) == :unconfirmed(96)
   expect yield_of(elastic(800.0) + [(0.0041, 779.0)], offset: 0.0001) == :never_met(95)
   expect yield_of(elastic(800.0) + [(0.004, 800.0)]) == :never_met(95)
 }

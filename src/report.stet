@@ -68,6 +68,8 @@ fn Request.figures(self, results: Results) -> Text {
     :met(stress, _) => "{figure(stress)} MPa at {@offset} offset"
     :slipped(_) => "none: the curve meets the {@offset} offset line, but the grips may have slipped"
     :never_met(_) => "none: the curve never meets the {@offset} offset line"
+    :unconfirmed(_) =>
+      "none: the curve doesn't stay past the {@offset} offset line for three readings"
     :offset_within_noise => "none: an offset of {@offset} is within the noise of the readings"
   }
 
@@ -93,7 +95,8 @@ fn Request.evidence(self, results: Results) -> Text {
     )
     :slipped(after) =>
       row("Yield", "not taken from the crossing on {@lines(pulled, after - 1, after)}")
-    :never_met(last) => row("Yield", "looked for on {@lines(pulled, straight.last, last)}")
+    :never_met(last) | :unconfirmed(last) =>
+      row("Yield", "looked for on {@lines(pulled, straight.last, last)}")
     :offset_within_noise => ""
   }
 
