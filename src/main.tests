@@ -302,3 +302,21 @@ test "nor are two readings past the line at the end of the log" with scenarios {
   rest = "8100,0.15 8200,0.25 8300,0.35"
   with_tool(() => expect_report(rest, doesnt_stay, "415.0", "looked for on lines 9 to 14", 14))
 }
+
+const too_far_apart = "none: the readings on either side of the 0.2% offset line are too far apart"
+
+// 0.25 mm is a strain of 0.5%.
+test "a yield is drawn across a gap of 0.5%, and no wider" with scenarios {
+  exact = "8100,0.15 8300,0.4 8350,0.5 8400,0.6"
+  wider = "8100,0.15 8300,0.401 8350,0.5 8400,0.6"
+  with_tool(() => {
+    expect_report(exact, "407.1 MPa at 0.2% offset", "420.0", "between lines 12 and 13", 15)
+    expect_report(
+      wider,
+      too_far_apart,
+      "420.0",
+      "not taken from the crossing on lines 12 to 13",
+      15,
+    )
+  })
+}

@@ -122,6 +122,12 @@ test "a curve that's past the line for just one stray reading isn't said never t
   expect yield_of(points) == :unconfirmed(95)
 }
 
+// The metal yields at 304 MPa.
+test "one step from 280 MPa to 2% strain gives no figure" {
+  points = Metal {}.pulled().filter(((strain, stress)) => stress < 280.0 or strain > 0.02)
+  expect yield_of(points) is not :met(_, _)
+}
+
 test "a curve that crosses the line twice yields at the first crossing" {
   points = elastic(400.0)
     + sampled(0.002, 0.0045, 25, _ => 400.0)
