@@ -128,6 +128,12 @@ spec fn is_last_unbroken(curve: Curve, modulus: F64, last: Int) -> Bool {
     and every at in 0..curve.points.size { is_unbroken(curve, modulus, at) == (at <= last) }
 }
 
+// Whether two strains differ by no more than 0.5% or the offset, give or take their own rounding.
+spec fn is_close(from: Point, to: Point, offset: F64) -> Bool {
+  (to.strain - from.strain).abs()
+    <= max(0.005, offset) + 1e-15 * (from.strain.abs() + to.strain.abs())
+}
+
 // The stress at which the straight step from one point to the next meets the offset line.
 pub spec fn stress_between(straight: Line, offset: F64, from: Point, to: Point) -> F64 {
   (above, below) = (height_above(straight, offset, from), height_above(straight, offset, to))
@@ -180,6 +186,11 @@ pub fn find(curve: Curve, stretch: Stretch, offset: F64) -> Yield {
         is_unbroken(curve, stretch.fit.line.slope, at)
           and not is_short_of(stretch.fit.line, offset, curve.points[at])
       }
+  }
+
+  // A figure is never drawn across more than 0.5% of strain, or the offset if that's larger.
+  claim if result is :met(_, after) {
+    is_close(curve.points[after - 1], curve.points[after], offset)
   }
 
   // A curve that's past the line for three points before its peak isn't said to fall short.

@@ -1,3 +1,5 @@
+import ./curve { Sample }
+import ./log { Reading }
 import ./metals { Metal, Truth, curve_of, gradual, is_within, sampled, with_noise }
 
 fn yield_of(points: [Truth], offset: F64 = 0.002) -> Yield {
@@ -126,6 +128,30 @@ test "a curve that's past the line for just one stray reading isn't said never t
 test "one step from 280 MPa to 2% strain gives no figure" {
   points = Metal {}.pulled().filter(((strain, stress)) => stress < 280.0 or strain > 0.02)
   expect yield_of(points) is not :met(_, _)
+}
+
+type Millimeters = Int where 1 <= it <= 1000
+type TenThousandths = Int where 1 <= it <= 2000
+
+// The log is in whole steps, so the gap is exactly at its limit, or 1e-9 mm to one side. Strains
+// are measured from the peak, so where that is changes how they round.
+test "there's a figure just if the gap is within its limit, for any length and offset" (
+  length: Millimeters,
+  offset: TenThousandths,
+  place: u8,
+  to_peak: u16,
+) {
+  unit = length * 100_000  // The extension for a strain of 0.01%.
+  excess = each(-1, 0, 1)
+  before = 20 * unit + offset * unit * (1 + Int(place)) / 257
+  after = before + max(50, offset) * unit + excess
+  rows = List.filled_by(20, i => (20 * (i + 1), unit * (i + 1)))
+    + [(400, before), (400, after), (400, after + unit), (401, after + (2 + Int(to_peak)) * unit)]
+  readings =
+    rows.map(((newtons, extension)) => Reading { line: 0, load: newtons * 1_000_000, extension })
+  pulled = Curve.of(readings, Sample { area: 1.0, length: F64(length) }) else panic("it's loaded")
+  found = find(pulled, stretch.find(pulled), F64(offset) / 10_000.0)
+  expect (found is :met(_, _)) == (excess <= 0)
 }
 
 test "a curve that crosses the line twice yields at the first crossing" {
