@@ -28,8 +28,6 @@
 - **Should a log be checked for readings after the break?** Here all of it is one test. So a spike
   at the break can be the ultimate strength, and two tests in one file get the first's modulus and
   yield with the stronger one's peak.
-- **How far apart may the readings at the yield be?** There's no limit, and the figure is on the
-  straight line between them. One step from 280 MPa to 2% strain gave 286 MPa, for a true 304.
 
 ## Rules that must always hold
 1. Extra slack in the grips never changes the modulus, the yield or the ultimate strength. (This
@@ -37,8 +35,8 @@
 2. I get no figures from a curve that has no credibly straight early stretch, and I'm told why. (A
    very early yield can defeat this. See the open questions.)
 3. The ultimate strength is the highest load in my log, over the area.
-4. I get a yield figure only where my curve crosses the offset line and stays past it for three
-   readings before the break.
+4. I get a yield figure only between two close readings, where my curve crosses the offset line and
+   stays past it for three readings before the break.
 5. The readings that the report names are the ones that the figures came from.
 6. A line of my log that can't be read stops the run. It's never skipped or guessed at.
 
@@ -50,6 +48,8 @@
 - If a sample is unloaded and reloaded after it yields, its figures come from the first loading.
 - With no such crossing, the report says that the curve "doesn't stay past" the offset line if any
   reading between the stretch and the break is on or past it, and otherwise that it "never meets" it.
+- A crossing whose readings are too far apart costs only the yield. If it looks like a slip too,
+  that's the reason that's given.
 - An offset so small that a reading in the stretch is already on or past its line gets no yield.
 - A crossing that looks like a slip of the grips costs only the yield, and the exit code is 0. A
   metal that really climbs at its modulus again after yield, as a superelastic one may, gets none.

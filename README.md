@@ -53,9 +53,13 @@ it for three readings in a row, all before the break. With fewer there's no figu
 ends there. The fall in load at the break doesn't count. But if the extension jumps three readings
 or more before the load falls, that looks like flow, and a brittle sample can still get a yield.
 
-There's no yield figure if the crossing looks like a slip of the grips. That's so if the curve falls
-far behind its line and then climbs parallel to it by about a sixth, or if half of the load is lost
-at the crossing and the peak is still to come.
+There's no yield figure if the strains of the two readings at that crossing differ by more than
+0.5%, or by more than the offset if that's larger. No later crossing is tried. A gap within the
+limit can still cut the corner: one step from 280 MPa to 0.62% strain gives 292 MPa, for 304.
+
+Nor is there one if the crossing looks like a slip of the grips. That's so if the curve falls far
+behind its line and then climbs parallel to it by about a sixth, or if half of the load is lost at
+the crossing and the peak is still to come.
 
 Noise can hide a gentle bend, and the standard error doesn't include that. In trials with noise of
 up to 0.5% of the peak load, the modulus of a metal with a clear straight part was within a few
@@ -121,10 +125,12 @@ area, length and offset that it parsed, and hands the report that same analysis 
 
 **The yield**
 - There's a figure just when the curve crosses the offset line after the stretch and before the
-  break, and stays past it for three readings, all before the break. There are two
-  exceptions. One is an offset whose line a reading in the stretch already reaches, and only that is
-  called noise. The other is a crossing that looks like a slip, and spotting those is only tested.
-  The break is as NOTES.md defines it.
+  break, and stays past it for three readings, all before the break. The break is as NOTES.md
+  defines it. There are three exceptions:
+  - an offset whose line a reading in the stretch already reaches, and only that is called noise;
+  - a crossing that looks like a slip, and spotting those is only tested; and
+  - two readings at the crossing that are further apart than the limit above. For rounding, that
+    allows an extra 1e-15 of their strains, as measured from the peak.
 - The figure is interpolated at the first such crossing, between the two readings on either side.
 - That puts it on the curve and on the offset line, to within 0.0001 MPa. This is proved for
   stresses up to 100 GPa, strains up to 10 and a modulus up to 10,000 GPa, if the step's height

@@ -98,8 +98,8 @@ pub fn Audit.expect_figures(self) {
 
 fn Audit.expect_yield(self, line: Regression) {
   intercept = line.intercept - line.slope * @offset
+  named = @printed("Yield")
   if @report.contains("looked for") {
-    named = @printed("Yield")
     expect named[0] == @printed("Straight stretch")[1]
     is_short =
       @rows_between(named[0], named[1]).map(row => row.stress > intercept + line.slope * row.strain)
@@ -108,9 +108,13 @@ fn Audit.expect_yield(self, line: Regression) {
     return
   }
 
-  [before, after] = @yield_rows() else panic("the yield isn't between two neighbors")
+  [before, after] = @rows_between(named[0], named[1]) else panic("a crossing is between neighbors")
   confirming = @rows().filter(row => row.line >= after.line).first_items(3)
   expect confirming.count(row => row.stress <= intercept + line.slope * row.strain + 1e-6) == 3
+
+  is_close = (after.strain - before.strain).abs() <= max(0.005, @offset) + 1e-12
+  expect @report.contains(if is_close { "between lines" } else { "too far apart" })
+  if not is_close { return }
 
   // Where the line through the two readings meets the offset line.
   step_slope = (after.stress - before.stress) / (after.strain - before.strain)

@@ -10,6 +10,9 @@ import ./stretch { Stretch }
 // jump at the break can pass for yield.
 const confirming_points = 3
 
+// The most strain that a yield is interpolated across, unless the offset is larger.
+const max_gap = 0.005
+
 // A sample has broken once the stress is under this share of its peak.
 const broken_share = 0.5
 
@@ -19,6 +22,7 @@ const sudden_drop = 0.05
 pub type Yield =
   | met(stress: F64, after: Size)  // The line is between the points `after - 1` and `after`.
   | slipped(after: Size)  // The curve crosses there too, but perhaps only by a slip of the grips.
+  | too_far_apart(after: Size)  // It crosses there, but the step is too long to show where.
   | never_met(last: Size)  // `last` is the last point before the break, or the end of the log.
   | unconfirmed(last: Size)  // Some points up to there reach the line, but too few in a row.
   | offset_within_noise
@@ -73,6 +77,12 @@ fn first_crossing(points: [Point], line: Line, start: Size) -> Size? {
 fn stress_at_crossing(line: Line, before: Point, after: Point) -> F64 {
   share = line.height_of(before) / (line.height_of(before) - line.height_of(after))
   before.stress + share * (after.stress - before.stress)
+}
+
+fn is_within_gap(before: Point, after: Point, offset: F64) -> Bool {
+  // Each strain has been rounded, which mustn't put a gap of exactly the limit over it.
+  rounding = 1e-15 * (before.strain.abs() + after.strain.abs())
+  (after.strain - before.strain).abs() <= max(max_gap, offset) + rounding
 }
 
 fn may_be_slip(curve: Curve, stretch: Stretch, after: Int) -> Bool {
@@ -167,9 +177,14 @@ pub spec fn is_yield_of(curve: Curve, stretch: Stretch, offset: F64, answer: Yie
     :slipped(after) => is_clear
       and is_first_crossing(curve, stretch, offset, after)
       and may_be_slip(curve, stretch, after)
+    :too_far_apart(after) => is_clear
+      and is_first_crossing(curve, stretch, offset, after)
+      and not may_be_slip(curve, stretch, after)
+      and not is_close(points[after - 1], points[after], offset)
     :met(stress, after) => is_clear
       and is_first_crossing(curve, stretch, offset, after)
       and not may_be_slip(curve, stretch, after)
+      and is_close(points[after - 1], points[after], offset)
       and identical(stress, stress_between(line, offset, points[after - 1], points[after]))
   }
 }
@@ -216,5 +231,9 @@ pub fn find(curve: Curve, stretch: Stretch, offset: F64) -> Yield {
   }
 
   if may_be_slip(curve, stretch, after) { return :slipped(after) }
+  if not is_within_gap(unbroken[after - 1], unbroken[after], offset) {
+    return :too_far_apart(after)
+  }
+
   :met(stress_at_crossing(line, unbroken[after - 1], unbroken[after]), after)
 }

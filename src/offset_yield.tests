@@ -103,10 +103,10 @@ test "one stray reading isn't yield" {
 test "nor are two in a row, but three are" {
   var points = Metal {}.pulled()
   truth = yield_of(points)
-  for at in 102..104 { points[at].0 += 0.01 }
+  for at in 102..104 { points[at].0 += 0.004 }
   expect yield_of(points) == truth
 
-  points[104].0 += 0.01
+  points[104].0 += 0.004
   expect yield_of(points) is :met(stress, _) and points[101].1 < stress < points[102].1
 }
 
@@ -127,7 +127,31 @@ test "a curve that's past the line for just one stray reading isn't said never t
 // The metal yields at 304 MPa.
 test "one step from 280 MPa to 2% strain gives no figure" {
   points = Metal {}.pulled().filter(((strain, stress)) => stress < 280.0 or strain > 0.02)
-  expect yield_of(points) is not :met(_, _)
+  expect yield_of(points) == :too_far_apart(85)
+}
+
+// This keeps the figure in README.md true.
+test "a gap that's allowed can still cut the corner" {
+  points = Metal {}.pulled().filter(((strain, stress)) => stress < 280.0 or strain > 0.0062)
+  expect yield_of(points) is :met(stress, _) and stress.is_near(292.0, 0.5)
+}
+
+test "no later crossing is tried" {
+  points =
+    elastic(400.0) + sampled(0.01, 0.011, 3, _ => 400.0) + sampled(0.003, 0.01, 70, _ => 400.0)
+  expect yield_of(points) == :too_far_apart(96)
+}
+
+// The line of a soft metal can be crossed by a fall in load, even as the extension goes back.
+test "a gap counts in either direction" {
+  soft = sampled(0.0, 0.04, 100, strain => 1e4 * strain)
+  flow = sampled(0.04, 0.1, 60, _ => 300.0)
+  expect yield_of(soft + [(0.035, 300.0)] + flow) is :met(_, 96)
+  expect yield_of(soft + [(0.0349, 300.0)] + flow) == :too_far_apart(96)
+}
+
+test "a slip is still called one if its readings are too far apart as well" {
+  expect yield_of(metals.with_slip(Metal {}.pulled(), 79, 0.01)) is :slipped(_)
 }
 
 type Millimeters = Int where 1 <= it <= 1000

@@ -67,6 +67,8 @@ fn Request.figures(self, results: Results) -> Text {
   yield_text = match results.offset_yield {
     :met(stress, _) => "{figure(stress)} MPa at {@offset} offset"
     :slipped(_) => "none: the curve meets the {@offset} offset line, but the grips may have slipped"
+    :too_far_apart(_) =>
+      "none: the readings on either side of the {@offset} offset line are too far apart"
     :never_met(_) => "none: the curve never meets the {@offset} offset line"
     :unconfirmed(_) =>
       "none: the curve doesn't stay past the {@offset} offset line for three readings"
@@ -93,7 +95,7 @@ fn Request.evidence(self, results: Results) -> Text {
       "Yield",
       "between lines {@reading(pulled, after - 1).line} and {@reading(pulled, after).line}",
     )
-    :slipped(after) =>
+    :slipped(after) | :too_far_apart(after) =>
       row("Yield", "not taken from the crossing on {@lines(pulled, after - 1, after)}")
     :never_met(last) | :unconfirmed(last) =>
       row("Yield", "looked for on {@lines(pulled, straight.last, last)}")
