@@ -320,3 +320,23 @@ test "a yield is drawn across a gap of 0.5%, and no wider" with scenarios {
     )
   })
 }
+
+// After the straight start, this peaks at 470 MPa, and ends on line 19 just before it breaks.
+const ductile = "8100,0.15 8200,0.25 8300,0.35 8400,0.5 9000,2 9400,5 9000,7 8600,8"
+
+fn expect_load_lost(rest: Str, lost_line: Int, peak_line: Int) {
+  reason = "Results withheld: the load is lost on line {lost_line}, before its peak on line "
+    + "{peak_line}, so the log may go on past the break.\n"
+  expect run_with_rest(rest) == CommandResult { exit_code: 1, stdout: reason }
+  expect run_with_rest(rest, "--curve")
+    == CommandResult { exit_code: 1, stderr: "tensile: {reason}" }
+}
+
+test "a spike after the break isn't the ultimate strength" with scenarios {
+  with_tool(() => expect_load_lost("{ductile} 0,8.2 11000,8.3 12000,8.3 0,8.3", 20, 22))
+}
+
+test "nor is the peak of a second test in the file" with scenarios {
+  second = straight_start + "9000,0.15 9100,0.25 9200,0.35 9300,0.5 10400,5 10000,7"
+  with_tool(() => expect_load_lost("{ductile} {second}", 20, 35))
+}
