@@ -2,6 +2,7 @@
 part slack
 
 import ./curve { Curve, Sample }
+import ./load_loss
 import ./log { Reading }
 import ./offset_yield { Yield }
 import ./stretch { Refusal, Stretch }
@@ -19,6 +20,12 @@ pub fn analyze(readings: [Reading], sample: Sample, offset: F64) -> Analysis {
     :withheld(pulled, refusal) =>
       curve.is_made_from(readings, sample, pulled) and stretch.is_fair(pulled, refusal)
     :never_loaded => every reading in readings { reading.load <= 0 }
+  }
+
+  // There are no figures if the load is lost between the straight stretch and the peak.
+  claim if result is :reported(results) {
+    first = readings.size - results.curve.points.size
+    load_loss.is_kept(readings, first + results.stretch.last, first + results.curve.peak)
   }
 
   if Curve.of(readings, sample) is some(pulled) {

@@ -238,6 +238,20 @@ test "no slip that leaves a quarter of the straight part, or lets the load off, 
   }
 }
 
+test "whatever follows a break, one sample's stretch never gets a peak from after it" (
+  specimen: Specimen,
+  spikes: List<u16>,
+  second: Specimen?,
+) {
+  first_test = specimen.pulled()
+  end = first_test[first_test.size - 1].0
+  noise = spikes.map(height => (end, F64(specimen.strength) * F64(height % 400) / 100.0))
+  points = first_test + noise + (second?.pulled() else [])
+  results = results_of(logged(points)) else return
+  first_after_break = first_test.size - (points.size - results.curve.points.size)
+  expect (results.stretch.last < first_after_break) == (results.curve.peak < first_after_break)
+}
+
 // Any loads and extensions at all, in any order.
 test "a log of nonsense is analyzed without a panic" (pairs: List<(log.Steps, log.Steps)>) {
   readings = pairs.map(((load, extension)) => Reading { line: 0, load, extension })
