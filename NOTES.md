@@ -25,9 +25,6 @@
   the grips, and it takes a little more than that to see a steep start. So straight hardening can
   pass for the modulus of a metal that yields under about 7% of its peak, or under about 12% with
   noise of 0.5% of the peak.
-- **Should a log be checked for readings after the break?** Here all of it is one test. So a spike
-  at the break can be the ultimate strength, and two tests in one file get the first's modulus and
-  yield with the stronger one's peak.
 
 ## Rules that must always hold
 1. Extra slack in the grips never changes the modulus, the yield or the ultimate strength. (This
@@ -39,10 +36,14 @@
    stays past it for three readings before the break.
 5. The readings that the report names are the ones that the figures came from.
 6. A line of my log that can't be read stops the run. It's never skipped or guessed at.
+7. If the load is lost between the straight stretch and the peak, I get no figures, and I'm told
+   where.
 
 ## Other rules
 - Results are withheld if the first loaded reading is already over 25% of the peak load, since the
   sample may have yielded unseen.
+- A lost load is the reason for withholding only if there's no other. The step from the stretch's
+  last reading counts as after it, and the highest load so far may be from before it.
 - An extension that sticks until about 6% of the peak load or more, and lags from then on, looks
   just like an early yield. So it gets the results withheld.
 - If a sample is unloaded and reloaded after it yields, its figures come from the first loading.

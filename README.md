@@ -48,6 +48,12 @@ over which the stress doubles, each with at least 5 readings. A stretch is avera
 Of the credible stretches that end within 20% of the highest, the steepest is used. That's usually
 from about 40% to 80% of the way up the straight part, clear of both slack and yield.
 
+Results are also withheld if the load is lost after that stretch and before the peak, since the peak
+may then be a spike after the break, or from a second test. The load is lost when one step takes it
+from over a quarter of the highest load so far to under 5% of that highest load. So a later, higher
+reading is still the ultimate strength if the load fell in smaller steps, or stayed at 5% or more.
+If the stretch itself is from a second test, all of the figures are that test's, with no warning.
+
 The yield is interpolated at the first place where the curve crosses the offset line and stays past
 it for three readings in a row, all before the break. With fewer there's no figure, even if the log
 ends there. The fall in load at the break doesn't count. But if the extension jumps three readings
@@ -77,9 +83,9 @@ stretch, that happened to about 1 noisy log in 100, and moved the modulus by up 
 with no noise, but it does happen. Such slack can also hide a flaw, so that a log gets figures that
 would have been withheld, and those can be far out.
 
-**In the stretch or above it,** slack that shows as a bend gets the results withheld, and slack
-that shows as a slip leaves no yield figure. Otherwise it lowers the modulus and shifts the yield,
-with no warning, even on a log with no noise.
+**In the stretch or above it,** slack that shows as a bend gets the results withheld, as does a slip
+in which the load is lost. Any other slip that shows leaves no yield figure. Otherwise slack lowers
+the modulus and shifts the yield, with no warning, even on a log with no noise.
 
 - Slack bends a curve one way and gradual yield bends it the other, so the two can cancel. Take
   strain = stress/200000 + 0.002 × (stress/250)^7, in steps of 0.5 MPa up to 400, with an area of 20
@@ -111,15 +117,17 @@ area, length and offset that it parsed, and hands the report that same analysis 
   load over the area and extension over the length. The report looks up the right reading for a
   point.
 - Its peak is the first reading with the highest load in the log.
+- There are no figures if the load is lost between the stretch and the peak. When that's the reason,
+  a stretch was found, and the reading that's named ends the first such step after it.
 
 **The stretch**
 - A stretch that's used ends no later than the peak, has at least 5 readings and doubles the stress.
   Its line is fitted to just those readings.
 - It meets all six conditions above, and no credible stretch that was tried, and ends within 20% of
   the highest, is steeper.
-- Results are withheld only if there's no load, the log starts above 25% of its peak, or none of the
-  stretches that were tried is credible. A flaw that's given as the reason is one that the stretch
-  named really has.
+- Results are withheld only if there's no load, the log starts above 25% of its peak, none of the
+  stretches that were tried is credible, or the load is lost. A flaw that's given as the reason is
+  one that the stretch named really has.
 - These proofs take two things as they come, and those are only tested: which stretches are tried,
   and the fit, with its measures of gap, bow, scatter and standard error.
 

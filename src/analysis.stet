@@ -1,4 +1,4 @@
-// All that's worked out from a log. It depends on the log only through its Curve.
+// All that's worked out from a log. It depends only on the readings that are in its Curve.
 part slack
 
 import ./curve { Curve, Sample }
@@ -9,7 +9,11 @@ import ./stretch { Refusal, Stretch }
 
 pub data Results { curve: Curve, stretch: Stretch, offset_yield: Yield }
 
-pub type Analysis = reported(Results) | withheld(Curve, Refusal) | never_loaded
+pub type Analysis =
+  | reported(Results)
+  | withheld(Curve, Refusal)
+  | load_lost(Curve, at: Size)  // Also withheld. The step to this point loses the load.
+  | never_loaded
 
 pub fn analyze(readings: [Reading], sample: Sample, offset: F64) -> Analysis {
   // What each part proves holds of the whole, for this log, this sample and this offset.
@@ -19,6 +23,17 @@ pub fn analyze(readings: [Reading], sample: Sample, offset: F64) -> Analysis {
       and offset_yield.is_yield_of(results.curve, results.stretch, offset, results.offset_yield)
     :withheld(pulled, refusal) =>
       curve.is_made_from(readings, sample, pulled) and stretch.is_fair(pulled, refusal)
+    :load_lost(pulled, at) => {
+      first = readings.size - pulled.points.size
+      curve.is_made_from(readings, sample, pulled)
+        and stretch.find(pulled) returns straight
+        and load_loss.is_first_lost(
+          readings,
+          first + straight.last,
+          first + pulled.peak,
+          first + at,
+        )
+    }
     :never_loaded => every reading in readings { reading.load <= 0 }
   }
 
@@ -28,15 +43,13 @@ pub fn analyze(readings: [Reading], sample: Sample, offset: F64) -> Analysis {
     load_loss.is_kept(readings, first + results.stretch.last, first + results.curve.peak)
   }
 
-  if Curve.of(readings, sample) is some(pulled) {
-    analyze_curve(pulled, offset)
-  } else {
-    :never_loaded
-  }
-}
-
-fn analyze_curve(take pulled: Curve, offset: F64) -> Analysis {
+  pulled = Curve.of(readings, sample) else return :never_loaded
   straight = stretch.find(pulled) catch refusal { return :withheld(pulled, refusal) }
+  loaded = readings.last_items(pulled.points.size)
+  if load_loss.find(loaded, straight.last, pulled.peak) is some(at) {
+    return :load_lost(pulled, at)
+  }
+
   yielded = offset_yield.find(pulled, straight, offset)
   :reported(Results { curve: pulled, stretch: straight, offset_yield: yielded })
 }

@@ -252,6 +252,16 @@ test "whatever follows a break, one sample's stretch never gets a peak from afte
   expect (results.stretch.last < first_after_break) == (results.curve.peak < first_after_break)
 }
 
+// This keeps the limits in README.md true. The first sample peaks at 500 MPa, or breaks at 300.
+test "a peak from after the break is still given if the load isn't lost in that way" {
+  gentle_fall = Metal {}.pulled() + [(0.101, 100.0), (0.102, 0.0), (0.103, 600.0)]
+  expect answers(gentle_fall).2 == 600.0
+
+  // Its extension carries on from the break, so the stretch is taken from it too.
+  stronger = Metal { corner: 500.0, peak: 600.0 }.pulled().map(((x, y)) => (x + 0.0016, y))
+  expect answers(Metal {}.pulled()[..100] + [(0.0016, 0.0)] + stronger).2 == 600.0
+}
+
 // Any loads and extensions at all, in any order.
 test "a log of nonsense is analyzed without a panic" (pairs: List<(log.Steps, log.Steps)>) {
   readings = pairs.map(((load, extension)) => Reading { line: 0, load, extension })

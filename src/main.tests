@@ -340,3 +340,14 @@ test "nor is the peak of a second test in the file" with scenarios {
   second = straight_start + "9000,0.15 9100,0.25 9200,0.35 9300,0.5 10400,5 10000,7"
   with_tool(() => expect_load_lost("{ductile} {second}", 20, 35))
 }
+
+test "the first loss of the load is the one that's named" with scenarios {
+  with_tool(() => expect_load_lost("{ductile} 0,8.2 9000,8.3 0,8.3 12000,8.3", 20, 23))
+}
+
+test "a log with no credible stretch keeps that reason, even if its load is lost" with scenarios {
+  with_tool(() => {
+    result = run_command("- --area 2 --length 50", input: "10,1\n19,2\n27,3\n34,4\n40,5\n0,6\n41,7")
+    expect result.exit_code == 1 and result.stdout.contains("no stretch is credibly straight")
+  })
+}

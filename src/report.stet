@@ -113,6 +113,9 @@ pub fn Request.report(self, analyzed: Analysis) -> Text {
   match analyzed {
     :reported(results) => "{@figures(results)}\n{@evidence(results)}"
     :withheld(pulled, refusal) => "Results withheld: {@refusal_text(pulled, refusal)}.\n"
+    :load_lost(pulled, at) =>
+      "Results withheld: the load is lost on line {@reading(pulled, at).line}, before its peak on "
+        + "line {@reading(pulled, pulled.peak).line}, so the log may go on past the break.\n"
     :never_loaded => "Results withheld: the load never rises above zero.\n"
   }
 }
