@@ -32,6 +32,10 @@ test "a header may be behind a #" {
     == `line 1: the unit of "Load (lbf)" isn't supported`
 }
 
+test "a comment that gives the usual units in words doesn't stop a log" {
+  expect parse("# load in N, extension in mm\n1.5,0.25") == reading_on(2)
+}
+
 test "any header means the same behind a #, wherever it is among the other comments" {
   separator = each(",", ";", "\t", ", ")
   load = each("load", "Force [kN]", "LOAD_KN", "Load (kgf)")

@@ -351,3 +351,26 @@ test "a log with no credible stretch keeps that reason, even if its load is lost
     expect result.exit_code == 1 and result.stdout.contains("no stretch is credibly straight")
   })
 }
+
+test "a log in kN that's unloaded in small steps gets its figures" with scenarios {
+  rows = "0,0 0.8,0.0101 1.6,0.0199 2.4,0.0301 3.2,0.04 4,0.0499 4.8,0.0601 5.6,0.07 6.4,0.0799 "
+    + "7.2,0.0901 8,0.1 8.1,0.15 8.2,0.25 8.3,0.4 8.4,0.8 8.5,1 8.6,1.2 6.4,1.1725 4,1.1425 "
+    + "2,1.1175 0,1.0925 4,1.1425 8,1.1925 8.7,1.4 9.4,5 9,7 0,7.2"
+  input = "# load in kN, extension in mm\n" + rows.replace(" ", "\n")
+  report = """
+    Modulus            200.2 GPa
+    Offset yield       417.6 MPa at 1% offset
+    Ultimate strength  470.0 MPa
+
+    Straight stretch   lines 6 to 10: 5 readings, from 160.0 to 320.0 MPa
+    Standard error     0.30% of the modulus
+    Zero strain        at an extension of 0.00004 mm
+    Yield              between lines 15 and 16
+    Peak               line 26
+
+    """
+  with_tool(() => {
+    expect run_command("- --area 20 --length 50 --offset 1%", input: input)
+      == CommandResult { stdout: report }
+  })
+}
