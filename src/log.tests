@@ -36,6 +36,22 @@ test "a comment that gives the usual units in words doesn't stop a log" {
   expect parse("# load in N, extension in mm\n1.5,0.25") == reading_on(2)
 }
 
+test "any heading with a unit means the same with the word in before that unit" {
+  (name, other) = each(("Load", "extension"), ("force", "extension"), ("Elongation", "load"))
+  unit = each("N", "kN", "mm", "\u{b5}m", "lbf", "in")
+  form = each(" in U", "_in_U", " IN  U", " (in U)", " in [U]", " in(U)")
+  mark = each("", "# ")
+  worded = "{mark}{name}{form.replace("U", unit)},{other}\n2,3"
+  plain = "{mark}{name} {unit},{other}\n2,3"
+  expect (parse(worded) catch _ { [] }) == (parse(plain) catch _ { [] })
+}
+
+test "inches aren't taken for that word" {
+  heading =
+    "Extension{each(" in", "_in", " (in)", " in ()", " in in", " (in) mm", " in/mm", " inmm")}"
+  expect problem_with("load,{heading}\n2,3") == "line 1: the unit of \"{heading}\" isn't supported"
+}
+
 test "any header means the same behind a #, wherever it is among the other comments" {
   separator = each(",", ";", "\t", ", ")
   load = each("load", "Force [kN]", "LOAD_KN", "Load (kgf)")
