@@ -70,4 +70,6 @@
   is the header. Units that a comment gives in any other way aren't seen.
 - If a header has several names for a quantity, the first in README.md's order is used. Two columns
   with that same name, or a unit that isn't known, stop the run.
+- In a heading, "in" is taken for inches, which aren't supported, unless it leads into a unit. So
+  `Extension in`, `Extension (in) mm` and `Extension in/mm` stop the run.
 - With `--curve`, the reason for withholding goes to standard error. Otherwise it's the report.

@@ -30,8 +30,8 @@ comments, which start with `#`, are skipped. A spreadsheet's `#N/A` isn't taken 
 
 With no header, there are two columns: load in N, and then extension in mm. With one, the columns
 are found by name, and others are ignored. They're `load` or `force` (N or kN), and `extension`,
-`elongation` or `displacement` (mm or µm). A unit follows the name, as in `Load (kN)` or `load_kN`.
-The header may be behind a `#`, as NumPy writes it.
+`elongation` or `displacement` (mm or µm). A unit follows the name, as in `Load (kN)`, `load_kN` or
+`Load in kN`. The header may be behind a `#`, as NumPy writes it.
 
 ## How it judges
 Readings are ignored until the load first reaches 5% of its peak. After that, it tries stretches

@@ -37,18 +37,23 @@ type Layout { cell_count: Size, load: Column, extension: Column }
 type Header { line: Int, cells: List<Text> }
 
 const around_unit = ascii_set(" _()[]/")
+const after_in = ascii_set(" _([")
 
 fn invalid_line(line: Int, message: Str) -> InvalidLog {
   InvalidLog { message: "line {line}: {message}" }
 }
 
-// Returns the unit in a heading such as "Load (kN)", which is empty if it gives none. Returns none
-// if the heading's first word isn't `name`.
+// Returns the unit in a heading such as "Load (kN)" or "Load in kN", which is empty if it gives
+// none. Returns none if the heading's first word isn't `name`.
 fn unit_in(heading: Str, name: Str) -> Text? {
   lower = heading.trim().lower_ascii()
   rest = try lower.strip_prefix(name)
   if rest.get(0) is some(next) and not around_unit.has(next) { return none }
-  rest.trim_chars(around_unit)
+  unit = rest.trim_chars(around_unit)
+
+  // Unless it leads into a unit, "in" may be inches, as in "Extension (in)".
+  has_in = unit.starts_with("in") and unit.get(2) is some(after) and after_in.has(after)
+  if has_in { unit[2..].trim_chars(around_unit) } else { unit }
 }
 
 fn Header.find_column(self, quantity: Quantity) -> Column {
