@@ -374,3 +374,10 @@ test "a log in kN that's unloaded in small steps gets its figures" with scenario
       == CommandResult { stdout: report }
   })
 }
+
+test "mild steel's drop at yield isn't a slip" with scenarios {
+  rest = "7200,0.12 7200,0.18 7200,0.24 7200,0.4 7200,1 9000,4 10000,9 9600,11 0,11.5"
+  with_tool(() => {
+    expect_report(rest, "360.0 MPa at 0.2% offset", "500.0", "between lines 13 and 14", 18)
+  })
+}

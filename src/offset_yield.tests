@@ -228,6 +228,25 @@ test "a later climb at about the modulus marks a slip if it's by a sixth, but no
   expect yield_of(climbing(100.0, each(1.49e5, 3.01e5))) is :met(_, _)
 }
 
+// It drops from 400 MPa to a plateau, flows there to a strain of 2%, and hardens to 500 MPa.
+fn mild_steel(plateau: F64, plateau_points: Size = 90) -> List<Truth> {
+  elastic(400.0)
+    + sampled(0.002, 0.02, plateau_points, _ => plateau)
+    + sampled(0.02, 0.2, 50, strain => 500.0 - (500.0 - plateau) * ((0.2 - strain) / 0.18).powi(2))
+}
+
+type Plateau = Int where 200 <= it <= 400
+
+test "no drop at yield is a slip if it keeps half of the load" (plateau: Plateau, extra: u8) {
+  expect yield_of(mild_steel(F64(plateau), 20 + Int(extra))) is :met(stress, _)
+    and stress == F64(plateau)
+}
+
+test "one that loses more than half is" {
+  expect yield_of(mild_steel(200.0)) is :met(stress, _) and stress == 200.0
+  expect yield_of(mild_steel(199.9)) is :slipped(_)
+}
+
 test "an extension that stops being logged after yield isn't a slip" {
   last = 0.005 + F64(each(0..100)) * 1e-4
   points = Metal {}.pulled().map(((strain, stress)) => (min(strain, last), stress))

@@ -34,6 +34,13 @@ fn climbs_again(rising: [Point], straight: Fit) -> Bool {
 // Whether half of the load is lost from the crossing on, before any reading shows the sample
 // stretching while it holds that load.
 fn loses_load(rising: [Point], modulus: F64, crossing: Int) -> Bool {
+  // A drop that keeps half of the load, as mild steel's at yield does, is never taken for this.
+  claim if result {
+    any before in 0..crossing {
+      any later in crossing..rising.size { rising[later].stress < rising[before].stress / 2.0 }
+    }
+  }
+
   if crossing >= rising.size { return false }
   high = rising[..crossing].max_by(point => point.stress) else panic("it follows the stretch")
   rest = rising[crossing..]
