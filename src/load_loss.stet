@@ -19,6 +19,11 @@ pub fn find(readings: [Reading], start: Size, end: Size) -> Size? {
 
   var highest = readings[0].load
   for at in 1..end {
+    // `highest` is the highest load so far.
+    invariant every i in 0..at { readings[i].load <= highest }
+    invariant any i in 0..at { readings[i].load == highest }
+    invariant is_kept(readings, start, at)
+
     (from, to) = (readings[at - 1].load, readings[at].load)
     if at > start and from * 100 > highest * bearing_percent and to * 100 < highest * lost_percent {
       return at

@@ -66,6 +66,16 @@ fn has_reached(line: Line, point: Point) -> Bool { not (line.height_of(point) > 
 
 // Returns the first point after `start` from which the points stay on or past the line.
 fn first_crossing(points: [Point], line: Line, start: Size) -> Size? {
+  claim every at in start + 1..(result else points.size - 2) {
+    line.height_of(points[at]) > 0.0
+      or line.height_of(points[at + 1]) > 0.0
+      or line.height_of(points[at + 2]) > 0.0
+  }
+
+  claim if result is some(at) {
+    start < at < points.size - 2 and every i in at..at + 3 { has_reached(line, points[i]) }
+  }
+
   for at in start + 1..points.size - confirming_points + 1 {
     if points[at..at + confirming_points].all(point => has_reached(line, point)) { return at }
   }
@@ -130,11 +140,13 @@ pub spec fn is_past(curve: Curve, straight: Line, offset: F64, at: Int) -> Bool 
 
 // Whether that's so of this point and the next two.
 pub spec fn stays_past(curve: Curve, straight: Line, offset: F64, at: Int) -> Bool {
-  every i in at..at + 3 { is_past(curve, straight, offset, i) }
+  is_past(curve, straight, offset, at)
+    and is_past(curve, straight, offset, at + 1)
+    and is_past(curve, straight, offset, at + 2)
 }
 
-spec fn is_last_unbroken(curve: Curve, modulus: F64, last: Int) -> Bool {
-  last < curve.points.size
+pub spec fn is_last_unbroken(curve: Curve, modulus: F64, last: Int) -> Bool {
+  0 <= last < curve.points.size
     and every at in 0..curve.points.size { is_unbroken(curve, modulus, at) == (at <= last) }
 }
 

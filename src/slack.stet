@@ -29,6 +29,13 @@ pub proof fn slack_changes_nothing(
   // The two logs make the same curve, and the analysis sees nothing else.
   if Curve.of(tight, sample) is some(a) and Curve.of(loose, sample) is some(b) {
     prove every i in 0..a.points.size { identical(a.points[i], b.points[i]) }
+    prove identical(a, b)
+    spec tight_loaded = tight.last_items(a.points.size)
+    spec loose_loaded = loose.last_items(a.points.size)
+    prove every i in 0..a.points.size { tight_loaded[i].load == loose_loaded[i].load }
+    prove every at: Int {
+      load_loss.is_lost_at(tight_loaded, at) == load_loss.is_lost_at(loose_loaded, at)
+    }
   }
 }
 
@@ -89,6 +96,29 @@ proof fn same_yield(a: Curve, b: Curve, used: Stretch, offset: F64, of_a: Yield,
   }
 
   prove every at in used.first..a.points.size {
+    offset_yield.is_past(a, line, offset, at) == offset_yield.is_past(b, line, offset, at)
+  }
+
+  prove every at in used.first..a.points.size {
     offset_yield.stays_past(a, line, offset, at) == offset_yield.stays_past(b, line, offset, at)
+  }
+
+  if of_a is :never_met(x) | :unconfirmed(x) and of_b is :never_met(y) | :unconfirmed(y) {
+    prove offset_yield.is_unbroken(a, line.slope, x) and offset_yield.is_unbroken(b, line.slope, y)
+    prove x == y
+  }
+
+  if of_a is :met(_, x) | :slipped(x) | :too_far_apart(x) {
+    prove offset_yield.stays_past(b, line, offset, x)
+    prove offset_yield.is_past(b, line, offset, x)
+    if of_b is :met(_, y) | :slipped(y) | :too_far_apart(y) {
+      prove offset_yield.stays_past(a, line, offset, y)
+      prove x == y
+    }
+  }
+
+  if of_b is :met(_, y) | :slipped(y) | :too_far_apart(y) {
+    prove offset_yield.stays_past(a, line, offset, y)
+    prove offset_yield.is_past(a, line, offset, y)
   }
 }
