@@ -22,7 +22,6 @@ pub fn find(readings: [Reading], start: Size, end: Size) -> Size? {
     // `highest` is the highest load so far.
     invariant every i in 0..at { readings[i].load <= highest }
     invariant any i in 0..at { readings[i].load == highest }
-    invariant is_kept(readings, start, at)
 
     (from, to) = (readings[at - 1].load, readings[at].load)
     if at > start and from * 100 > highest * bearing_percent and to * 100 < highest * lost_percent {

@@ -145,7 +145,7 @@ pub spec fn stays_past(curve: Curve, straight: Line, offset: F64, at: Int) -> Bo
     and is_past(curve, straight, offset, at + 2)
 }
 
-pub spec fn is_last_unbroken(curve: Curve, modulus: F64, last: Int) -> Bool {
+spec fn is_last_unbroken(curve: Curve, modulus: F64, last: Int) -> Bool {
   0 <= last < curve.points.size
     and every at in 0..curve.points.size { is_unbroken(curve, modulus, at) == (at <= last) }
 }

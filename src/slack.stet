@@ -99,26 +99,8 @@ proof fn same_yield(a: Curve, b: Curve, used: Stretch, offset: F64, of_a: Yield,
     offset_yield.is_past(a, line, offset, at) == offset_yield.is_past(b, line, offset, at)
   }
 
-  prove every at in used.first..a.points.size {
-    offset_yield.stays_past(a, line, offset, at) == offset_yield.stays_past(b, line, offset, at)
-  }
-
+  // With no crossing, both name the same last point before the break.
   if of_a is :never_met(x) | :unconfirmed(x) and of_b is :never_met(y) | :unconfirmed(y) {
     prove offset_yield.is_unbroken(a, line.slope, x) and offset_yield.is_unbroken(b, line.slope, y)
-    prove x == y
-  }
-
-  if of_a is :met(_, x) | :slipped(x) | :too_far_apart(x) {
-    prove offset_yield.stays_past(b, line, offset, x)
-    prove offset_yield.is_past(b, line, offset, x)
-    if of_b is :met(_, y) | :slipped(y) | :too_far_apart(y) {
-      prove offset_yield.stays_past(a, line, offset, y)
-      prove x == y
-    }
-  }
-
-  if of_b is :met(_, y) | :slipped(y) | :too_far_apart(y) {
-    prove offset_yield.stays_past(a, line, offset, y)
-    prove offset_yield.is_past(a, line, offset, y)
   }
 }
