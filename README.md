@@ -64,7 +64,7 @@ There's no yield figure if the strains of the two readings at that crossing diff
 limit can still cut the corner: one step from 280 MPa to 0.62% strain gives 292 MPa, for 304.
 
 Nor is there one if the crossing looks like a slip of the grips. That's so if the curve falls far
-behind its line and then climbs parallel to it by about a sixth, or if half of the load is lost at
+behind its line and then climbs parallel to it by about a sixth, or if the load falls by over half at
 the crossing and the peak is still to come.
 
 Noise can hide a gentle bend, and the standard error doesn't include that. In trials with noise of
@@ -139,10 +139,14 @@ area, length and offset that it parsed, and hands the report that same analysis 
   - a crossing that looks like a slip, and spotting those is only tested; and
   - two readings at the crossing that are further apart than the limit above. For rounding, that
     allows an extra 1e-15 of their strains, as measured from the peak.
+- With no such crossing, "never meets" is the answer just if no reading between the stretch and the
+  break is on or past the line.
 - The figure is interpolated at the first such crossing, between the two readings on either side.
 - That puts it on the curve and on the offset line, to within 0.0001 MPa. This is proved for
   stresses up to 100 GPa, strains up to 10 and a modulus up to 10,000 GPa, if the step's height
   above the line changes by at least 1e-30 MPa.
+- The check for a fall in load, which is one of the two signs of a slip, passes over any drop that
+  keeps half of the stress, as mild steel's does.
 
 ## What's only tested
 - That the printed lines are the ones used. On generated logs with comments and blank lines,
@@ -150,9 +154,11 @@ area, length and offset that it parsed, and hands the report that same analysis 
 - That slack which ends below the stretch changes nothing on generated metals, unless it gets a
   stretch chosen that reaches into it.
 - That the figures come from the first loading, if the sample is unloaded and reloaded after yield.
+- That a gap of exactly the limit is allowed, however its strains round.
 - That the conditions are good ones: real straight stretches are found, even in noisy logs, and
   bent, noisy and sparse curves and straight hardening are refused.
-- That the rules for the break and for a slip tell those from yield.
+- That the rules for the break and for a slip tell those from yield, and that the rule for a lost
+  load keeps out spikes and second tests after a sudden break.
 - Reading the options and the log, stopping at a line that can't be read, the report's wording, the
   exit codes, and not crashing on odd input.
 
