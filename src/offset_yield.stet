@@ -66,6 +66,7 @@ fn has_reached(line: Line, point: Point) -> Bool { not (line.height_of(point) > 
 
 // Returns the first point after `start` from which the points stay on or past the line.
 fn first_crossing(points: [Point], line: Line, start: Size) -> Size? {
+  // No earlier three in a row have reached the line, and these three have.
   claim every at in start + 1..(result else points.size - 2) {
     line.height_of(points[at]) > 0.0
       or line.height_of(points[at + 1]) > 0.0

@@ -26,7 +26,7 @@ pub proof fn slack_changes_nothing(
     if analyze(loose, sample, offset) returns after { identical(before, after) }
   }
 
-  // The two logs make the same curve, and the analysis sees nothing else.
+  // The two logs make the same curve, and the analysis sees only that and its readings' loads.
   if Curve.of(tight, sample) is some(a) and Curve.of(loose, sample) is some(b) {
     prove every i in 0..a.points.size { identical(a.points[i], b.points[i]) }
     prove identical(a, b)
