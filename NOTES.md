@@ -1,13 +1,21 @@
 # Notes
 
 ## Open questions
-There are none. The owner has settled these:
+- **Is `# Load (kN),Strain (%)` the header of a log with two columns?** It used to be skipped, so
+  the log was read as N and mm, and the ticket says that a log keeps its figures. Those figures
+  break rule 8, so it's now the header. Likewise `# load,strain` now stops the run, for want of a
+  unit. No other log that was read before changes.
+- **Should `Load rate` beside `Load` stop the run?** It still does, as two columns with one name,
+  and so does `Strain rate` beside `Strain`. `--load-column` or `--extension-column` gets past it.
+
+The owner has settled these:
 - **The ultimate strength is withheld with the rest,** though it doesn't need a straight stretch.
 - **The spec's "never" holds in full for slack that's over by 5% of the peak load.** Beyond that,
   README.md's limits stand. SPEC.md stays as it's written.
 - **Slips of the grips aren't corrected.** A small one near the knee stays a limit that README.md
   states, and so does a very early yield.
 - **The fall in load at the break isn't yield.**
+- **A stretch that's taken from a second test in the file** stays a limit that README.md states.
 
 ## Rules that must always hold
 1. Extra slack in the grips that's over by 5% of the peak load never changes the modulus, the yield
@@ -18,9 +26,13 @@ There are none. The owner has settled these:
 4. I get a yield figure only between two close readings, where my curve crosses the offset line and
    stays past it for three readings before the break.
 5. The readings that the report names are the ones that the figures came from.
-6. A line of my log that can't be read stops the run. It's never skipped or guessed at.
+6. A line of my log that can't be read stops the run, unless it's a note above the header. It's
+   never skipped or guessed at.
 7. If the load is lost between the straight stretch and the peak, I get no figures, and I'm told
    where.
+8. An export gives me the same figures as a plain log of the same readings, whatever its notes,
+   other columns, decimal mark or encoding.
+9. Skipping the notes never loses a line that would pass as a reading.
 
 ## Other rules
 - Results are withheld if the first loaded reading is already over 25% of the peak load, since the
@@ -53,10 +65,19 @@ There are none. The owner has settled these:
   `#N/A`, or if it has a CR in the middle. Either could hide a reading, so it's read as a row.
 - Any other line that starts like `#SPILL!,` stops the run, unless it's above the header. That's a
   `#`, one word in capitals and a separator. A space after the `#` makes it a comment.
-- If the first row is all numbers, the last comment above it that has a cell named for each quantity
-  is the header. Units that a comment gives in any other way aren't seen.
+- Of several comments in a row that have a cell named for each quantity, the last may be the header.
+  It is if the next row is a reading or a row of units under it, or if no later row is a header.
+  Units that a comment gives in any other way aren't seen.
+- A comment that needs the name `strain` counts only if its units are known or missing, and no
+  comment just above it would do. A comment among the readings of a log with no header isn't one.
+- A note would pass as a reading even if its numbers are out of range. They're read with the
+  header's separator and the log's decimal mark, so with `--decimal-comma`, `1.5;2` is skipped.
 - If a header has several names for a quantity, the first in README.md's order is used. Two columns
   with that same name, or a unit that isn't known, stop the run.
-- In a heading, "in" is taken for inches, which aren't supported, unless it leads into a unit. So
-  `Extension in`, `Extension (in) mm` and `Extension in/mm` stop the run.
+- In a heading, "in" is inches unless it leads into a unit. `Extension (in) mm` and
+  `Extension in/mm` stop the run, even if they're chosen by name.
+- A unit may be in any letter case. `um` is `µm`, but `mm/mm` and `in/in` are different units.
+- A chosen heading's unit is the known one that it ends with. Any other words are part of its name,
+  as in `Tensile strain (Strain 1)`, and then the row of units has to give the unit.
+- Half a character at the end of a UTF-16 log is read as damage to its last line.
 - With `--curve`, the reason for withholding goes to standard error. Otherwise it's the report.
