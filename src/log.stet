@@ -1,5 +1,6 @@
 // Reads a pull test's log, which is a table of loads and extensions.
 import csv
+import ./unit { Quantity }
 
 // Loads and extensions are whole numbers of very small units, so that subtracting one reading from
 // another is exact, and slack cancels without leaving a rounding error.
@@ -15,19 +16,16 @@ pub data Reading { line: Int, load: Steps, extension: Steps }
 // What's wrong with the log, in words for the user.
 pub data InvalidLog { message: Text }
 
-// A column's heading starts with one of its quantity's `headings`. If a log has several of them,
-// the one that's listed first is used.
-table Quantity | headings: Str                       | usual_unit: Str {
-  load         | "load force"                        | "N"
-  extension    | "extension elongation displacement" | "mm"
+// A column's heading starts with one of these names. If a log has several of them, the one that's
+// listed first is used.
+table usual_names(quantity: Quantity) -> Str {
+  :load      => "load force"
+  :extension => "extension elongation displacement"
 }
 
-table steps_per_unit(quantity: Quantity, unit: Str) -> F64? {
-  :load      | "n"                             => load_steps_per_newton
-  :load      | "kn"                            => load_steps_per_newton * 1000.0
-  :extension | "mm"                            => extension_steps_per_mm
-  :extension | "um" or "\u{b5}m" or "\u{3bc}m" => extension_steps_per_mm / 1000.0
-  _          | _                               => none
+table steps_per_usual_unit(quantity: Quantity) -> F64 {
+  :load      => load_steps_per_newton
+  :extension => extension_steps_per_mm
 }
 
 type Column { quantity: Quantity, position: Size, steps_per_unit: F64 }
@@ -51,21 +49,25 @@ fn unit_in(heading: Str, name: Str) -> Text? {
   if rest.get(0) is some(next) and not around_unit.has(next) { return none }
   unit = rest.trim_chars(around_unit)
 
-  // Unless it leads into a unit, "in" may be inches, as in "Extension (in)".
+  // Unless it leads into a unit, "in" is inches, as in "Extension (in)".
   has_in = unit.starts_with("in") and unit.get(2) is some(after) and after_in.has(after)
   if has_in { unit[2..].trim_chars(around_unit) } else { unit }
 }
 
 fn Header.find_column(self, quantity: Quantity) -> Column {
-  for name in quantity.headings.words() {
+  for name in usual_names(quantity).words() {
     var found: Column? = none
     for position, heading in @cells {
-      unit = unit_in(heading, name) else continue
+      symbol = unit_in(heading, name) else continue
       if found is not none { fail invalid_line(@line, "two columns are called {name}") }
-      known_unit = if unit.is_empty() { quantity.usual_unit.lower_ascii() } else { unit }
-      steps = steps_per_unit(quantity, known_unit)
-        else fail invalid_line(@line, "the unit of \"{heading.trim()}\" isn't supported")
-      found = Column { quantity, position, steps_per_unit: steps }
+      given = if symbol.is_empty() { quantity.usual_unit } else { quantity.unit_called(symbol) }
+      known =
+        given else fail invalid_line(@line, "the unit of \"{heading.trim()}\" isn't supported")
+      found = Column {
+        quantity,
+        position,
+        steps_per_unit: known.size * steps_per_usual_unit(quantity),
+      }
     }
 
     if found is some(column) { return column }
@@ -130,7 +132,7 @@ fn header_in(comment: Str, line: Int) -> Header? {
   content = comment.trim().trim_chars("#")
   cells = cells_of(content, csv.guess_separator(content), line) catch _ { return none }
   names_both = Quantity.all.all(quantity => {
-    quantity.headings.words().any(name => cells.any(cell => unit_in(cell, name) is not none))
+    usual_names(quantity).words().any(name => cells.any(cell => unit_in(cell, name) is not none))
   })
 
   if names_both { Header { line, cells } } else { none }

@@ -28,8 +28,8 @@ test "a header chooses the columns and their units" {
 // That's how NumPy's savetxt writes one.
 test "a header may be behind a #" {
   expect parse("# Load (kN),Extension (mm)\n0.0015,0.25") == reading_on(2)
-  expect problem_with("# Load (lbf),Extension (mm)\n1.5,0.25")
-    == `line 1: the unit of "Load (lbf)" isn't supported`
+  expect problem_with("# Load (kgf),Extension (mm)\n1.5,0.25")
+    == `line 1: the unit of "Load (kgf)" isn't supported`
 }
 
 test "a comment that gives the usual units in words doesn't stop a log" {
@@ -38,7 +38,7 @@ test "a comment that gives the usual units in words doesn't stop a log" {
 
 test "any heading with a unit means the same with the word in before that unit" {
   (name, other) = each(("Load", "extension"), ("force", "extension"), ("Elongation", "load"))
-  unit = each("N", "kN", "mm", "\u{b5}m", "lbf", "in")
+  unit = each("N", "kN", "mm", "\u{b5}m", "lbf", "in", "kgf")
   form = each(" in U", "_in_U", " IN  U", " (in U)", " in [U]", " in(U)")
   mark = each("", "# ")
   worded = "{mark}{name}{form.replace("U", unit)},{other}\n2,3"
@@ -46,16 +46,25 @@ test "any heading with a unit means the same with the word in before that unit" 
   expect (parse(worded) catch _ { [] }) == (parse(plain) catch _ { [] })
 }
 
-test "inches aren't taken for that word" {
-  heading =
-    "Extension{each(" in", "_in", " (in)", " in ()", " in in", " (in) mm", " in/mm", " inmm")}"
+test "a load may be in lbf or kip" {
+  expect parse(each("Load (lbf),extension\n2000,0", "force_KIP,extension\n2,0"))[0].load
+    == 8_896_443_231
+}
+
+test "the word in is inches, unless it leads into a unit" {
+  heading = "Extension{each(" in", "_in", " (in)", " [IN]", " in ()", " in in")}"
+  expect parse("load,{heading}\n2,3")[0].extension == 76_200_000_000
+}
+
+test "a heading that may be in inches or in mm stops the run" {
+  heading = "Extension{each(" (in) mm", " in/mm", " inmm")}"
   expect problem_with("load,{heading}\n2,3") == "line 1: the unit of \"{heading}\" isn't supported"
 }
 
 test "any header means the same behind a #, wherever it is among the other comments" {
   separator = each(",", ";", "\t", ", ")
   load = each("load", "Force [kN]", "LOAD_KN", "Load (kgf)")
-  extension = each("extension", "Elongation (um)", "Displacement (in)")
+  extension = each("extension", "Elongation (um)", "Displacement (in)", "Extension (ft)")
   columns: List<Text> = each([load, extension], [extension, load], ["time", load, extension])
   header = columns.join(separator)
   rest = "\n\n# cold\n{columns.map(_ => "2").join(separator)}"
@@ -133,7 +142,7 @@ test "a comment in capitals is safe above the header, or with a space after its 
 }
 
 test "a header that leaves any doubt is refused" {
-  expect problem_with("Load (lbf),extension") == `line 1: the unit of "Load (lbf)" isn't supported`
+  expect problem_with("Load (kgf),extension") == `line 1: the unit of "Load (kgf)" isn't supported`
   expect problem_with("load,load,extension") == "line 1: two columns are called load"
   expect problem_with(each("1,2,3", "1,x", "stress,strain"))
     == "line 1: expected two numbers, or a header with a column called load"

@@ -1,0 +1,31 @@
+// The units that a log's loads and extensions may be in.
+
+pub table Quantity | usual_unit: Unit {
+  load             | :newton
+  extension        | :millimeter
+}
+
+// `size` is in the quantity's usual unit.
+pub table Unit | symbol: Str | quantity: Quantity | size: F64 {
+  newton       | "N"         | :load              | 1.0
+  kilonewton   | "kN"        | :load              | 1000.0
+  pound_force  | "lbf"       | :load              | 4.4482216152605
+  kip          | "kip"       | :load              | 4448.2216152605
+  millimeter   | "mm"        | :extension         | 1.0
+  micrometer   | "\u{b5}m"   | :extension         | 0.001
+  inch         | "in"        | :extension         | 25.4
+}
+
+// Returns the unit of this quantity that has this symbol, in any letter case.
+pub fn Quantity.unit_called(self, symbol: Str) -> Unit? {
+  is_micrometer = symbol.lower_ascii() is "um" | "\u{3bc}m"
+  spelled = if is_micrometer { Unit.micrometer.symbol } else { symbol }
+  for unit in Unit.all {
+    if unit.quantity == self and unit.symbol.equals_no_case_ascii(spelled) { return unit }
+  }
+
+  none
+}
+
+expect Quantity.extension.unit_called(each("um", "UM", "\u{b5}m", "\u{3bc}M")) == :micrometer
+expect Quantity.load.unit_called(each("mm", "kgf", "")) is none
