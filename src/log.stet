@@ -1,6 +1,6 @@
 // Reads a pull test's log, which is a table of loads and extensions.
 import csv
-import ./unit { Quantity }
+import ./unit { Quantity, Unit }
 
 // Loads and extensions are whole numbers of very small units, so that subtracting one reading from
 // another is exact, and slack cancels without leaving a rounding error.
@@ -12,6 +12,15 @@ const max_steps = 1_000_000_000_000_000
 
 pub type Steps = Int where -max_steps <= it <= max_steps
 pub data Reading { line: Int, load: Steps, extension: Steps }
+
+// A column's heading as it's written, and the unit that its numbers were read in.
+pub data Label { heading: Text, unit: Unit }
+
+// How the log's header was understood.
+pub data Legend { line: Int, load: Label, extension: Label }
+
+// `legend` is none if the log has no header.
+pub data PullLog { readings: List<Reading>, legend: Legend? }
 
 // What's wrong with the log, in words for the user.
 pub data InvalidLog { message: Text }
@@ -28,7 +37,7 @@ table steps_per_usual_unit(quantity: Quantity) -> F64 {
   :extension => extension_steps_per_mm
 }
 
-type Column { quantity: Quantity, position: Size, steps_per_unit: F64 }
+type Column { quantity: Quantity, position: Size, label: Label, steps_per_unit: F64 }
 type Layout { cell_count: Size, load: Column, extension: Column }
 
 // A line's number, and its cells.
@@ -66,6 +75,7 @@ fn Header.find_column(self, quantity: Quantity) -> Column {
       found = Column {
         quantity,
         position,
+        label: Label { heading: heading.trim(), unit: known },
         steps_per_unit: known.size * steps_per_usual_unit(quantity),
       }
     }
@@ -167,8 +177,8 @@ fn find_header(text: Str) -> (Header, csv.Separator) {
 
 fn no_readings() -> InvalidLog { InvalidLog { message: "the log has no readings" } }
 
-// Returns the log's readings in order. It fails unless there's at least one.
-pub fn parse(text: Str) -> List<Reading> {
+// The readings are in the log's order. It fails unless there's at least one.
+pub fn parse(text: Str) -> PullLog {
   body = text.trim_prefix("\u{feff}")
   (header, separator) = find_header(body)
   layout = header.layout()
@@ -184,5 +194,6 @@ pub fn parse(text: Str) -> List<Reading> {
   }
 
   if readings.is_empty() { fail no_readings() }
-  readings
+  legend = Legend { line: header.line, load: layout.load.label, extension: layout.extension.label }
+  PullLog { readings, legend: if header.line > 0 { legend } else { none } }
 }

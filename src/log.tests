@@ -1,5 +1,7 @@
+fn readings_in(text: Str) -> List<Reading> { parse(text).readings }
+
 fn problem_with(text: Str) -> Text {
-  _ = parse(text) catch e { return e.message }
+  _ = readings_in(text) catch e { return e.message }
   "no problem"
 }
 
@@ -9,12 +11,12 @@ fn reading_on(line: Int) -> List<Reading> {
 }
 
 test "a log without a header is load in N, and then extension in mm" {
-  expect parse(each("1.5,0.25", "1.5;.25\r\n", "1.5\t2.5e-1\n", "\u{feff} 1.5 , 0.25 "))
+  expect readings_in(each("1.5,0.25", "1.5;.25\r\n", "1.5\t2.5e-1\n", "\u{feff} 1.5 , 0.25 "))
     == reading_on(1)
 }
 
 test "a header chooses the columns and their units" {
-  expect parse(
+  expect readings_in(
     each(
       "load,extension\n1.5,0.25",
       "Time (s),Extension (mm),Load (kN)\n9,0.25,0.0015",
@@ -27,13 +29,13 @@ test "a header chooses the columns and their units" {
 
 // That's how NumPy's savetxt writes one.
 test "a header may be behind a #" {
-  expect parse("# Load (kN),Extension (mm)\n0.0015,0.25") == reading_on(2)
+  expect readings_in("# Load (kN),Extension (mm)\n0.0015,0.25") == reading_on(2)
   expect problem_with("# Load (kgf),Extension (mm)\n1.5,0.25")
     == `line 1: the unit of "Load (kgf)" isn't supported`
 }
 
 test "a comment that gives the usual units in words doesn't stop a log" {
-  expect parse("# load in N, extension in mm\n1.5,0.25") == reading_on(2)
+  expect readings_in("# load in N, extension in mm\n1.5,0.25") == reading_on(2)
 }
 
 test "any heading with a unit means the same with the word in before that unit" {
@@ -43,17 +45,17 @@ test "any heading with a unit means the same with the word in before that unit" 
   mark = each("", "# ")
   worded = "{mark}{name}{form.replace("U", unit)},{other}\n2,3"
   plain = "{mark}{name} {unit},{other}\n2,3"
-  expect (parse(worded) catch _ { [] }) == (parse(plain) catch _ { [] })
+  expect (readings_in(worded) catch _ { [] }) == (readings_in(plain) catch _ { [] })
 }
 
 test "a load may be in lbf or kip" {
-  expect parse(each("Load (lbf),extension\n2000,0", "force_KIP,extension\n2,0"))[0].load
+  expect readings_in(each("Load (lbf),extension\n2000,0", "force_KIP,extension\n2,0"))[0].load
     == 8_896_443_231
 }
 
 test "the word in is inches, unless it leads into a unit" {
   heading = "Extension{each(" in", "_in", " (in)", " [IN]", " in ()", " in in")}"
-  expect parse("load,{heading}\n2,3")[0].extension == 76_200_000_000
+  expect readings_in("load,{heading}\n2,3")[0].extension == 76_200_000_000
 }
 
 test "a heading that may be in inches or in mm stops the run" {
@@ -71,17 +73,17 @@ test "any header means the same behind a #, wherever it is among the other comme
   (plain, commented) =
     ("# bar 7\n{header}{rest}", "# bar 7\n{each("#", "# ", "## ")}{header}{rest}")
   expect problem_with(commented) == problem_with(plain)
-  expect (parse(commented) catch _ { [] }) == (parse(plain) catch _ { [] })
+  expect (readings_in(commented) catch _ { [] }) == (readings_in(plain) catch _ { [] })
 }
 
 test "a comment isn't the header if there's a real one, or if it doesn't name both columns" {
-  expect parse("# Load (lbf),Extension (in)\nload,extension\n1.5,0.25") == reading_on(3)
+  expect readings_in("# Load (lbf),Extension (in)\nload,extension\n1.5,0.25") == reading_on(3)
   comment = each("# Load (kN) was zeroed", "# load cell 4, bar 7", "# load, \"extension")
-  expect parse("{comment}\n1.5,0.25") == reading_on(2)
+  expect readings_in("{comment}\n1.5,0.25") == reading_on(2)
 }
 
 test "comments and blank lines count as lines" {
-  expect parse("# Ann's 5\" bar; cold\n\nload,extension\r\n\r\n1.5,0.25\n\n") == reading_on(5)
+  expect readings_in("# Ann's 5\" bar; cold\n\nload,extension\r\n\r\n1.5,0.25\n\n") == reading_on(5)
 }
 
 test "a line that can't be read stops the run" {
@@ -102,7 +104,7 @@ test "a reading isn't skipped as a comment" {
   separator = each(",", ";", "\t")
   expect problem_with("1{separator}2\n{cell} {separator}3")
     == "line 2: the load \"{cell}\" isn't a number"
-  expect parse("time,load,extension\n{cell},1.5,0.25") == reading_on(2)
+  expect readings_in("time,load,extension\n{cell},1.5,0.25") == reading_on(2)
   expect problem_with("1,2\n# note\r3,4\n5,6") == "line 2: a CR isn't followed by an LF"
 }
 
@@ -131,12 +133,13 @@ test "no row that starts with an error is skipped, in any language or place" (
 
 test "but a comment may look like a reading, or mention an error" {
   comment = each("#9,9", "# 9,9\r", "#N/A means no reading, here", "  #", "####")
-  expect parse("{comment}\n1.5,0.25") == reading_on(2)
+  expect readings_in("{comment}\n1.5,0.25") == reading_on(2)
 }
 
 test "a comment in capitals is safe above the header, or with a space after its #" {
-  expect parse(each("#AREA,78.5\nload,extension\n1.5,0.25", "# AREA,78.5\n#Area,78.5\n1.5,0.25"))
-    == reading_on(3)
+  expect readings_in(
+    each("#AREA,78.5\nload,extension\n1.5,0.25", "# AREA,78.5\n#Area,78.5\n1.5,0.25")
+  ) == reading_on(3)
   expect problem_with("#AREA,78.5\n1.5,0.25")
     == "line 1: this may be a row with an error. If not, put a space after the #"
 }
@@ -154,14 +157,14 @@ type Mm = Decimal(9)
 
 test "an extension with nine decimal places is read exactly" (whole: Nanometers, extra: u8) {
   steps = if whole > 0 { whole * 1000 - extra } else { whole * 1000 + extra }
-  expect parse("0,{Mm.units(steps)}")[0].extension == steps
+  expect readings_in("0,{Mm.units(steps)}")[0].extension == steps
 }
 
 test "a damaged log is read in full or refused" (position: u8, character: Char) {
   sound = "# a\nForce (kN),\"extension\"\n1.5,0.25\n-2e0,3\n"
   at = Int(position) % sound.size
   damaged = "{sound[..at]}{character}{sound[at + 1..]}"
-  readings = parse(damaged) catch _ { return }
+  readings = readings_in(damaged) catch _ { return }
   rows = damaged.lines().count(line => not line.is_blank() and not line.trim().starts_with("#"))
   expect rows - 1 <= readings.size <= rows
 }
@@ -194,7 +197,7 @@ test "every row becomes its own reading, and a bad one anywhere stops the run" (
     })
   }
 
-  expect parse(lines.join("\n")) == expected
+  expect readings_in(lines.join("\n")) == expected
 
   at = 1 + Int(place) % lines.size
   lines.insert(at, damage.row)

@@ -36,7 +36,7 @@ fn stop(exit: Exit, message: Str) -> u8 {
   io.report(exit.code, "tensile: {system.unquoted_line(message)}")
 }
 
-fn read_log(file: cli.FileOrDash) -> List<log.Reading> {
+fn read_log(file: cli.FileOrDash) -> log.PullLog {
   bytes = io.reader_or_stdin(file.path()).read_all()
 
   // Lab software often writes its notes in an older encoding. That can't change a number.
@@ -53,7 +53,9 @@ fn main() -> u8 {
   // It analyzes the log that it read, with the size and the offset that the user gave.
   claim before analysis.analyze(readings, sample, offset) {
     any cli.read<Options>(_, _, _, _, _) returned options {
-      read_log(options.log) returned readings
+      (any read_log(file) returned logged {
+        identical(file, options.log) and logged.readings == readings
+      })
         and identical(sample, Sample { area: options.area, length: options.length })
         and identical(offset, options.offset.strain)
     }
@@ -73,7 +75,7 @@ fn main() -> u8 {
   }
 
   options = cli.read<Options>("tensile") catch e { return cli.report(e) }
-  readings = read_log(options.log) catch e {
+  log.PullLog { readings, legend } = read_log(options.log) catch e {
     return match e {
       log.InvalidLog(problem) => stop(:bad_input, problem.message)
       io.Error(problem) => stop(:bad_input, "{problem}")
@@ -82,7 +84,7 @@ fn main() -> u8 {
 
   sample = Sample { area: options.area, length: options.length }
   analyzed = analysis.analyze(readings, sample, options.offset.strain)
-  request = Request { readings, sample, offset: options.offset }
+  request = Request { readings, legend, sample, offset: options.offset }
   output = if not options.as_curve {
     request.report(analyzed)
   } else {

@@ -36,6 +36,7 @@ const bar_report = """
   Zero strain        at an extension of 0.10000 mm
   Yield              between lines 11 and 12
   Peak               line 16
+  Header             line 1: "load" as N, "extension" as mm
 
   """
 
@@ -367,6 +368,7 @@ test "a log in kN that's unloaded in small steps gets its figures" with scenario
     Zero strain        at an extension of 0.00004 mm
     Yield              between lines 15 and 16
     Peak               line 26
+    Header             line 1: "load in kN" as kN, "extension in mm" as mm
 
     """
   with_tool(() => {
@@ -379,5 +381,44 @@ test "mild steel's drop at yield isn't a slip" with scenarios {
   rest = "7200,0.12 7200,0.18 7200,0.24 7200,0.4 7200,1 9000,4 10000,9 9600,11 0,11.5"
   with_tool(() => {
     expect_report(rest, "360.0 MPa at 0.2% offset", "500.0", "between lines 13 and 14", 18)
+  })
+}
+
+fn run_on(input: [u8], options: Str = "") -> CommandResult {
+  run_command("- --area 20 --length 50 {options}", input: input)
+}
+
+test "a log in lbf and inches gets its figures in today's units" with scenarios {
+  rows = "0.00000,0 0.00040,180 0.00079,355 0.00119,540 0.00158,715 0.00199,900 0.00238,1080 "
+    + "0.00279,1260 0.00319,1445 0.00358,1620 0.00398,1800 0.00600,1820 0.01000,1840 0.01400,1860 "
+    + "0.02000,1890 0.08000,2020 0.20000,2110 0.28000,2020 0.31000,1930 0.32000,0 "
+  input = "Extension (in)\tForce [lbf]\n" + rows.replace(",", "\t").replace(" ", "\n")
+  report = """
+    Modulus            198.2 GPa
+    Offset yield       407.0 MPa at 0.2% offset
+    Ultimate strength  469.3 MPa
+
+    Straight stretch   lines 6 to 10: 5 readings, from 159.0 to 321.4 MPa
+    Standard error     0.42% of the modulus
+    Zero strain        at an extension of 0.00001 mm
+    Yield              between lines 13 and 14
+    Peak               line 18
+    Header             line 1: "Force [lbf]" as lbf, "Extension (in)" as in
+
+    """
+  with_tool(() => { expect run_on(input) == CommandResult { stdout: report } })
+}
+
+test "the report gives the headings as they're written, and the units in one spelling"
+    with scenarios {
+  header = each(
+    `"Force_KN", Elongation (um) `,
+    `#"Force_KN"," Elongation (um)"`,
+    "## Force_KN,Elongation (um)\r",
+  )
+  with_tool(() => {
+    expect run_on("\n{header}\n{straight_start}").stdout.ends_with(
+      "\nHeader             line 2: \"Force_KN\" as kN, \"Elongation (um)\" as \u{b5}m\n"
+    )
   })
 }

@@ -2,12 +2,12 @@
 import ./analysis { Analysis, Results }
 import ./curve { Curve, Sample }
 import ./fit
-import ./log { Reading }
+import ./log { Label, Legend, Reading }
 import ./offset { Offset }
 import ./stretch { Flaw, Refusal, Stretch }
 
 // What the user gave.
-pub data Request { readings: List<Reading>, sample: Sample, offset: Offset }
+pub data Request { readings: List<Reading>, legend: Legend?, sample: Sample, offset: Offset }
 
 // Returns the reading that a point of the curve came from.
 fn Request.reading(self, pulled: Curve, at: Int) -> Reading {
@@ -80,6 +80,13 @@ fn Request.figures(self, results: Results) -> Text {
     + row("Ultimate strength", "{figure(results.curve.peak_stress())} MPa")
 }
 
+fn label_text(label: Label) -> Text { "\"{label.heading}\" as {label.unit.symbol}" }
+
+fn Request.header_row(self) -> Text {
+  legend = @legend else return ""
+  row("Header", "line {legend.line}: {label_text(legend.load)}, {label_text(legend.extension)}")
+}
+
 fn Request.evidence(self, results: Results) -> Text {
   (pulled, straight) = (results.curve, results.stretch)
   (low, high) = (pulled.points[straight.first].stress, pulled.points[straight.last].stress)
@@ -107,6 +114,7 @@ fn Request.evidence(self, results: Results) -> Text {
     + row("Zero strain", "at an extension of {fixed(zero_mm, 5)} mm")
     + yield_row
     + row("Peak", "line {peak.line}")
+    + @header_row()
 }
 
 pub fn Request.report(self, analyzed: Analysis) -> Text {
