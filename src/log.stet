@@ -1,4 +1,6 @@
 // Reads a pull test's log, which is a table of loads and extensions.
+part columns, header
+
 import csv
 import ./unit { Quantity, Unit }
 
@@ -25,13 +27,6 @@ pub data PullLog { readings: List<Reading>, legend: Legend? }
 // What's wrong with the log, in words for the user.
 pub data InvalidLog { message: Text }
 
-// A column's heading starts with one of these names. If a log has several of them, the one that's
-// listed first is used.
-table usual_names(quantity: Quantity) -> Str {
-  :load      => "load force"
-  :extension => "extension elongation displacement"
-}
-
 table steps_per_usual_unit(quantity: Quantity) -> F64 {
   :load      => load_steps_per_newton
   :extension => extension_steps_per_mm
@@ -40,50 +35,8 @@ table steps_per_usual_unit(quantity: Quantity) -> F64 {
 type Column { quantity: Quantity, position: Size, label: Label, steps_per_unit: F64 }
 type Layout { cell_count: Size, load: Column, extension: Column }
 
-// A line's number, and its cells.
-type Header { line: Int, cells: List<Text> }
-
-const around_unit = ascii_set(" _()[]/")
-const after_in = ascii_set(" _([")
-
 fn invalid_line(line: Int, message: Str) -> InvalidLog {
   InvalidLog { message: "line {line}: {message}" }
-}
-
-// Returns the unit in a heading such as "Load (kN)" or "Load in kN", which is empty if it gives
-// none. Returns none if the heading's first word isn't `name`.
-fn unit_in(heading: Str, name: Str) -> Text? {
-  lower = heading.trim().lower_ascii()
-  rest = try lower.strip_prefix(name)
-  if rest.get(0) is some(next) and not around_unit.has(next) { return none }
-  unit = rest.trim_chars(around_unit)
-
-  // Unless it leads into a unit, "in" is inches, as in "Extension (in)".
-  has_in = unit.starts_with("in") and unit.get(2) is some(after) and after_in.has(after)
-  if has_in { unit[2..].trim_chars(around_unit) } else { unit }
-}
-
-fn Header.find_column(self, quantity: Quantity) -> Column {
-  for name in usual_names(quantity).words() {
-    var found: Column? = none
-    for position, heading in @cells {
-      symbol = unit_in(heading, name) else continue
-      if found is not none { fail invalid_line(@line, "two columns are called {name}") }
-      given = if symbol.is_empty() { quantity.usual_unit } else { quantity.unit_called(symbol) }
-      known =
-        given else fail invalid_line(@line, "the unit of \"{heading.trim()}\" isn't supported")
-      found = Column {
-        quantity,
-        position,
-        label: Label { heading: heading.trim(), unit: known },
-        steps_per_unit: known.size * steps_per_usual_unit(quantity),
-      }
-    }
-
-    if found is some(column) { return column }
-  }
-
-  fail invalid_line(@line, "expected two numbers, or a header with a column called {quantity.name}")
 }
 
 fn Header.layout(self) -> Layout {
@@ -135,44 +88,6 @@ fn may_be_a_row(comment: Str) -> Bool {
 fn cells_of(text: Str, separator: csv.Separator, line: Int) -> List<Text> {
   var rows = csv.rows(text, separator) catch e { fail invalid_line(line, "{e.kind.message()}") }
   rows.pop() else []
-}
-
-// Returns the header that a comment holds, if it has a cell that's named for each quantity.
-fn header_in(comment: Str, line: Int) -> Header? {
-  content = comment.trim().trim_chars("#")
-  cells = cells_of(content, csv.guess_separator(content), line) catch _ { return none }
-  names_both = Quantity.all.all(quantity => {
-    usual_names(quantity).words().any(name => cells.any(cell => unit_in(cell, name) is not none))
-  })
-
-  if names_both { Header { line, cells } } else { none }
-}
-
-// Returns the log's header, and the separator of its cells. If the first row is all numbers, the
-// header is the last comment above it that holds one, or else the usual one, on line 0.
-fn find_header(text: Str) -> (Header, csv.Separator) {
-  var commented: Header? = none, line = 0
-  for raw_line in text.split('\n') {
-    line += 1
-    if is_blank_or_comment(raw_line) {
-      commented = header_in(raw_line, line) else commented
-      continue
-    }
-
-    content = raw_line.trim_suffix("\r")
-    separator = csv.guess_separator(content)
-    cells = cells_of(content, separator, line)
-    if cells.all(cell => cell.trim().to_float() is not none) {
-      if commented is some(header) { return (header, separator) }
-      if cells.size == 2 {
-        return (Header { line: 0, cells: ["load", "extension"] }, separator)
-      }
-    }
-
-    return (Header { line, cells }, separator)
-  }
-
-  fail no_readings()
 }
 
 fn no_readings() -> InvalidLog { InvalidLog { message: "the log has no readings" } }
