@@ -5,8 +5,11 @@ part of log
 // listed first is used.
 table usual_names(quantity: Quantity) -> Str {
   :load      => "load force"
-  :extension => "extension elongation displacement"
+  :extension => "extension elongation displacement strain"
 }
+
+// Only this name doesn't imply its quantity's usual unit.
+const strain_name = "strain"
 
 const around_unit = ascii_set(" _()[]/")
 const after_in = ascii_set(" _([")
@@ -24,25 +27,54 @@ fn unit_in(heading: Str, name: Str) -> Text? {
   if has_in { unit[2..].trim_chars(around_unit) } else { unit }
 }
 
-fn Header.find_column(self, quantity: Quantity) -> Column {
-  for name in usual_names(quantity).words() {
-    var found: Column? = none
-    for position, heading in @cells {
-      symbol = unit_in(heading, name) else continue
-      if found is not none { fail invalid_line(@line, "two columns are called {name}") }
-      given = if symbol.is_empty() { quantity.usual_unit } else { quantity.unit_called(symbol) }
-      known =
-        given else fail invalid_line(@line, "the unit of \"{heading.trim()}\" isn't supported")
-      found = Column {
-        quantity,
-        position,
-        label: Label { heading: heading.trim(), unit: known },
-        steps_per_unit: known.size * steps_per_usual_unit(quantity),
-      }
-    }
+// A column as the header gives it. `unit` is the one in its heading, and `implied_unit` is the one
+// that its name stands for.
+type Heading { quantity: Quantity, position: Size, text: Text, unit: Unit?, implied_unit: Unit? }
 
-    if found is some(column) { return column }
+// Returns the first of the quantity's usual names that a heading starts with.
+fn Header.usual_name(self, quantity: Quantity) -> Str? {
+  usual_names(quantity)
+    .words()
+    .first_where(name => @cells.any(cell => unit_in(cell, name) is not none))
+}
+
+// Returns none unless the cell at `position` is `name`, with a known unit or none.
+fn Header.heading_at(self, position: Size, quantity: Quantity, name: Str) -> Heading? {
+  text = @cells[position].trim()
+  symbol = try unit_in(text, name)
+  given = quantity.unit_called(symbol)
+  if given is none and not symbol.is_empty() { return none }
+  implied_unit: Unit? = if name == strain_name { none } else { quantity.usual_unit }
+  Heading { quantity, position, text, unit: given, implied_unit }
+}
+
+// Whether it has a column for the quantity, with a known unit or none.
+fn Header.has_column(self, quantity: Quantity) -> Bool {
+  for position in 0..@cells.size {
+    if usual_names(quantity)
+        .words()
+        .any(name => @heading_at(position, quantity, name) is not none) {
+      return true
+    }
   }
 
-  fail invalid_line(@line, "expected two numbers, or a header with a column called {quantity.name}")
+  false
+}
+
+fn Header.has_both_columns(self) -> Bool { Quantity.all.all(quantity => @has_column(quantity)) }
+
+fn Header.find_column(self, quantity: Quantity) -> Heading {
+  name = @usual_name(quantity) else fail invalid_line(
+    @line,
+    "expected two numbers, or a header with a column called {quantity.name}",
+  )
+  var found: Heading? = none
+  for position, cell in @cells {
+    if unit_in(cell, name) is none { continue }
+    if found is not none { fail invalid_line(@line, "two columns are called {name}") }
+    found = @heading_at(position, quantity, name)
+      else fail invalid_line(@line, "the unit of \"{cell.trim()}\" isn't supported")
+  }
+
+  found else panic("a heading starts with that name")
 }

@@ -1,6 +1,6 @@
 const sample = Sample { area: 2.0, length: 10.0 }
 
-fn curve_of(text: Str) -> Curve? { Curve.of(log.parse(text).readings, sample) }
+fn curve_of(text: Str) -> Curve? { Curve.of(log.parse(text, sample.length).readings, sample) }
 
 test "stress is load over area, and strain is extension over length" {
   expect curve_of("50,1\n100,6\n80,8.5") == Curve {
@@ -14,7 +14,7 @@ test "stress is load over area, and strain is extension over length" {
 }
 
 test "the curve starts when the load first reaches 5% of its peak" {
-  expect landmarks(log.parse("0,0\n4.999,1\n5,2\n1,3\n100,4\n100,5\n0,6").readings)
+  expect landmarks(log.parse("0,0\n4.999,1\n5,2\n1,3\n100,4\n100,5\n0,6", sample.length).readings)
     == Landmarks { first_loaded: 2, peak: 4 }
 }
 

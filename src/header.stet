@@ -4,15 +4,18 @@ part of log
 // A line's number, and its cells.
 type Header { line: Int, cells: List<Text> }
 
-// Returns the header that a comment holds, if it has a cell that's named for each quantity.
-fn header_in(comment: Str, line: Int) -> Header? {
+// Returns the header that a comment holds, if it has a cell that's named for each quantity, or else
+// `earlier`, which is the one from the comments just above it.
+fn header_in(comment: Str, line: Int, take earlier: Header?) -> Header? {
   content = comment.trim().trim_chars("#")
-  cells = cells_of(content, csv.guess_separator(content), line) catch _ { return none }
-  names_both = Quantity.all.all(quantity => {
-    usual_names(quantity).words().any(name => cells.any(cell => unit_in(cell, name) is not none))
-  })
+  cells = cells_of(content, csv.guess_separator(content), line) catch _ { return earlier }
+  header = Header { line, cells }
+  if not Quantity.all.all(quantity => header.usual_name(quantity) is not none) { return earlier }
 
-  if names_both { Header { line, cells } } else { none }
+  // Remarks often mention strain, as in "# load cell 4, strain rate 0.001".
+  is_remark = header.usual_name(:extension) == strain_name
+    and (not header.has_both_columns() or earlier?.has_both_columns() == true)
+  if is_remark { earlier } else { header }
 }
 
 // Returns the log's header, and the separator of its cells. If the first row is all numbers, the
@@ -22,7 +25,7 @@ fn find_header(text: Str) -> (Header, csv.Separator) {
   for raw_line in text.split('\n') {
     line += 1
     if is_blank_or_comment(raw_line) {
-      commented = header_in(raw_line, line) else commented
+      commented = header_in(raw_line, line, commented)
       continue
     }
 

@@ -39,8 +39,27 @@ fn invalid_line(line: Int, message: Str) -> InvalidLog {
   InvalidLog { message: "line {line}: {message}" }
 }
 
-fn Header.layout(self) -> Layout {
-  Layout { cell_count: @cells.size, load: @find_column(:load), extension: @find_column(:extension) }
+// `length` is the sample's, in mm.
+fn Header.column(self, quantity: Quantity, length: F64) -> Column {
+  heading = @find_column(quantity)
+  used = heading.unit
+    else heading.implied_unit
+    else fail invalid_line(@line, "the column \"{heading.text}\" needs a unit")
+  steps = used.size * steps_per_usual_unit(quantity)
+  Column {
+    quantity,
+    position: heading.position,
+    label: Label { heading: heading.text, unit: used },
+    steps_per_unit: if used.is_strain { steps * length } else { steps },
+  }
+}
+
+fn Header.layout(self, length: F64) -> Layout {
+  Layout {
+    cell_count: @cells.size,
+    load: @column(:load, length),
+    extension: @column(:extension, length),
+  }
 }
 
 fn Column.read(self, row: [Text], line: Int) -> Steps {
@@ -92,11 +111,12 @@ fn cells_of(text: Str, separator: csv.Separator, line: Int) -> List<Text> {
 
 fn no_readings() -> InvalidLog { InvalidLog { message: "the log has no readings" } }
 
-// The readings are in the log's order. It fails unless there's at least one.
-pub fn parse(text: Str) -> PullLog {
+// The readings are in the log's order. It fails unless there's at least one. `length` is the
+// sample's, in mm, which turns a strain into an extension.
+pub fn parse(text: Str, length: F64) -> PullLog {
   body = text.trim_prefix("\u{feff}")
   (header, separator) = find_header(body)
-  layout = header.layout()
+  layout = header.layout(length)
   var readings = List<Reading>(), line = 0
   for raw_line in body.split('\n') {
     line += 1

@@ -1,4 +1,4 @@
-fn readings_in(text: Str) -> List<Reading> { parse(text).readings }
+fn readings_in(text: Str) -> List<Reading> { parse(text, 50.0).readings }
 
 fn problem_with(text: Str) -> Text {
   _ = readings_in(text) catch e { return e.message }
@@ -61,6 +61,27 @@ test "the word in is inches, unless it leads into a unit" {
 test "a heading that may be in inches or in mm stops the run" {
   heading = "Extension{each(" (in) mm", " in/mm", " inmm")}"
   expect problem_with("load,{heading}\n2,3") == "line 1: the unit of \"{heading}\" isn't supported"
+}
+
+test "a column in a unit of strain is multiplied by the length, whatever its name" {
+  name = each("Strain", "Extension", "elongation", "Displacement")
+  (symbol, cell) = each(("%", "0.5"), ("mm/mm", "0.005"), ("in/in", "5e-3"))
+  text = "load,{name}{each(" U", " (U)", "_U", " in U", "/U").replace("U", symbol)}\n1.5,{cell}"
+  expect readings_in(text) == reading_on(2)
+  expect parse(text, 80.0).readings[0].extension == 400_000_000
+}
+
+test "strain is the last name for the extension, and has no usual unit" {
+  expect readings_in("Strain (%),load,displacement\n9,1.5,0.25") == reading_on(2)
+  expect readings_in("load,Strain (mm)\n1.5,0.25") == reading_on(2)
+  expect problem_with("{each("", "# ")}load,Strain\n1.5,0.25")
+    == `line 1: the column "Strain" needs a unit`
+}
+
+test "a comment about strain is the header only if its units are known, and no other would do" {
+  expect readings_in("# Load (kN),Strain (%)\n0.0015,0.5") == reading_on(2)
+  expect readings_in("# load cell 4, strain rate 0.001\n1.5,0.25") == reading_on(2)
+  expect readings_in("# load,extension\n# load in kN, strain in %\n1.5,0.25") == reading_on(3)
 }
 
 test "any header means the same behind a #, wherever it is among the other comments" {

@@ -36,11 +36,11 @@ fn stop(exit: Exit, message: Str) -> u8 {
   io.report(exit.code, "tensile: {system.unquoted_line(message)}")
 }
 
-fn read_log(file: cli.FileOrDash) -> log.PullLog {
-  bytes = io.reader_or_stdin(file.path()).read_all()
+fn read_log(options: Options) -> log.PullLog {
+  bytes = io.reader_or_stdin(options.log.path()).read_all()
 
   // Lab software often writes its notes in an older encoding. That can't change a number.
-  log.parse(bytes.utf8_lossy())
+  log.parse(bytes.utf8_lossy(), options.length)
 }
 
 spec fn is_for(request: Request, readings: [log.Reading], sample: Sample, offset: F64) -> Bool {
@@ -53,8 +53,8 @@ fn main() -> u8 {
   // It analyzes the log that it read, with the size and the offset that the user gave.
   claim before analysis.analyze(readings, sample, offset) {
     any cli.read<Options>(_, _, _, _, _) returned options {
-      (any read_log(file) returned logged {
-        identical(file, options.log) and logged.readings == readings
+      (any read_log(given) returned logged {
+        identical(given, options) and logged.readings == readings
       })
         and identical(sample, Sample { area: options.area, length: options.length })
         and identical(offset, options.offset.strain)
@@ -75,7 +75,7 @@ fn main() -> u8 {
   }
 
   options = cli.read<Options>("tensile") catch e { return cli.report(e) }
-  log.PullLog { readings, legend } = read_log(options.log) catch e {
+  log.PullLog { readings, legend } = read_log(options) catch e {
     return match e {
       log.InvalidLog(problem) => stop(:bad_input, problem.message)
       io.Error(problem) => stop(:bad_input, "{problem}")

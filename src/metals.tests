@@ -129,7 +129,7 @@ pub fn log_text(points: [Truth]) -> Text {
     .join("")
 }
 
-pub fn logged(points: [Truth]) -> List<Reading> { log.parse(log_text(points)).readings }
+pub fn logged(points: [Truth]) -> List<Reading> { log.parse(log_text(points), bar.length).readings }
 
 pub fn curve_of(points: [Truth]) -> Curve {
   Curve.of(logged(points), bar) else panic("the metal was pulled")

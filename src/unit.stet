@@ -5,15 +5,18 @@ pub table Quantity | usual_unit: Unit {
   extension        | :millimeter
 }
 
-// `size` is in the quantity's usual unit.
-pub table Unit | symbol: Str | quantity: Quantity | size: F64 {
-  newton       | "N"         | :load              | 1.0
-  kilonewton   | "kN"        | :load              | 1000.0
-  pound_force  | "lbf"       | :load              | 4.4482216152605
-  kip          | "kip"       | :load              | 4448.2216152605
-  millimeter   | "mm"        | :extension         | 1.0
-  micrometer   | "\u{b5}m"   | :extension         | 0.001
-  inch         | "in"        | :extension         | 25.4
+// `size` is in the quantity's usual unit, or for a strain, in lengths of the sample.
+pub table Unit  | symbol: Str | quantity: Quantity | size: F64       | is_strain: Bool {
+  newton        | "N"         | :load              | 1.0             | false
+  kilonewton    | "kN"        | :load              | 1000.0          | false
+  pound_force   | "lbf"       | :load              | 4.4482216152605 | false
+  kip           | "kip"       | :load              | 4448.2216152605 | false
+  millimeter    | "mm"        | :extension         | 1.0             | false
+  micrometer    | "\u{b5}m"   | :extension         | 0.001           | false
+  inch          | "in"        | :extension         | 25.4            | false
+  percent       | "%"         | :extension         | 0.01            | true
+  mm_per_mm     | "mm/mm"     | :extension         | 1.0             | true
+  inch_per_inch | "in/in"     | :extension         | 1.0             | true
 }
 
 // Returns the unit of this quantity that has this symbol, in any letter case.
