@@ -78,3 +78,33 @@ fn Header.find_column(self, quantity: Quantity) -> Heading {
 
   found else panic("a heading starts with that name")
 }
+
+// Where a log's rows have their loads and extensions.
+type Columns { separator: csv.Separator, cell_count: Size, load: Heading, extension: Heading }
+
+fn Header.columns(self) -> Columns {
+  Columns {
+    separator: @separator,
+    cell_count: @cells.size,
+    load: @find_column(:load),
+    extension: @find_column(:extension),
+  }
+}
+
+// Returns a row's cells for the load and the extension, if it has as many cells as the header.
+fn Columns.cells_in(self, row: Row) -> (Text, Text)? {
+  cells = row.cells(@separator) catch _ { return none }
+  if cells.size != @cell_count { return none }
+  (cells[@load.position], cells[@extension.position])
+}
+
+type UnitRow { line: Int, load: Unit, extension: Unit }
+
+fn Columns.units_in(self, row: Row) -> UnitRow? {
+  (load, extension) = try @cells_in(row)
+  UnitRow {
+    line: row.line,
+    load: try Quantity.load.unit_in_cell(load),
+    extension: try Quantity.extension.unit_in_cell(extension),
+  }
+}

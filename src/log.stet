@@ -32,33 +32,40 @@ table steps_per_usual_unit(quantity: Quantity) -> F64 {
   :extension => extension_steps_per_mm
 }
 
+// A line of the log, and its number.
+type Row { line: Int, text: Str }
+
 type Column { quantity: Quantity, position: Size, label: Label, steps_per_unit: F64 }
-type Layout { cell_count: Size, load: Column, extension: Column }
+type Layout { separator: csv.Separator, cell_count: Size, load: Column, extension: Column }
 
 fn invalid_line(line: Int, message: Str) -> InvalidLog {
   InvalidLog { message: "line {line}: {message}" }
 }
 
-// `length` is the sample's, in mm.
-fn Header.column(self, quantity: Quantity, length: F64) -> Column {
-  heading = @find_column(quantity)
-  used = heading.unit
-    else heading.implied_unit
-    else fail invalid_line(@line, "the column \"{heading.text}\" needs a unit")
-  steps = used.size * steps_per_usual_unit(quantity)
-  Column {
-    quantity,
-    position: heading.position,
-    label: Label { heading: heading.text, unit: used },
-    steps_per_unit: if used.is_strain { steps * length } else { steps },
+// Returns the unit that the column's numbers are in.
+fn Heading.unit_with(self, units: UnitRow?, header_line: Int) -> Unit {
+  row = units else {
+    return @unit
+      else @implied_unit
+      else fail invalid_line(header_line, "the column \"{@text}\" needs a unit")
   }
+
+  below = if @quantity == :load { row.load } else { row.extension }
+  if @unit is some(given) and given != below {
+    fail invalid_line(row.line, "the unit here is {below.symbol}, but the heading is \"{@text}\"")
+  }
+
+  below
 }
 
-fn Header.layout(self, length: F64) -> Layout {
-  Layout {
-    cell_count: @cells.size,
-    load: @column(:load, length),
-    extension: @column(:extension, length),
+// `length` is the sample's, in mm.
+fn Heading.column(self, used: Unit, length: F64) -> Column {
+  steps = used.size * steps_per_usual_unit(@quantity)
+  Column {
+    quantity: @quantity,
+    position: @position,
+    label: Label { heading: @text, unit: used },
+    steps_per_unit: if used.is_strain { steps * length } else { steps },
   }
 }
 
@@ -70,12 +77,13 @@ fn Column.read(self, row: [Text], line: Int) -> Steps {
     else fail invalid_line(line, "the {@quantity.name} {cell} is out of range")
 }
 
-fn Layout.read(self, row: [Text], line: Int) -> Reading {
-  if row.size != @cell_count {
-    fail invalid_line(line, "expected {@cell_count} cells, but found {row.size}")
+fn Layout.read(self, row: Row) -> Reading {
+  (line, cells) = (row.line, row.cells(@separator))
+  if cells.size != @cell_count {
+    fail invalid_line(line, "expected {@cell_count} cells, but found {cells.size}")
   }
 
-  Reading { line, load: @load.read(row, line), extension: @extension.read(row, line) }
+  Reading { line, load: @load.read(cells, line), extension: @extension.read(cells, line) }
 }
 
 // What a spreadsheet writes in a cell that it has no value for.
@@ -104,9 +112,23 @@ fn may_be_a_row(comment: Str) -> Bool {
 }
 
 // A row is always one line, so that the report can name readings by their line numbers.
-fn cells_of(text: Str, separator: csv.Separator, line: Int) -> List<Text> {
-  var rows = csv.rows(text, separator) catch e { fail invalid_line(line, "{e.kind.message()}") }
+fn Row.cells(self, separator: csv.Separator) -> List<Text> {
+  var rows = csv.rows(@text.trim_suffix("\r"), separator) catch e {
+    fail invalid_line(@line, "{e.kind.message()}")
+  }
+
   rows.pop() else []
+}
+
+// Returns the first line below line `after` that isn't blank or a comment.
+fn first_row(body: Str, after: Int) -> Row? {
+  var line = 0
+  for text in body.split('\n') {
+    line += 1
+    if line > after and not is_blank_or_comment(text) { return Row { line, text } }
+  }
+
+  none
 }
 
 fn no_readings() -> InvalidLog { InvalidLog { message: "the log has no readings" } }
@@ -115,14 +137,22 @@ fn no_readings() -> InvalidLog { InvalidLog { message: "the log has no readings"
 // sample's, in mm, which turns a strain into an extension.
 pub fn parse(text: Str, length: F64) -> PullLog {
   body = text.trim_prefix("\u{feff}")
-  (header, separator) = find_header(body)
-  layout = header.layout(length)
+  header = find_header(body)
+  columns = header.columns()
+  units = columns.units_in(first_row(body, header.line) else fail no_readings())
+  layout = Layout {
+    separator: columns.separator,
+    cell_count: columns.cell_count,
+    load: columns.load.column(columns.load.unit_with(units, header.line), length),
+    extension: columns.extension.column(columns.extension.unit_with(units, header.line), length),
+  }
+
   var readings = List<Reading>(), line = 0
   for raw_line in body.split('\n') {
     line += 1
-    if line <= header.line { continue }
+    if line <= header.line or line == units?.line { continue }
     if not is_blank_or_comment(raw_line) {
-      readings.push(layout.read(cells_of(raw_line.trim_suffix("\r"), separator, line), line))
+      readings.push(layout.read(Row { line, text: raw_line }))
     } else if may_be_a_row(raw_line) {
       fail invalid_line(line, "this may be a row with an error. If not, put a space after the #")
     }

@@ -84,6 +84,27 @@ test "a comment about strain is the header only if its units are known, and no o
   expect readings_in("# load,extension\n# load in kN, strain in %\n1.5,0.25") == reading_on(3)
 }
 
+test "a row of units may be the first row after the header" {
+  header = each("time,Load,Strain", "time,Load (kN),Strain", "time,load_KN,Strain [%]")
+  units = each("s,kN,%", "(s), (kN) ,(%)", `"","[KN]","[ % ]"`)
+  expect readings_in("{header}\r\n\n# cold\n{units}\r\n9,0.0015,0.5") == reading_on(5)
+  expect problem_with("{header}\n{units}\n") == "the log has no readings"
+}
+
+test "a heading and the row of units have to agree" {
+  expect readings_in("load,Extension (um)\nN,\u{b5}m\n1.5,250") == reading_on(3)
+  expect problem_with("Load (N),Extension\n\nkN,mm\n1,2")
+    == `line 3: the unit here is kN, but the heading is "Load (N)"`
+  expect problem_with("Load,Strain (mm/mm)\nkN,%\n1,2")
+    == `line 2: the unit here is %, but the heading is "Strain (mm/mm)"`
+}
+
+test "any other row of units is a line that can't be read" {
+  units = each("kN,", ",mm", "kgf,mm", "mm,kN", "(kN],mm", "(kN,mm)", "kN", "kN,mm,s")
+  expect problem_with("load,extension\n{units}\n1,2").starts_with("line 2: ")
+  expect problem_with("load,extension\n{each("1,2", "N,mm")}\nN,mm\n1,2").starts_with("line 3: ")
+}
+
 test "any header means the same behind a #, wherever it is among the other comments" {
   separator = each(",", ";", "\t", ", ")
   load = each("load", "Force [kN]", "LOAD_KN", "Load (kgf)")

@@ -30,5 +30,13 @@ pub fn Quantity.unit_called(self, symbol: Str) -> Unit? {
   none
 }
 
+// Returns the unit in a cell of a row of units, which is bare or in brackets.
+pub fn Quantity.unit_in_cell(self, cell: Str) -> Unit? {
+  text = cell.trim()
+  in_brackets =
+    text.strip_prefix("(")?.strip_suffix(")") else text.strip_prefix("[")?.strip_suffix("]")
+  @unit_called((in_brackets else text).trim())
+}
+
 expect Quantity.extension.unit_called(each("um", "UM", "\u{b5}m", "\u{3bc}M")) == :micrometer
 expect Quantity.load.unit_called(each("mm", "kgf", "")) is none
