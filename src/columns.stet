@@ -61,6 +61,11 @@ fn Header.has_column(self, quantity: Quantity) -> Bool {
   false
 }
 
+// Whether it has a cell that's named for each quantity, whatever their units.
+fn Header.mentions_both(self) -> Bool {
+  Quantity.all.all(quantity => @usual_name(quantity) is not none)
+}
+
 fn Header.has_both_columns(self) -> Bool { Quantity.all.all(quantity => @has_column(quantity)) }
 
 fn Header.find_column(self, quantity: Quantity) -> Heading {
@@ -96,6 +101,11 @@ fn Columns.cells_in(self, row: Row) -> (Text, Text)? {
   cells = row.cells(@separator) catch _ { return none }
   if cells.size != @cell_count { return none }
   (cells[@load.position], cells[@extension.position])
+}
+
+fn Columns.passes_as_reading(self, row: Row) -> Bool {
+  (load, extension) = @cells_in(row) else return false
+  load.trim().to_float() is not none and extension.trim().to_float() is not none
 }
 
 type UnitRow { line: Int, load: Unit, extension: Unit }

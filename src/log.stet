@@ -43,11 +43,16 @@ fn invalid_line(line: Int, message: Str) -> InvalidLog {
 }
 
 // Returns the unit that the column's numbers are in.
-fn Heading.unit_with(self, units: UnitRow?, header_line: Int) -> Unit {
+fn Heading.unit_with(self, units: UnitRow?, header_line: Int, has_notes: Bool) -> Unit {
   row = units else {
+    // A note may give the unit, so under notes a name doesn't imply one.
+    implied = if has_notes { none } else { @implied_unit }
     return @unit
-      else @implied_unit
-      else fail invalid_line(header_line, "the column \"{@text}\" needs a unit")
+      else implied
+      else fail invalid_line(
+        header_line,
+        "the column \"{@text}\" needs a unit, in its heading or in a row under it",
+      )
   }
 
   below = if @quantity == :load { row.load } else { row.extension }
@@ -139,12 +144,15 @@ pub fn parse(text: Str, length: F64) -> PullLog {
   body = text.trim_prefix("\u{feff}")
   header = find_header(body)
   columns = header.columns()
+  has_notes = check_notes(body, header.line, columns)
   units = columns.units_in(first_row(body, header.line) else fail no_readings())
+  load_unit = columns.load.unit_with(units, header.line, has_notes)
+  extension_unit = columns.extension.unit_with(units, header.line, has_notes)
   layout = Layout {
     separator: columns.separator,
     cell_count: columns.cell_count,
-    load: columns.load.column(columns.load.unit_with(units, header.line), length),
-    extension: columns.extension.column(columns.extension.unit_with(units, header.line), length),
+    load: columns.load.column(load_unit, length),
+    extension: columns.extension.column(extension_unit, length),
   }
 
   var readings = List<Reading>(), line = 0

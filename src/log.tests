@@ -75,7 +75,7 @@ test "strain is the last name for the extension, and has no usual unit" {
   expect readings_in("Strain (%),load,displacement\n9,1.5,0.25") == reading_on(2)
   expect readings_in("load,Strain (mm)\n1.5,0.25") == reading_on(2)
   expect problem_with("{each("", "# ")}load,Strain\n1.5,0.25")
-    == `line 1: the column "Strain" needs a unit`
+    == `line 1: the column "Strain" needs a unit, in its heading or in a row under it`
 }
 
 test "a comment about strain is the header only if its units are known, and no other would do" {
@@ -103,6 +103,60 @@ test "any other row of units is a line that can't be read" {
   units = each("kN,", ",mm", "kgf,mm", "mm,kN", "(kN],mm", "(kN,mm)", "kN", "kN,mm,s")
   expect problem_with("load,extension\n{units}\n1,2").starts_with("line 2: ")
   expect problem_with("load,extension\n{each("1,2", "N,mm")}\nN,mm\n1,2").starts_with("line 3: ")
+}
+
+test "lines above the header are notes, whatever they hold" {
+  note = each(
+    "Specimen,Bar 7",
+    `Grips,"2"" wedge`,
+    "Ann's 5\" bar",
+    "Load at break (kN),Extension at break (mm)",
+    "8.6,8.17",
+    "1,2,x",
+    "1;2;3",
+    "#N/A",
+    "a\rb\u{fffd}",
+  )
+  mark = each("", "# ")
+  expect readings_in("{note}\n{mark}time,Load (N),Extension (mm)\nnoon,1.5,0.25") == reading_on(3)
+  expect readings_in("{note}\n{mark}time,Load,Extension\ns,N,mm\nnoon,1.5,0.25") == reading_on(4)
+}
+
+test "a note that would pass as a reading stops the run" {
+  note = each("9,1.5,0.25", "noon, 1.5 ,\"0.25\"\r", "#N/A,1e99,-0")
+  expect problem_with("bar 7\n\n{note}\ncold\n{each("", "# ")}time,load_N,extension_mm\n9,1,2")
+    == "line 3: this would pass as a reading, but it's above the header"
+}
+
+test "under notes, a column has to give its unit" {
+  (header, bare) = each(("Load,Extension (mm)", "Load"), ("Force (N),Elongation", "Elongation"))
+  expect problem_with("Force unit,kN\n{header}\n1.5,0.25")
+    == "line 2: the column \"{bare}\" needs a unit, in its heading or in a row under it"
+  expect readings_in("# Force unit,kN\n\n{header}\n1.5,0.25") == reading_on(4)
+}
+
+test "with no header, the last line that names both columns is the one at fault" {
+  expect problem_with("bar 7\nLoad at break,Extension at break\n8,9\nLoad (kgf),Extension\n1,2")
+    == `line 4: the unit of "Load (kgf)" isn't supported`
+}
+
+test "only the first header is one, so a footer or a second test stops the run" {
+  start = each("bar 7\nload_N,extension_mm", "bar 7\n# load_N,extension_mm", "\n# load,extension")
+  rest = each("End of test", "time,load_N,extension_mm\n1,2,3")
+  expect problem_with("{start}\n1,2\n{rest}").starts_with("line 4: ")
+  expect problem_with("{start}\n1,x\n# load_N,extension_mm\n1,2").starts_with("line 3: ")
+}
+
+test "a comment above the notes isn't the header, and nor is one among plain readings" {
+  expect readings_in("# load in kN, extension in mm\nbar 7\n1,2\nt,load_N,extension_mm\n9,1.5,0.25")
+    == reading_on(5)
+  remark = each("# load in kN, extension in mm", "# time,Load (kgf),extension")
+  expect readings_in("1.5,0.25\n{remark}\n1.5,0.25") == reading_on(1) + reading_on(3)
+}
+
+test "commas in another column don't hide the separator" {
+  text = "{each("", "bar 7\n")}load_N;extension_mm;a, b, c, d\n1.5;0.25;e, f, g, h"
+  expect readings_in(text) == reading_on(text.lines().size)
 }
 
 test "any header means the same behind a #, wherever it is among the other comments" {

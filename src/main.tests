@@ -422,3 +422,56 @@ test "the report gives the headings as they're written, and the units in one spe
     )
   })
 }
+
+// The straight start and the ductile rest, with loads in N and extensions in mm.
+const plain_rows = straight_start + "{ductile} 0,8.2\n".replace(" ", "\n")
+
+// The same with loads in kN.
+const kilonewton_rows = (
+  "0,0 0.8,0.0101 1.6,0.0199 2.4,0.0301 3.2,0.04 4,0.0499 4.8,0.0601 5.6,0.07 "
+    + "6.4,0.0799 7.2,0.0901 8,0.1 8.1,0.15 8.2,0.25 8.3,0.35 8.4,0.5 9,2 9.4,5 9,7 8.6,8 0,8.2 "
+).replace(" ", "\n")
+
+fn expect_stop(input: Str, options: Str, message: Str) {
+  expect run_on(input, options) == refusal(message)
+  expect run_on(input, "{options} --curve") == refusal(message)
+}
+
+test "an export that leaves a reading or a unit in doubt stops the run" with scenarios {
+  with_tool(() => {
+    expect_stop(
+      "Specimen,Bar 7\n9900,6\nLoad (N),Extension (mm)\n{plain_rows}",
+      "",
+      "line 2: this would pass as a reading, but it's above the header",
+    )
+    expect_stop(
+      "Load (N),Extension\nkN,mm\n{kilonewton_rows}",
+      "",
+      `line 2: the unit here is kN, but the heading is "Load (N)"`,
+    )
+    expect_stop(
+      "Force unit,kN\nSpecimen,Bar 7\nLoad,Extension\n{kilonewton_rows}",
+      "",
+      `line 3: the column "Load" needs a unit, in its heading or in a row under it`,
+    )
+  })
+}
+
+const export: Str = embed "../examples/export.csv"
+
+test "an export is read with its notes and its row of units" with scenarios {
+  report = """
+    Modulus            40.01 GPa
+    Offset yield       407.6 MPa at 0.2% offset
+    Ultimate strength  470.0 MPa
+
+    Straight stretch   lines 12 to 16: 5 readings, from 160.0 to 320.0 MPa
+    Standard error     0.06% of the modulus
+    Zero strain        at an extension of 0.00004 mm
+    Yield              between lines 19 and 20
+    Peak               line 24
+    Header             line 6: "Load" as kN, "Extension" as mm
+
+    """
+  with_tool(() => { expect run_on(export) == CommandResult { stdout: report } })
+}
