@@ -12,7 +12,17 @@ table usual_names(quantity: Quantity) -> Str {
 const strain_name = "strain"
 
 const around_unit = ascii_set(" _()[]/")
+const before_unit = ascii_set(" _([/%")
 const after_in = ascii_set(" _([")
+
+// Returns the symbol in the end of a heading, such as " (kN)" or " in kN", in lower case.
+fn symbol_in(ending: Str) -> Text {
+  symbol = ending.trim_chars(around_unit).lower_ascii()
+
+  // Unless it leads into a unit, "in" is inches, as in "Extension (in)".
+  has_in = symbol.starts_with("in") and symbol.get(2) is some(after) and after_in.has(after)
+  if has_in { symbol[2..].trim_chars(around_unit) } else { symbol }
+}
 
 // Returns the unit in a heading such as "Load (kN)" or "Load in kN", which is empty if it gives
 // none. Returns none if the heading's first word isn't `name`.
@@ -20,56 +30,103 @@ fn unit_in(heading: Str, name: Str) -> Text? {
   lower = heading.trim().lower_ascii()
   rest = try lower.strip_prefix(name)
   if rest.get(0) is some(next) and not around_unit.has(next) { return none }
-  unit = rest.trim_chars(around_unit)
-
-  // Unless it leads into a unit, "in" is inches, as in "Extension (in)".
-  has_in = unit.starts_with("in") and unit.get(2) is some(after) and after_in.has(after)
-  if has_in { unit[2..].trim_chars(around_unit) } else { unit }
+  symbol_in(rest)
 }
 
-// A column as the header gives it. `unit` is the one in its heading, and `implied_unit` is the one
-// that its name stands for.
-type Heading { quantity: Quantity, position: Size, text: Text, unit: Unit?, implied_unit: Unit? }
+// Splits any heading that ends with a known unit into its name and that unit.
+fn split_heading(heading: Str, quantity: Quantity) -> (Str, Unit)? {
+  for at in 1..heading.size {
+    if not before_unit.has(heading[at]) { continue }
+    known = quantity.unit_called(symbol_in(heading[at..])) else continue
 
-// Returns the first of the quantity's usual names that a heading starts with.
-fn Header.usual_name(self, quantity: Quantity) -> Str? {
-  usual_names(quantity)
-    .words()
-    .first_where(name => @cells.any(cell => unit_in(cell, name) is not none))
-}
-
-// Returns none unless the cell at `position` is `name`, with a known unit or none.
-fn Header.heading_at(self, position: Size, quantity: Quantity, name: Str) -> Heading? {
-  text = @cells[position].trim()
-  symbol = try unit_in(text, name)
-  given = quantity.unit_called(symbol)
-  if given is none and not symbol.is_empty() { return none }
-  implied_unit: Unit? = if name == strain_name { none } else { quantity.usual_unit }
-  Heading { quantity, position, text, unit: given, implied_unit }
-}
-
-// Whether it has a column for the quantity, with a known unit or none.
-fn Header.has_column(self, quantity: Quantity) -> Bool {
-  for position in 0..@cells.size {
-    if usual_names(quantity)
-        .words()
-        .any(name => @heading_at(position, quantity, name) is not none) {
-      return true
+    // The unit of "Travel (0.01 mm)" isn't mm.
+    name = heading[..at]
+    if name.count("(") + name.count("[") == name.count(")") + name.count("]") {
+      return (name, known)
     }
   }
 
-  false
+  none
 }
 
-// Whether it has a cell that's named for each quantity, whatever their units.
+// A column as the header gives it. `unit` is the one in its heading.
+type Heading { quantity: Quantity, position: Size, text: Text, unit: Unit? }
+
+// Returns the unit that a heading stands for if it's only one of the usual names.
+fn Heading.implied_unit(self) -> Unit? {
+  is_usual =
+    usual_names(@quantity).words().any(name => name != strain_name and unit_in(@text, name) == "")
+  if is_usual { @quantity.usual_unit } else { none }
+}
+
+// Returns none unless the heading is this usual name, with a known unit or none.
+fn Heading.as_usual(take self, name: Str) -> Heading? {
+  symbol = try unit_in(@text, name)
+  if symbol.is_empty() { return self }
+  given = try @quantity.unit_called(symbol)
+  Heading { ..self, unit: given }
+}
+
+// Returns none unless `chosen` is the whole heading, with or without its unit.
+fn Heading.as_chosen(take self, chosen: Str) -> Heading? {
+  (whole, wanted) = (unicode.name_key(@text), unicode.name_key(chosen))
+  if not whole.starts_with(wanted) { return none }
+  (name, given) = split_heading(whole, @quantity) else {
+    return if whole == wanted { self } else { none }
+  }
+
+  // "Extension (in) mm" may be in either unit.
+  if split_heading(name, @quantity) is not none { return none }
+  if wanted == whole or wanted == name { Heading { ..self, unit: given } } else { none }
+}
+
+// Returns the columns that could be the quantity's, each with a known unit or none.
+fn Header.candidates(self, quantity: Quantity) -> List<Heading> {
+  var found = List<Heading>()
+  for position, cell in @cells {
+    heading = Heading { quantity, position, text: cell.trim(), unit: none }
+    if @format.chosen(quantity) is some(chosen) {
+      if heading.as_chosen(chosen) is some(matched) { found.push(matched) }
+    } else {
+      found.append(usual_names(quantity).words().filter_map(name => heading.as_usual(name)))
+    }
+  }
+
+  found
+}
+
+fn Header.has_both_columns(self) -> Bool {
+  Quantity.all.all(quantity => not @candidates(quantity).is_empty())
+}
+
+// Returns the first of the quantity's names that a heading starts with, whatever its unit.
+fn Header.mentioned_name(self, quantity: Quantity) -> Text? {
+  names: List<Text> = if @format.chosen(quantity) is some(chosen) {
+    [chosen.trim().lower_ascii()]
+  } else {
+    usual_names(quantity).words().map(name => "{name}")
+  }
+
+  names.first_where(name => @cells.any(cell => unit_in(cell, name) is not none))
+}
+
 fn Header.mentions_both(self) -> Bool {
-  Quantity.all.all(quantity => @usual_name(quantity) is not none)
+  Quantity.all.all(
+    quantity => @mentioned_name(quantity) is not none or not @candidates(quantity).is_empty()
+  )
 }
-
-fn Header.has_both_columns(self) -> Bool { Quantity.all.all(quantity => @has_column(quantity)) }
 
 fn Header.find_column(self, quantity: Quantity) -> Heading {
-  name = @usual_name(quantity) else fail invalid_line(
+  candidates = @candidates(quantity)
+  if @format.chosen(quantity) is some(chosen) {
+    if candidates.size > 1 {
+      fail invalid_line(@line, "two columns are called \"{chosen}\"")
+    }
+
+    return candidates.first() else fail @format.no_header(@line)
+  }
+
+  name = @mentioned_name(quantity) else fail invalid_line(
     @line,
     "expected two numbers, or a header with a column called {quantity.name}",
   )
@@ -77,7 +134,7 @@ fn Header.find_column(self, quantity: Quantity) -> Heading {
   for position, cell in @cells {
     if unit_in(cell, name) is none { continue }
     if found is not none { fail invalid_line(@line, "two columns are called {name}") }
-    found = @heading_at(position, quantity, name)
+    found = candidates.first_where(heading => heading.position == position)
       else fail invalid_line(@line, "the unit of \"{cell.trim()}\" isn't supported")
   }
 

@@ -2,19 +2,19 @@
 part of log
 
 // A line's number, its cells, and the separator of the rows under it.
-type Header { line: Int, cells: List<Text>, separator: csv.Separator }
+type Header { line: Int, cells: List<Text>, separator: csv.Separator, format: Format }
 
 // Returns the header that a comment holds, if it has a cell that's named for each quantity, or else
 // `earlier`, which is the one from the comments just above it.
-fn header_in_comment(comment: Str, line: Int, take earlier: Header?) -> Header? {
+fn Format.header_in_comment(self, comment: Str, line: Int, take earlier: Header?) -> Header? {
   content = comment.trim().trim_chars("#")
   separator = csv.guess_separator(content)
   cells = Row { line, text: content }.cells(separator) catch _ { return earlier }
-  header = Header { line, cells, separator }
+  header = Header { line, cells, separator, format: self }
   if not header.mentions_both() { return earlier }
 
   // Remarks often mention strain, as in "# load cell 4, strain rate 0.001".
-  is_remark = header.usual_name(:extension) == strain_name
+  is_remark = header.mentioned_name(:extension) == strain_name
     and (not header.has_both_columns() or earlier?.has_both_columns() == true)
   if is_remark { earlier } else { header }
 }
@@ -29,14 +29,14 @@ fn Row.separators(self) -> List<csv.Separator> {
 }
 
 // Returns the row as a header, if it has a cell that's named for each quantity.
-fn header_in_row(row: Row) -> Header? {
+fn Format.header_in_row(self, row: Row) -> Header? {
   // A log with no header is searched to its end, so its readings have to be quick to pass over.
-  if row.text.bytes.skip(0, in_readings) == row.text.size { return none }
+  if not @has_choice() and row.text.bytes.skip(0, in_readings) == row.text.size { return none }
 
   var nearest: Header? = none
   for separator in row.separators() {
     cells = row.cells(separator) catch _ { continue }
-    header = Header { line: row.line, cells, separator }
+    header = Header { line: row.line, cells, separator, format: self }
     if header.has_both_columns() { return header }
     if nearest is none and header.mentions_both() { nearest = header }
   }
@@ -58,23 +58,41 @@ fn Header.fitted_to(self, row: Row) -> Header? {
   none
 }
 
-// Returns the usual header, on line 0, if the row is two numbers.
-fn unwritten_header(row: Row) -> Header? {
-  header = Header { line: 0, cells: ["load", "extension"], separator: row.separators()[0] }
+// Returns the usual header, on line 0, if the row is two numbers and no column was chosen.
+fn Format.unwritten_header(self, row: Row) -> Header? {
+  if @has_choice() { return none }
+  header = Header {
+    line: 0,
+    cells: ["load", "extension"],
+    separator: row.separators()[0],
+    format: self,
+  }
+
   if header.columns().passes_as_reading(row) { header } else { none }
+}
+
+fn Format.no_header(self, nearest_line: Int?) -> InvalidLog {
+  wanted = Quantity.all.map(quantity => {
+    if @chosen(quantity) is some(chosen) { "\"{chosen}\"" } else { "the {quantity.name}" }
+  })
+
+  hint = if nearest_line is some(line) { ". The nearest is on line {line}" } else { "" }
+  InvalidLog {
+    message: "no header has columns for {wanted.join(" and ")}, each with a known unit or none{hint}",
+  }
 }
 
 // Returns the first line that's a header. If there's none, it returns the usual header, or else the
 // line that's nearest to one, so that reading the log stops at what's wrong with it.
-fn find_header(body: Str) -> Header {
+fn Format.find_header(self, body: Str) -> Header {
   first = first_row(body, 0) else fail no_readings()
-  var unwritten = unwritten_header(first), commented: Header? = none, nearest: Header? = none
+  var unwritten = @unwritten_header(first), commented: Header? = none, nearest: Header? = none
   var line = 0
   for text in body.split('\n') {
     line += 1
     if is_blank_or_comment(text) {
       if nearest?.has_both_columns() != true {
-        commented = header_in_comment(text, line, commented)
+        commented = @header_in_comment(text, line, commented)
       }
 
       continue
@@ -92,15 +110,16 @@ fn find_header(body: Str) -> Header {
       }
     }
 
-    if header_in_row(row) is some(header) {
+    if @header_in_row(row) is some(header) {
       if header.has_both_columns() { return header }
       nearest = header
     }
   }
 
+  if @has_choice() and nearest?.has_both_columns() != true { fail @no_header(nearest?.line) }
   if (unwritten else nearest) is some(header) { return header }
   separator = first.separators()[0]
-  Header { line: first.line, cells: first.cells(separator), separator }
+  Header { line: first.line, cells: first.cells(separator), separator, format: self }
 }
 
 // Returns whether there are notes above the header. It fails at one that would pass as a reading.

@@ -2,6 +2,7 @@
 part columns, header
 
 import csv
+import unicode
 import ./unit { Quantity, Unit }
 
 // Loads and extensions are whole numbers of very small units, so that subtracting one reading from
@@ -23,6 +24,18 @@ pub data Legend { line: Int, load: Label, extension: Label }
 
 // `legend` is none if the log has no header.
 pub data PullLog { readings: List<Reading>, legend: Legend? }
+
+// What the user said about the log. A column that's named here replaces the usual names.
+pub data Format { load_column: Text? = none, extension_column: Text? = none }
+
+fn Format.chosen(self, quantity: Quantity) -> Str? {
+  match quantity {
+    :load => @load_column
+    :extension => @extension_column
+  }
+}
+
+fn Format.has_choice(self) -> Bool { @load_column is not none or @extension_column is not none }
 
 // What's wrong with the log, in words for the user.
 pub data InvalidLog { message: Text }
@@ -46,7 +59,7 @@ fn invalid_line(line: Int, message: Str) -> InvalidLog {
 fn Heading.unit_with(self, units: UnitRow?, header_line: Int, has_notes: Bool) -> Unit {
   row = units else {
     // A note may give the unit, so under notes a name doesn't imply one.
-    implied = if has_notes { none } else { @implied_unit }
+    implied = if has_notes { none } else { @implied_unit() }
     return @unit
       else implied
       else fail invalid_line(
@@ -140,9 +153,9 @@ fn no_readings() -> InvalidLog { InvalidLog { message: "the log has no readings"
 
 // The readings are in the log's order. It fails unless there's at least one. `length` is the
 // sample's, in mm, which turns a strain into an extension.
-pub fn parse(text: Str, length: F64) -> PullLog {
+pub fn parse(text: Str, length: F64, format: Format = Format {}) -> PullLog {
   body = text.trim_prefix("\u{feff}")
-  header = find_header(body)
+  header = format.find_header(body)
   columns = header.columns()
   has_notes = check_notes(body, header.line, columns)
   units = columns.units_in(first_row(body, header.line) else fail no_readings())

@@ -1,7 +1,9 @@
-fn readings_in(text: Str) -> List<Reading> { parse(text, 50.0).readings }
+fn readings_in(text: Str, format: Format = Format {}) -> List<Reading> {
+  parse(text, 50.0, format).readings
+}
 
-fn problem_with(text: Str) -> Text {
-  _ = readings_in(text) catch e { return e.message }
+fn problem_with(text: Str, format: Format = Format {}) -> Text {
+  _ = readings_in(text, format) catch e { return e.message }
   "no problem"
 }
 
@@ -298,4 +300,53 @@ test "every row becomes its own reading, and a bad one anywhere stops the run" (
   at = 1 + Int(place) % lines.size
   lines.insert(at, damage.row)
   expect problem_with(lines.join("\n")).starts_with("line {at + 1}: ")
+}
+
+fn choosing(extension: Str) -> Format { Format { extension_column: "{extension}" } }
+
+test "a column is chosen by its whole heading, with or without its unit, in any case" {
+  name = each("Strain 1", "Tensile strain (Strain 1)", "L\u{c4}ngung", "Gauge/B")
+  (symbol, cell) = each(("%", "0.5"), ("mm/mm", "0.005"), ("\u{b5}m", "250"))
+  heading = name + each(" U", " (U)", "_U", " in U", "[U]", " / U").replace("U", symbol)
+  chosen = each(name, heading).upper_ascii().replace("\u{c4}", each("\u{c4}", "\u{e4}"))
+  text = "{each("", "# ")}Extension,{heading},{name} 2 (mm),load\n9,{cell},9,1.5"
+  expect readings_in(text, choosing(chosen)) == reading_on(2)
+}
+
+test "both columns may be chosen, and take their units from the row of units" {
+  (load, extension) = each(("Kraft", "Weg"), ("1", "2"))
+  format = Format { load_column: load, extension_column: extension }
+  expect readings_in("load,extension\n{extension},0,{load}\n%,s,kN\n0.5,9,0.0015", format)
+    == reading_on(4)
+}
+
+test "a chosen column needs a unit, unless it has a usual name for its quantity" {
+  expect readings_in("load,Extension,Displacement\n1.5,9,0.25", choosing("displacement"))
+    == reading_on(2)
+  name = each("Weg", "Strain", "Extension 2", "Force", "Travel (0.01 mm)")
+  expect problem_with("load,{name}\n1,2", choosing(name))
+    .starts_with("line 1: the column \"{name}\" needs a unit")
+}
+
+const no_header = `no header has columns for the load and "Strain", each with a known unit or none`
+
+test "a name that no header has stops the run" {
+  text = each("1,2", "load,extension\n1,2", "# load,extension\n1,2", "time,Strain (%)\n1,2")
+  expect problem_with(text, choosing("Strain")) == no_header
+  heading = each("Strain 1 (%)", "Strain (ppm)", "Strain (in) mm", "Strain in/mm")
+  expect problem_with("bar 7\nload_N,{heading}\n1,2", choosing("Strain"))
+    == "{no_header}. The nearest is on line 2"
+}
+
+test "choosing a heading doesn't settle which of two units it's in" {
+  heading = each("Extension (in) mm", "Extension in/mm", "Strain \u{b5}m/mm")
+  chosen = each(heading, heading.trim_suffix("mm").trim_chars(ascii_set(" /")))
+  expect problem_with("load,{heading}\n{each("", "N,mm\n")}1,2", choosing(chosen))
+    .starts_with("no header has ")
+}
+
+test "a name that two headings match stops the run" {
+  text = "load,Strain (%),STRAIN{each("", " (mm/mm)")}\n1.5,0.5,9"
+  expect problem_with(text, choosing("Strain")) == `line 1: two columns are called "Strain"`
+  expect readings_in(text, choosing("strain (%)")) == reading_on(2)
 }

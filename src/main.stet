@@ -13,6 +13,8 @@ data Options {
   area: curve.Dimension,  // the sample's original cross-section, in square millimeters
   length: curve.Dimension,  // the original length that the extension is measured over, in mm
   offset: Offset = Offset { strain: 0.002 },  // the offset line's shift, as in 0.2% or 0.002
+  load_column: Text?,  // the heading of the column of loads, with or without its unit
+  extension_column: Text?,  // the heading of the column of extensions or strains
   as_curve: Bool,  // print the rezeroed curve as CSV, in place of the report
 }
 
@@ -21,6 +23,8 @@ Options is cli.Cli {
   area as "--area MM2",
   length as "--length MM",
   offset as "--offset STRAIN",
+  load_column as "--load-column NAME",
+  extension_column as "--extension-column NAME",
   as_curve as "--curve"
 }
 
@@ -38,9 +42,13 @@ fn stop(exit: Exit, message: Str) -> u8 {
 
 fn read_log(options: Options) -> log.PullLog {
   bytes = io.reader_or_stdin(options.log.path()).read_all()
+  format = log.Format {
+    load_column: options.load_column,
+    extension_column: options.extension_column,
+  }
 
   // Lab software often writes its notes in an older encoding. That can't change a number.
-  log.parse(bytes.utf8_lossy(), options.length)
+  log.parse(bytes.utf8_lossy(), options.length, format)
 }
 
 spec fn is_for(request: Request, readings: [log.Reading], sample: Sample, offset: F64) -> Bool {

@@ -475,3 +475,27 @@ test "an export is read with its notes and its row of units" with scenarios {
     """
   with_tool(() => { expect run_on(export) == CommandResult { stdout: report } })
 }
+
+test "the extensometer's strain may be chosen over the crosshead's travel" with scenarios {
+  report = """
+    Modulus            200.2 GPa
+    Offset yield       407.6 MPa at 0.2% offset
+    Ultimate strength  470.0 MPa
+
+    Straight stretch   lines 12 to 16: 5 readings, from 160.0 to 320.0 MPa
+    Standard error     0.30% of the modulus
+    Zero strain        at an extension of 0.00004 mm
+    Yield              between lines 19 and 20
+    Peak               line 24
+    Header             line 6: "Load" as kN, "Strain 1" as %
+
+    """
+  with_tool(() => {
+    expect run_on(export, `--extension-column "strain 1"`) == CommandResult { stdout: report }
+    expect_stop(
+      export,
+      "--load-column Kraft",
+      `no header has columns for "Kraft" and the extension, each with a known unit or none`,
+    )
+  })
+}
