@@ -142,11 +142,18 @@ fn Header.find_column(self, quantity: Quantity) -> Heading {
 }
 
 // Where a log's rows have their loads and extensions.
-type Columns { separator: csv.Separator, cell_count: Size, load: Heading, extension: Heading }
+type Columns {
+  separator: csv.Separator,
+  mark: DecimalMark,
+  cell_count: Size,
+  load: Heading,
+  extension: Heading,
+}
 
 fn Header.columns(self) -> Columns {
   Columns {
     separator: @separator,
+    mark: @format.mark,
     cell_count: @cells.size,
     load: @find_column(:load),
     extension: @find_column(:extension),
@@ -162,7 +169,7 @@ fn Columns.cells_in(self, row: Row) -> (Text, Text)? {
 
 fn Columns.passes_as_reading(self, row: Row) -> Bool {
   (load, extension) = @cells_in(row) else return false
-  load.trim().to_float() is not none and extension.trim().to_float() is not none
+  @mark.number_in(load) is not none and @mark.number_in(extension) is not none
 }
 
 type UnitRow { line: Int, load: Unit, extension: Unit }

@@ -20,7 +20,11 @@ fn Format.header_in_comment(self, comment: Str, line: Int, take earlier: Header?
 }
 
 // The likeliest is first. It may be wrong if a cell has commas in its text.
-fn Row.separators(self) -> List<csv.Separator> {
+fn Row.separators(self, mark: DecimalMark) -> List<csv.Separator> {
+  if mark == :comma {
+    return if @text.has(';') { [';', '\t'] } else { ['\t'] }
+  }
+
   var all: List<csv.Separator> = [csv.guess_separator(@text.trim_suffix("\r"))]
   all.push_unique(',')
   all.push_unique(';')
@@ -34,7 +38,7 @@ fn Format.header_in_row(self, row: Row) -> Header? {
   if not @has_choice() and row.text.bytes.skip(0, in_readings) == row.text.size { return none }
 
   var nearest: Header? = none
-  for separator in row.separators() {
+  for separator in row.separators(@mark) {
     cells = row.cells(separator) catch _ { continue }
     header = Header { line: row.line, cells, separator, format: self }
     if header.has_both_columns() { return header }
@@ -49,7 +53,7 @@ const in_readings = ascii_set("0123456789+-.eE,;|\" \t\r")
 // Returns a comment's header with the separator of the row under it, if that's a reading or a row
 // of units.
 fn Header.fitted_to(self, row: Row) -> Header? {
-  for separator in row.separators() {
+  for separator in row.separators(@format.mark) {
     fitted = Header { ..self, separator }
     columns = fitted.columns() catch _ { return none }
     if columns.passes_as_reading(row) or columns.units_in(row) is not none { return fitted }
@@ -64,7 +68,7 @@ fn Format.unwritten_header(self, row: Row) -> Header? {
   header = Header {
     line: 0,
     cells: ["load", "extension"],
-    separator: row.separators()[0],
+    separator: row.separators(@mark)[0],
     format: self,
   }
 
@@ -106,7 +110,7 @@ fn Format.find_header(self, body: Str) -> Header {
       is_remark = unwritten is not none and comment.cells.size == 2
       if not is_remark and comment.fitted_to(row) is some(header) { return header }
       if nearest is none or comment.has_both_columns() {
-        nearest = Header { ..comment, separator: row.separators()[0] }
+        nearest = Header { ..comment, separator: row.separators(@mark)[0] }
       }
     }
 
@@ -118,7 +122,7 @@ fn Format.find_header(self, body: Str) -> Header {
 
   if @has_choice() and nearest?.has_both_columns() != true { fail @no_header(nearest?.line) }
   if (unwritten else nearest) is some(header) { return header }
-  separator = first.separators()[0]
+  separator = first.separators(@mark)[0]
   Header { line: first.line, cells: first.cells(separator), separator, format: self }
 }
 

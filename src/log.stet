@@ -25,8 +25,22 @@ pub data Legend { line: Int, load: Label, extension: Label }
 // `legend` is none if the log has no header.
 pub data PullLog { readings: List<Reading>, legend: Legend? }
 
+pub type DecimalMark = point | comma
+
+// With decimal commas a point is refused, since 1.600 may mean 1600.
+fn DecimalMark.number_in(self, cell: Str) -> F64? {
+  match self {
+    :point => cell.trim().to_float()
+    :comma => if cell.has('.') { none } else { cell.trim().replace(",", ".").to_float() }
+  }
+}
+
 // What the user said about the log. A column that's named here replaces the usual names.
-pub data Format { load_column: Text? = none, extension_column: Text? = none }
+pub data Format {
+  load_column: Text? = none,
+  extension_column: Text? = none,
+  mark: DecimalMark = :point,
+}
 
 fn Format.chosen(self, quantity: Quantity) -> Str? {
   match quantity {
@@ -49,7 +63,14 @@ table steps_per_usual_unit(quantity: Quantity) -> F64 {
 type Row { line: Int, text: Str }
 
 type Column { quantity: Quantity, position: Size, label: Label, steps_per_unit: F64 }
-type Layout { separator: csv.Separator, cell_count: Size, load: Column, extension: Column }
+
+type Layout {
+  separator: csv.Separator,
+  mark: DecimalMark,
+  cell_count: Size,
+  load: Column,
+  extension: Column,
+}
 
 fn invalid_line(line: Int, message: Str) -> InvalidLog {
   InvalidLog { message: "line {line}: {message}" }
@@ -87,10 +108,13 @@ fn Heading.column(self, used: Unit, length: F64) -> Column {
   }
 }
 
-fn Column.read(self, row: [Text], line: Int) -> Steps {
+fn Column.read(self, row: [Text], line: Int, mark: DecimalMark) -> Steps {
   cell = row[@position].trim()
-  number =
-    cell.to_float() else fail invalid_line(line, "the {@quantity.name} \"{cell}\" isn't a number")
+  number = mark.number_in(cell) else {
+    hint = if mark == :comma { " with a decimal comma" } else { "" }
+    fail invalid_line(line, "the {@quantity.name} \"{cell}\" isn't a number{hint}")
+  }
+
   (number * @steps_per_unit).round().to_int(-max_steps, max_steps)
     else fail invalid_line(line, "the {@quantity.name} {cell} is out of range")
 }
@@ -101,7 +125,11 @@ fn Layout.read(self, row: Row) -> Reading {
     fail invalid_line(line, "expected {@cell_count} cells, but found {cells.size}")
   }
 
-  Reading { line, load: @load.read(cells, line), extension: @extension.read(cells, line) }
+  Reading {
+    line,
+    load: @load.read(cells, line, @mark),
+    extension: @extension.read(cells, line, @mark),
+  }
 }
 
 // What a spreadsheet writes in a cell that it has no value for.
@@ -163,6 +191,7 @@ pub fn parse(text: Str, length: F64, format: Format = Format {}) -> PullLog {
   extension_unit = columns.extension.unit_with(units, header.line, has_notes)
   layout = Layout {
     separator: columns.separator,
+    mark: columns.mark,
     cell_count: columns.cell_count,
     load: columns.load.column(load_unit, length),
     extension: columns.extension.column(extension_unit, length),

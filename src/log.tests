@@ -350,3 +350,33 @@ test "a name that two headings match stops the run" {
   expect problem_with(text, choosing("Strain")) == `line 1: two columns are called "Strain"`
   expect readings_in(text, choosing("strain (%)")) == reading_on(2)
 }
+
+const with_commas = Format { mark: :comma }
+
+test "with decimal commas, cells are separated by semicolons or tabs" {
+  text = each(
+    "1,5;,25",
+    "\"1,5\"; 2,5e-1\r\n",
+    "a, b, c, d;load;extension\n6.1.2027;1,5;0,25",
+    "# load in kN, extension in mm\n0,0015;0,25",
+  )
+  expect readings_in(text.replace(";", each(";", "\t")), with_commas)
+    == reading_on(text.lines().size)
+  expect problem_with(each("1,2", "1|2", "load,extension\n1,2"), with_commas)
+    .starts_with("line 1: ")
+}
+
+test "and a point in a load or an extension stops the run" {
+  cell = each("1.600", "1.600,5", "1,600,5", "1 600")
+  expect problem_with("0;0\n{cell};1", with_commas)
+    == "line 2: the load \"{cell}\" isn't a number with a decimal comma"
+  expect problem_with("0;0\n1;{cell}", with_commas).starts_with("line 2: the extension ")
+  expect problem_with("{cell};1\n0;0", with_commas).starts_with("line 1: ")
+}
+
+test "a note passes as a reading by the log's own decimal mark" {
+  (point, comma) = ("9.5;6\nload_N;extension_um\n2;3", "9,5;6\nload_N;extension_um\n2;3")
+  expect problem_with(point).starts_with("line 1: this would pass")
+  expect problem_with(comma, with_commas).starts_with("line 1: this would pass")
+  expect readings_in(comma).size == 1 and readings_in(point, with_commas).size == 1
+}

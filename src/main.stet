@@ -15,6 +15,7 @@ data Options {
   offset: Offset = Offset { strain: 0.002 },  // the offset line's shift, as in 0.2% or 0.002
   load_column: Text?,  // the heading of the column of loads, with or without its unit
   extension_column: Text?,  // the heading of the column of extensions or strains
+  has_decimal_comma: Bool,  // the log has 1,5 for 1.5, and semicolons or tabs between its cells
   as_curve: Bool,  // print the rezeroed curve as CSV, in place of the report
 }
 
@@ -25,6 +26,7 @@ Options is cli.Cli {
   offset as "--offset STRAIN",
   load_column as "--load-column NAME",
   extension_column as "--extension-column NAME",
+  has_decimal_comma as "--decimal-comma",
   as_curve as "--curve"
 }
 
@@ -45,6 +47,7 @@ fn read_log(options: Options) -> log.PullLog {
   format = log.Format {
     load_column: options.load_column,
     extension_column: options.extension_column,
+    mark: if options.has_decimal_comma { :comma } else { :point },
   }
 
   // Lab software often writes its notes in an older encoding. That can't change a number.

@@ -499,3 +499,48 @@ test "the extensometer's strain may be chosen over the crosshead's travel" with 
     )
   })
 }
+
+test "an export with decimal commas gets its figures, with a point" with scenarios {
+  rows = "0;0,0 0,0202;800,0 0,0398;1600,0 0,0602;2400,0 0,08;3200,0 0,0998;4000,0 0,1202;4800,0 "
+    + "0,14;5600,0 0,1598;6400,0 0,1802;7200,0 0,2;8000,0 0,3;8100,0 0,5;8200,0 0,7;8300,0 "
+    + "1;8400,0 4;9000,0 10;9400,0 14;9000,0 16;8600,0 16,4;0,0"
+  top = """
+    Sample;B-12
+    Date;06.01.2027
+    "Day";"Strain";"Standard force"
+    "";"%";"N"
+
+    """
+  input = top + rows.words().map(row => "06.01.2027;{row}\n").join("")
+  report = """
+    Modulus            200.2 GPa
+    Offset yield       407.6 MPa at 0.2% offset
+    Ultimate strength  470.0 MPa
+
+    Straight stretch   lines 9 to 13: 5 readings, from 160.0 to 320.0 MPa
+    Standard error     0.30% of the modulus
+    Zero strain        at an extension of 0.00004 mm
+    Yield              between lines 16 and 17
+    Peak               line 21
+    Header             line 3: "Standard force" as N, "Strain" as %
+
+    """
+  with_tool(() => {
+    expect run_on(input, `--load-column "Standard force" --decimal-comma`)
+      == CommandResult { stdout: report }
+  })
+}
+
+test "a point between the thousands isn't taken for a decimal mark" with scenarios {
+  rows = "0;0 800;0,0101 1.600;0,0199 2.400;0,0301 3.200;0,04 4.000;0,0499 4.800;0,0601 5.600;0,07 "
+    + "6.400;0,0799 7.200;0,0901 8.000;0,1 8.100;0,15 8.200;0,25 8.300;0,35 8.400;0,5 9.000;2 "
+    + "9.400;5 9.000;7 8.600;8 0;8,2 "
+  input = "Load (N);Extension (mm)\n" + rows.replace(" ", "\n")
+  with_tool(
+    () => expect_stop(
+      input,
+      "--decimal-comma",
+      `line 4: the load "1.600" isn't a number with a decimal comma`,
+    )
+  )
+}
