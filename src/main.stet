@@ -3,6 +3,7 @@ import io
 import system
 import ./analysis
 import ./curve { Sample }
+import ./encoding
 import ./log
 import ./offset { Offset }
 import ./report { Request }
@@ -50,8 +51,7 @@ fn read_log(options: Options) -> log.PullLog {
     mark: if options.has_decimal_comma { :comma } else { :point },
   }
 
-  // Lab software often writes its notes in an older encoding. That can't change a number.
-  log.parse(bytes.utf8_lossy(), options.length, format)
+  log.parse(encoding.decode(bytes), options.length, format)
 }
 
 spec fn is_for(request: Request, readings: [log.Reading], sample: Sample, offset: F64) -> Bool {

@@ -1,6 +1,7 @@
 // These tests run the real main on a simulated machine.
 import server/scenarios { CommandResult, run_command }
 import ./audit { Audit }
+import ./encoding { Encoding }
 import ./metals { Specimen }
 
 // With an area of 2 and a length of 50, this has a curved start, a modulus of 200 GPa up to 400 MPa
@@ -543,4 +544,15 @@ test "a point between the thousands isn't taken for a decimal mark" with scenari
       `line 4: the load "1.600" isn't a number with a decimal comma`,
     )
   )
+}
+
+test "a log in UTF-16 gets the same report, unless it's cut off inside a character" with scenarios {
+  bytes =
+    encoding.encoded(export.trim().replace("\"", ""), each(Encoding.little_endian, :big_endian))
+  options = `--extension-column "Strain 1"`
+  with_tool(() => {
+    expect run_on(bytes, options) == run_on(export, options)
+    expect run_on(bytes[..bytes.size - 1], options)
+      == refusal("line 27: the extension \"16.\u{fffd}\" isn't a number")
+  })
 }
