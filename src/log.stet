@@ -54,23 +54,11 @@ fn Format.has_choice(self) -> Bool { @load_column is not none or @extension_colu
 // What's wrong with the log, in words for the user.
 pub data InvalidLog { message: Text }
 
-table steps_per_usual_unit(quantity: Quantity) -> F64 {
-  :load      => load_steps_per_newton
-  :extension => extension_steps_per_mm
-}
-
 // A line of the log, and its number.
 type Row { line: Int, text: Str }
 
-type Column { quantity: Quantity, position: Size, label: Label, steps_per_unit: F64 }
-
-type Layout {
-  separator: csv.Separator,
-  mark: DecimalMark,
-  cell_count: Size,
-  load: Column,
-  extension: Column,
-}
+// The columns, and how many steps there are to one of each column's unit.
+type Layout { columns: Columns, load_scale: F64, extension_scale: F64 }
 
 fn invalid_line(line: Int, message: Str) -> InvalidLog {
   InvalidLog { message: "line {line}: {message}" }
@@ -98,37 +86,36 @@ fn Heading.unit_with(self, units: UnitRow?, header_line: Int, has_notes: Bool) -
 }
 
 // `length` is the sample's, in mm.
-fn Heading.column(self, used: Unit, length: F64) -> Column {
-  steps = used.size * steps_per_usual_unit(@quantity)
-  Column {
-    quantity: @quantity,
-    position: @position,
-    label: Label { heading: @text, unit: used },
-    steps_per_unit: if used.is_strain { steps * length } else { steps },
+fn steps_per_unit(used: Unit, length: F64) -> F64 {
+  steps = used.size * match used.quantity {
+    :load => load_steps_per_newton
+    :extension => extension_steps_per_mm
   }
+
+  if used.is_strain { steps * length } else { steps }
 }
 
-fn Column.read(self, row: [Text], line: Int, mark: DecimalMark) -> Steps {
+fn Heading.read(self, row: [Text], line: Int, mark: DecimalMark, scale: F64) -> Steps {
   cell = row[@position].trim()
   number = mark.number_in(cell) else {
     hint = if mark == :comma { " with a decimal comma" } else { "" }
     fail invalid_line(line, "the {@quantity.name} \"{cell}\" isn't a number{hint}")
   }
 
-  (number * @steps_per_unit).round().to_int(-max_steps, max_steps)
+  (number * scale).round().to_int(-max_steps, max_steps)
     else fail invalid_line(line, "the {@quantity.name} {cell} is out of range")
 }
 
 fn Layout.read(self, row: Row) -> Reading {
-  (line, cells) = (row.line, row.cells(@separator))
-  if cells.size != @cell_count {
-    fail invalid_line(line, "expected {@cell_count} cells, but found {cells.size}")
+  (line, cells) = (row.line, row.cells(@columns.separator))
+  if cells.size != @columns.cell_count {
+    fail invalid_line(line, "expected {@columns.cell_count} cells, but found {cells.size}")
   }
 
   Reading {
     line,
-    load: @load.read(cells, line, @mark),
-    extension: @extension.read(cells, line, @mark),
+    load: @columns.load.read(cells, line, @columns.mark, @load_scale),
+    extension: @columns.extension.read(cells, line, @columns.mark, @extension_scale),
   }
 }
 
@@ -190,11 +177,9 @@ pub fn parse(text: Str, length: F64, format: Format = Format {}) -> PullLog {
   load_unit = columns.load.unit_with(units, header.line, has_notes)
   extension_unit = columns.extension.unit_with(units, header.line, has_notes)
   layout = Layout {
-    separator: columns.separator,
-    mark: columns.mark,
-    cell_count: columns.cell_count,
-    load: columns.load.column(load_unit, length),
-    extension: columns.extension.column(extension_unit, length),
+    columns,
+    load_scale: steps_per_unit(load_unit, length),
+    extension_scale: steps_per_unit(extension_unit, length),
   }
 
   var readings = List<Reading>(), line = 0
@@ -209,6 +194,11 @@ pub fn parse(text: Str, length: F64, format: Format = Format {}) -> PullLog {
   }
 
   if readings.is_empty() { fail no_readings() }
-  legend = Legend { line: header.line, load: layout.load.label, extension: layout.extension.label }
+  legend = Legend {
+    line: header.line,
+    load: Label { heading: columns.load.text, unit: load_unit },
+    extension: Label { heading: columns.extension.text, unit: extension_unit },
+  }
+
   PullLog { readings, legend: if header.line > 0 { legend } else { none } }
 }
