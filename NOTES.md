@@ -4,7 +4,8 @@
 - **Is `# Load (kN),Strain (%)` the header of a log with two columns?** It used to be skipped, so
   the log was read as N and mm, and the ticket says that a log keeps its figures. Those figures
   break rule 8, so it's now the header. Likewise `# load,strain` now stops the run, for want of a
-  unit. No other log that was read before changes.
+  unit, and `# "Load (kN)","Extension"` is a header, though its space and quotes used to hide it.
+  No other log that was read before changes.
 - **Should `Load rate` beside `Load` stop the run?** It still does, as two columns with one name,
   and so does `Strain rate` beside `Strain`. `--load-column` or `--extension-column` gets past it.
 
@@ -68,8 +69,8 @@ The owner has settled these:
 - Of several comments in a row that have a cell named for each quantity, the last may be the header.
   It is if the next row is a reading or a row of units under it, or if no later row is a header.
   Units that a comment gives in any other way aren't seen.
-- A comment that needs the name `strain` counts only if its units are known or missing, and no
-  comment just above it would do. A comment among the readings of a log with no header isn't one.
+- A comment that needs the name `strain` counts only if it fits the next row, with known units or
+  none, and no comment just above it does. A comment among a plain log's readings isn't a header.
 - A note would pass as a reading even if its numbers are out of range. They're read with the
   header's separator and the log's decimal mark, so with `--decimal-comma`, `1.5;2` is skipped.
 - If a header has several names for a quantity, the first in README.md's order is used. Two columns

@@ -4,19 +4,19 @@ part of log
 // A line's number, its cells, and the separator of the rows under it.
 type Header { line: Int, cells: List<Text>, separator: csv.Separator, format: Format }
 
-// Returns the header that a comment holds, if it has a cell that's named for each quantity, or else
-// `earlier`, which is the one from the comments just above it.
-fn Format.header_in_comment(self, comment: Str, line: Int, take earlier: Header?) -> Header? {
-  content = comment.trim().trim_chars("#")
+// Returns the header that a comment holds, if its likeliest separator gives a cell that's named for
+// each quantity. Such a comment is never passed over for the usual header, even if its units aren't
+// known. The name strain isn't enough, since it's common in remarks such as "strain rate 0.001".
+fn Format.evident_header_in(self, comment: Row) -> Header? {
+  content = comment.text.trim().trim_chars("#")
   separator = csv.guess_separator(content)
-  cells = Row { line, text: content }.cells(separator) catch _ { return earlier }
-  header = Header { line, cells, separator, format: self }
-  if not header.mentions_both() { return earlier }
-
-  // Remarks often mention strain, as in "# load cell 4, strain rate 0.001".
-  is_remark = header.mentioned_name(:extension) == strain_name
-    and (not header.has_both_columns() or earlier?.has_both_columns() == true)
-  if is_remark { earlier } else { header }
+  cells = Row { ..comment, text: content }.cells(separator) catch _ { return none }
+  header = Header { line: comment.line, cells, separator, format: self }
+  if header.mentions_both() and header.mentioned_name(:extension) != strain_name {
+    header
+  } else {
+    none
+  }
 }
 
 // The likeliest is first. It may be wrong if a cell has commas in its text.
@@ -31,6 +31,8 @@ fn Row.separators(self, mark: DecimalMark) -> List<csv.Separator> {
   all.push_unique('\t')
   all
 }
+
+const in_readings = ascii_set("0123456789+-.eE,;|\" \t\r")
 
 // Returns the row as a header, if it has a cell that's named for each quantity.
 fn Format.header_in_row(self, row: Row) -> Header? {
@@ -48,7 +50,14 @@ fn Format.header_in_row(self, row: Row) -> Header? {
   nearest
 }
 
-const in_readings = ascii_set("0123456789+-.eE,;|\" \t\r")
+// Returns each way to read a comment as a header whose units are known or missing. A tab at its end
+// may be before an empty heading, or mean nothing.
+fn Format.headers_in_comment(self, comment: Row) -> List<Header> {
+  content = comment.text.trim_start().trim_start_chars("#").trim_start_chars(" ")
+  [content.trim_end().trim_end_chars("#"), content]
+    .filter_map(text => @header_in_row(Row { ..comment, text }))
+    .filter(header => header.has_both_columns())
+}
 
 // Returns a comment's header with the separator of the row under it, if that's a reading or a row
 // of units.
@@ -90,30 +99,33 @@ fn Format.no_header(self, nearest_line: Int?) -> InvalidLog {
 // line that's nearest to one, so that reading the log stops at what's wrong with it.
 fn Format.find_header(self, body: Str) -> Header {
   first = first_row(body, 0) else fail no_readings()
-  var unwritten = @unwritten_header(first), commented: Header? = none, nearest: Header? = none
-  var line = 0
+  var unwritten = @unwritten_header(first), nearest: Header? = none, line = 0
+  var commented = List<Header>()  // The comments since the last row that may be the header.
   for text in body.split('\n') {
     line += 1
+    row = Row { line, text }
     if is_blank_or_comment(text) {
-      if nearest?.has_both_columns() != true {
-        commented = @header_in_comment(text, line, commented)
+      if text.is_blank() or nearest?.has_both_columns() == true { continue }
+      if @evident_header_in(row) is some(header) {
+        commented = [header]
+        if line < first.line { unwritten = none }
       }
 
+      commented.append(@headers_in_comment(row))
       continue
     }
 
-    row = Row { line, text }
-    if commented.take() is some(comment) {
-      if line == first.line { unwritten = none }
-
+    for comment in commented {
       // Between readings that need no header, it's only a remark.
-      is_remark = unwritten is not none and comment.cells.size == 2
+      is_remark = unwritten is not none and line > first.line and comment.cells.size == 2
       if not is_remark and comment.fitted_to(row) is some(header) { return header }
-      if nearest is none or comment.has_both_columns() {
-        nearest = Header { ..comment, separator: row.separators(@mark)[0] }
-      }
     }
 
+    if commented.first() is some(comment) and (nearest is none or comment.has_both_columns()) {
+      nearest = Header { ..comment, separator: row.separators(@mark)[0] }
+    }
+
+    commented.clear()
     if @header_in_row(row) is some(header) {
       if header.has_both_columns() { return header }
       nearest = header

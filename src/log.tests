@@ -82,7 +82,9 @@ test "strain is the last name for the extension, and has no usual unit" {
 
 test "a comment about strain is the header only if its units are known, and no other would do" {
   expect readings_in("# Load (kN),Strain (%)\n0.0015,0.5") == reading_on(2)
-  expect readings_in("# load cell 4, strain rate 0.001\n1.5,0.25") == reading_on(2)
+  remark =
+    each("# load cell 4, strain rate 0.001", "# time,load,strain", "# load;extension;a, b, c, d")
+  expect readings_in("{remark}\n1.5,0.25") == reading_on(2)
   expect readings_in("# load,extension\n# load in kN, strain in %\n1.5,0.25") == reading_on(3)
 }
 
@@ -157,7 +159,7 @@ test "a comment above the notes isn't the header, and nor is one among plain rea
 }
 
 test "commas in another column don't hide the separator" {
-  text = "{each("", "bar 7\n")}load_N;extension_mm;a, b, c, d\n1.5;0.25;e, f, g, h"
+  text = "{each("", "bar 7\n", "# ")}load_N;extension_mm;a, b, c, d\n1.5;0.25;e, f, g, h"
   expect readings_in(text) == reading_on(text.lines().size)
 }
 
@@ -379,4 +381,17 @@ test "a note passes as a reading by the log's own decimal mark" {
   expect problem_with(point).starts_with("line 1: this would pass")
   expect problem_with(comma, with_commas).starts_with("line 1: this would pass")
   expect readings_in(comma).size == 1 and readings_in(point, with_commas).size == 1
+}
+
+test "a comment with a unit that isn't known isn't passed over for one above it" {
+  expect problem_with(
+    "# load,extension\n# Load (kgf),extension\n{each("", "# t,load,strain\n")}1,2"
+  ) == `line 2: the unit of "Load (kgf)" isn't supported`
+}
+
+test "a header behind a # may be quoted, or end with a tab" {
+  expect readings_in("# \"Load (kN)\",\"Extension\"\n0.0015,0.25") == reading_on(2)
+  expect readings_in(
+    "# Load (kN)\t{each("Extension", "Strain (mm)")}\t\r\n0.0015\t0.25{each("", "\t")}"
+  ) == reading_on(2)
 }

@@ -2,6 +2,7 @@
 import server/scenarios { CommandResult, run_command }
 import ./audit { Audit }
 import ./encoding { Encoding }
+import ./exports { Export }
 import ./metals { Specimen }
 
 // With an area of 2 and a length of 50, this has a curved start, a modulus of 200 GPa up to 400 MPa
@@ -554,5 +555,22 @@ test "a log in UTF-16 gets the same report, unless it's cut off inside a charact
     expect run_on(bytes, options) == run_on(export, options)
     expect run_on(bytes[..bytes.size - 1], options)
       == refusal("line 27: the extension \"16.\u{fffd}\" isn't a number")
+  })
+}
+
+test "an export gets the same figures as a plain log of the same readings" (
+  specimen: Specimen,
+  exported: Export,
+) with scenarios {
+  rows = exported.rows_of(specimen.pulled())
+  options = "--area 20 --length {exported.length()}"
+  with_tool(() => {
+    for form in ["", "--curve"] {
+      plain = run_command("- {options} {form}", input: exported.as_plain_log(rows))
+      result = run_command("- {options} {form} {exported.options()}", input: exported.bytes(rows))
+      header_row = if form == "" and plain.exit_code == 0 { exported.header_row() } else { "" }
+      expect plain.exit_code <= 1
+      expect result == CommandResult { ..plain, stdout: plain.stdout + header_row }
+    }
   })
 }
