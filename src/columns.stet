@@ -167,7 +167,19 @@ fn Columns.cells_in(self, row: Row) -> (Text, Text)? {
   (cells[@load.position], cells[@extension.position])
 }
 
+// As many cells as the header, and numbers in both columns.
+spec fn Columns.has_numbers(self, row: Row) -> Bool {
+  row.cells(@separator) returns cells
+    and cells.size == @cell_count
+    and @load.position < cells.size
+    and @extension.position < cells.size
+    and @mark.number_in(cells[@load.position]) is not none
+    and @mark.number_in(cells[@extension.position]) is not none
+}
+
 fn Columns.passes_as_reading(self, row: Row) -> Bool {
+  claim result == @has_numbers(row)
+
   (load, extension) = @cells_in(row) else return false
   @mark.number_in(load) is not none and @mark.number_in(extension) is not none
 }

@@ -140,8 +140,23 @@ fn Format.find_header(self, body: Str) -> Header {
 
 // Returns whether there are notes above the header. It fails at one that would pass as a reading.
 fn check_notes(body: Str, header_line: Int, columns: Columns) -> Bool {
+  spec lines = body.split('\n').remaining()
+  claim if succeeds {
+    every at, text in lines {
+      if at + 1 < header_line and not is_blank_or_comment(text) {
+        not columns.has_numbers(Row { line: at + 1, text })
+      }
+    }
+  }
+
   var has_notes = false, line = 0
   for text in body.split('\n') {
+    invariant 0 <= line <= lines.size and _rest.remaining() == lines[line..]
+    invariant every at in 0..line {
+      is_blank_or_comment(lines[at])
+        or not columns.has_numbers(Row { line: at + 1, text: lines[at] })
+    }
+
     line += 1
     if line >= header_line { break }
     if is_blank_or_comment(text) { continue }

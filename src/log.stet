@@ -155,8 +155,15 @@ fn Row.cells(self, separator: csv.Separator) -> List<Text> {
 
 // Returns the first line below line `after` that isn't blank or a comment.
 fn first_row(body: Str, after: Int) -> Row? {
+  spec lines = body.split('\n').remaining()
+  claim if result is some(row) {
+    1 <= row.line <= lines.size and row.text == lines[row.line - 1]
+  }
+
   var line = 0
   for text in body.split('\n') {
+    invariant 0 <= line <= lines.size and _rest.remaining() == lines[line..]
+
     line += 1
     if line > after and not is_blank_or_comment(text) { return Row { line, text } }
   }
@@ -164,11 +171,58 @@ fn first_row(body: Str, after: Int) -> Row? {
   none
 }
 
+// Reads every row below the header, but for the row of units.
+fn Layout.read_rows(self, body: Str, header_line: Int, units_line: Int?) -> List<Reading> {
+  spec lines = body.split('\n').remaining()
+  claim if succeeds {
+    every at, text in lines {
+      if at + 1 > header_line and at + 1 != units_line and not is_blank_or_comment(text) {
+        any reading in result { reading.line == at + 1 }
+      }
+    }
+  }
+
+  var readings = List<Reading>(), line = 0
+  for text in body.split('\n') {
+    invariant 0 <= line <= lines.size and _rest.remaining() == lines[line..]
+    invariant every at in 0..line {
+      if at + 1 > header_line and at + 1 != units_line and not is_blank_or_comment(lines[at]) {
+        any reading in readings { reading.line == at + 1 }
+      }
+    }
+
+    line += 1
+    if line <= header_line or line == units_line { continue }
+    if not is_blank_or_comment(text) {
+      readings.push(@read(Row { line, text }))
+    } else if may_be_a_row(text) {
+      fail invalid_line(line, "this may be a row with an error. If not, put a space after the #")
+    }
+  }
+
+  readings
+}
+
 fn no_readings() -> InvalidLog { InvalidLog { message: "the log has no readings" } }
 
 // The readings are in the log's order. It fails unless there's at least one. `length` is the
 // sample's, in mm, which turns a strain into an extension.
 pub fn parse(text: Str, length: F64, format: Format = Format {}) -> PullLog {
+  // No line that would pass as a reading is lost, whether it's above the header or below it.
+  claim if succeeds {
+    unmarked = text.trim_prefix("\u{feff}")
+    format.find_header(unmarked) returns found
+      and found.columns() returns named
+      and every at, content in unmarked.split('\n').remaining() {
+        row = Row { line: at + 1, text: content }
+        if named.has_numbers(row) and not is_blank_or_comment(content) {
+          row.line == found.line
+            or named.units_in(row) is not none
+            or any reading in result.readings { reading.line == row.line }
+        }
+      }
+  }
+
   body = text.trim_prefix("\u{feff}")
   header = format.find_header(body)
   columns = header.columns()
@@ -182,17 +236,7 @@ pub fn parse(text: Str, length: F64, format: Format = Format {}) -> PullLog {
     extension_scale: steps_per_unit(extension_unit, length),
   }
 
-  var readings = List<Reading>(), line = 0
-  for raw_line in body.split('\n') {
-    line += 1
-    if line <= header.line or line == units?.line { continue }
-    if not is_blank_or_comment(raw_line) {
-      readings.push(layout.read(Row { line, text: raw_line }))
-    } else if may_be_a_row(raw_line) {
-      fail invalid_line(line, "this may be a row with an error. If not, put a space after the #")
-    }
-  }
-
+  readings = layout.read_rows(body, header.line, units?.line)
   if readings.is_empty() { fail no_readings() }
   legend = Legend {
     line: header.line,
