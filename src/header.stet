@@ -95,37 +95,49 @@ fn Format.no_header(self, nearest_line: Int?) -> InvalidLog {
   }
 }
 
+// Returns the headers that a run of comments may hold, with the likeliest first. An evident one
+// rules out those above it.
+fn Format.headers_in(self, comments: [Row]) -> List<Header> {
+  var headers = List<Header>()
+  for comment in comments {
+    if @evident_header_in(comment) is some(header) { headers = [header] }
+    headers.append(@headers_in_comment(comment))
+  }
+
+  headers
+}
+
 // Returns the first line that's a header. If there's none, it returns the usual header, or else the
 // line that's nearest to one, so that reading the log stops at what's wrong with it.
 fn Format.find_header(self, body: Str) -> Header {
   first = first_row(body, 0) else fail no_readings()
   var unwritten = @unwritten_header(first), nearest: Header? = none, line = 0
-  var commented = List<Header>()  // The comments since the last row that may be the header.
+  plain = unwritten?.columns()
+  var comments = List<Row>()  // Those since the last row, if they may hold the header.
   for text in body.split('\n') {
     line += 1
     row = Row { line, text }
     if is_blank_or_comment(text) {
-      if text.is_blank() or nearest?.has_both_columns() == true { continue }
-      if @evident_header_in(row) is some(header) {
-        commented = [header]
-        if line < first.line { unwritten = none }
-      }
-
-      commented.append(@headers_in_comment(row))
+      if line < first.line and @evident_header_in(row) is not none { unwritten = none }
+      if not text.is_blank() and nearest?.has_both_columns() != true { comments.push(row) }
       continue
     }
 
-    for comment in commented {
-      // Between readings that need no header, it's only a remark.
-      is_remark = unwritten is not none and line > first.line and comment.cells.size == 2
-      if not is_remark and comment.fitted_to(row) is some(header) { return header }
+    // Between readings that need no header, comments are only remarks.
+    may_follow_header =
+      not comments.is_empty() and not (line > first.line and plain?.passes_as_reading(row) == true)
+    if may_follow_header {
+      commented = @headers_in(comments)
+      for comment in commented {
+        if comment.fitted_to(row) is some(header) { return header }
+      }
+
+      if commented.first() is some(comment) and (nearest is none or comment.has_both_columns()) {
+        nearest = Header { ..comment, separator: row.separators(@mark)[0] }
+      }
     }
 
-    if commented.first() is some(comment) and (nearest is none or comment.has_both_columns()) {
-      nearest = Header { ..comment, separator: row.separators(@mark)[0] }
-    }
-
-    commented.clear()
+    comments.clear()
     if @header_in_row(row) is some(header) {
       if header.has_both_columns() { return header }
       nearest = header
