@@ -44,6 +44,9 @@ fn stop(exit: Exit, message: Str) -> u8 {
 }
 
 fn read_log(options: Options) -> log.PullLog {
+  // A strain is multiplied by the same length that the analysis divides by.
+  claim before log.parse(_, length, _) { identical(length, options.length) }
+
   bytes = io.reader_or_stdin(options.log.path()).read_all()
   format = log.Format {
     load_column: options.load_column,
