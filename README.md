@@ -15,11 +15,13 @@ Build it with `stet build -o tmp/tensile`, and then:
     Zero strain        at an extension of 0.10983 mm
     Yield              between lines 76 and 77
     Peak               line 87
+    Header             line 2: "Load (kN)" as kN, "Extension (mm)" as mm
 
 - `--area` is the original cross-section in mm², and `--length` the measured length in mm.
 - `--offset` is a strain, written as `0.2%` or `0.002`. That's also the default.
 - `--curve` prints CSV in place of the report: each loaded reading's line, rezeroed strain and
   stress, and the figures that it was used for.
+- `--load-column`, `--extension-column` and `--decimal-comma` say how to read the log, as below.
 - It exits with 0 for results (even with no yield), 1 if they're withheld, 2 for a bad log or
   option, and 3 if the output couldn't be written.
 
@@ -28,10 +30,57 @@ It's a file, or `-` for standard input, with a reading on each line in the order
 Cells are separated by commas, semicolons or tabs, and numbers have a decimal point. Blank lines and
 comments, which start with `#`, are skipped. A spreadsheet's `#N/A` isn't taken for a comment.
 
-With no header, there are two columns: load in N, and then extension in mm. With one, the columns
-are found by name, and others are ignored. They're `load` or `force` (N or kN), and `extension`,
-`elongation` or `displacement` (mm or µm). A unit follows the name, as in `Load (kN)`, `load_kN` or
-`Load in kN`. The header may be behind a `#`, as NumPy writes it.
+It's in UTF-8, or in UTF-16 if it starts with a byte-order mark. With no header, there are two
+columns: load in N, and then extension in mm. A testing machine's export is read as it is:
+
+    $ head -n 9 examples/export.csv
+    Specimen,Bar 7
+    Grips,"2"" wedge
+    Load at break (kN),Extension at break (mm)
+    8.6,8.17
+
+    Time,Extension,Load,Strain 1
+    (s),(mm),(kN),(%)
+    "0","0","0","0"
+    "1","0.0501","0.8","0.0202"
+    $ tmp/tensile examples/export.csv --area 20 --length 50 --extension-column "strain 1"
+    Modulus            200.2 GPa
+    Offset yield       407.6 MPa at 0.2% offset
+    Ultimate strength  470.0 MPa
+
+    Straight stretch   lines 12 to 16: 5 readings, from 160.0 to 320.0 MPa
+    Standard error     0.30% of the modulus
+    Zero strain        at an extension of 0.00004 mm
+    Yield              between lines 19 and 20
+    Peak               line 24
+    Header             line 6: "Load" as kN, "Strain 1" as %
+
+Check the last row, which says which columns were used, and in what units. Without the option, this
+export's `Extension` would be used, which is the crosshead's travel and gives 40 GPa.
+
+**The header** is the first line that names both columns, each with a known unit or none. It may be
+behind a `#`, as NumPy writes it. Lines above it are notes, and are skipped. But a note with as many
+cells as the header, and numbers in both columns, stops the run. So does any line below the header
+that can't be read, even a footer.
+
+| Column    | Its names, in order                                 | Its units                         |
+|-----------|-----------------------------------------------------|-----------------------------------|
+| Load      | `load`, `force`                                     | N, kN, lbf, kip                   |
+| Extension | `extension`, `elongation`, `displacement`, `strain` | mm, µm, in, and %, mm/mm or in/in |
+
+Other columns are ignored. One in `%`, `mm/mm` or `in/in` holds strain, whatever its name, and its
+extension is that strain times `--length`. Options and results are never in the log's units.
+
+**A unit** follows the name, as in `Load (kN)`, `load_kN` or `Load in kN`. Or the first row after the
+header gives both units, as `kN`, `(kN)` or `[kN]`. If the two places disagree, the run stops. With
+no unit in either, a column is in N or mm if it has one of the names above other than `strain`, and
+the log has no notes. Otherwise the run stops.
+
+**`--load-column NAME` and `--extension-column NAME`** each replace that column's names. NAME is a
+whole heading, with or without its unit, in any letter case. Just one heading has to match it.
+
+**With `--decimal-comma`,** loads and extensions are written as `1,5`, and cells are separated by
+semicolons or tabs. A point in either stops the run, since `1.600` may mean 1600.
 
 ## How it judges
 Readings are ignored until the load first reaches 5% of its peak. After that, it tries stretches
@@ -101,9 +150,16 @@ the modulus and shifts the yield, with no warning, even on a log with no noise.
 The ultimate strength depends only on the loads, so slack can get it withheld but can't change it.
 
 ## What's proved
-These start from the readings that have been read, and stop at the analysis that's handed to the
-report. They cover the runs that don't crash. The command analyzes the log that it read, with the
-area, length and offset that it parsed, and hands the report that same analysis and those readings.
+Apart from the first, these start from the readings that have been read, and stop at the analysis
+that's handed to the report. They cover the runs that don't crash. The command analyzes the log that
+it read, with the area, length and offset that it parsed, and hands the report that same analysis
+and those readings.
+
+**The notes**
+- If a log is read, each line with as many cells as the header and numbers in both columns has a
+  reading, wherever it is, unless it's a comment, the header or a row of units. So no such line is
+  skipped as a note. Finding the header and its columns, and telling what's a cell, a number or a
+  comment, are only tested.
 
 **Slack**
 - It changes nothing in the analysis, to the last bit, if it's taken up before the load reaches 5%
@@ -149,6 +205,8 @@ area, length and offset that it parsed, and hands the report that same analysis 
   keeps half of the stress, as mild steel's does.
 
 ## What's only tested
+- That an export gets the same report and `--curve` as a plain log of the same readings. Generated
+  exports vary the notes, other columns, headings, units, separator, decimal mark and encoding.
 - That the printed lines are the ones used. On generated logs with comments and blank lines,
   separate code works each figure out again from the lines that are printed, and checks `--curve`.
 - That slack which ends below the stretch changes nothing on generated metals, unless it gets a
@@ -162,4 +220,4 @@ area, length and offset that it parsed, and hands the report that same analysis 
 - Reading the options and the log, stopping at a line that can't be read, the report's wording, the
   exit codes, and not crashing on odd input.
 
-A million readings take about a second, and 60 MB.
+A million readings take about a second, and 60 MB, or 140 MB as an export in UTF-16.
