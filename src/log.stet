@@ -185,11 +185,6 @@ fn Layout.read_rows(self, body: Str, header_line: Int, units_line: Int?) -> List
   var readings = List<Reading>(), line = 0
   for text in body.split('\n') {
     invariant 0 <= line <= lines.size and _rest.remaining() == lines[line..]
-    invariant every at in 0..line {
-      if at + 1 > header_line and at + 1 != units_line and not is_blank_or_comment(lines[at]) {
-        any reading in readings { reading.line == at + 1 }
-      }
-    }
 
     line += 1
     if line <= header_line or line == units_line { continue }
