@@ -1,13 +1,16 @@
 # Notes
 
 ## Open questions
-- **Is `# Load (kN),Strain (%)` the header of a log with two columns?** It used to be skipped, so
-  the log was read as N and mm, and the ticket says that a log keeps its figures. Those figures
-  break rule 8, so it's now the header. Likewise `# load,strain` now stops the run, for want of a
-  unit, and `# "Load (kN)","Extension"` is a header, though its space and quotes used to hide it.
-  No other log that was read before changes.
-- **Should `Load rate` beside `Load` stop the run?** It still does, as two columns with one name,
-  and so does `Strain rate` beside `Strain`. `--load-column` or `--extension-column` gets past it.
+- **Should a modulus range take in readings from before the load first reaches 5% of its peak?** By
+  the ticket, `0:180` would run back to them, but slack there would then change the figures. Rule 1
+  wins, so the stretch stops at the first loaded reading, and only those from there count toward 5.
+- **Should a range give figures from a stretch that isn't credible?** The ticket only waives the
+  doubling, so README.md's six conditions still apply, for rule 2. A range that's bent, in the slack
+  or past yield gets no figures, even if another stretch is credible. Nor does a straight one that
+  ends under about a quarter of the way to the knee.
+- **Should a range that doesn't double the stress be enough to show that a curve is straight?** A
+  short enough part of an S-shaped curve meets all six conditions. So for rule 2, such a stretch is
+  used only if the curve also has a credible one that does double it.
 
 The owner has settled these:
 - **The ultimate strength is withheld with the rest,** though it doesn't need a straight stretch.
@@ -17,6 +20,8 @@ The owner has settled these:
   states, and so does a very early yield.
 - **The fall in load at the break isn't yield.**
 - **A stretch that's taken from a second test in the file** stays a limit that README.md states.
+- **`# Load (kN),Strain (%)` is a header,** even in a log with two columns.
+- **`Load rate` beside `Load` stops the run,** unless the column is chosen by its heading.
 
 ## Rules that must always hold
 1. Extra slack in the grips that's over by 5% of the peak load never changes the modulus, the yield
@@ -34,12 +39,20 @@ The owner has settled these:
 8. An export gives me the same figures as a plain log of the same readings, whatever its notes,
    other columns, decimal mark or encoding.
 9. Skipping the notes never loses a line that would pass as a reading.
+10. When I name a range, the modulus is never fitted to a reading outside it.
+11. Without a range, every answer is as it was before there were ranges.
 
 ## Other rules
 - Results are withheld if the first loaded reading is already over 25% of the peak load, since the
   sample may have yielded unseen.
 - A lost load is the reason for withholding only if there's no other. The step from the stretch's
   last reading counts as after it, and the highest load so far may be from before it.
+- With a range, a load that's lost within the stretch counts too. A range from 0 could otherwise run
+  on through the break, and let a spike after it pass for the peak.
+- A range with fewer than 5 readings is the reason for withholding ahead of any other, unless the
+  load never rises above zero.
+- A stress counts as exactly LOW or HIGH if it's within 1e-15 of it, as a share, since dividing the
+  load by the area rounds. The range is written with decimal points, even with `--decimal-comma`.
 - An extension that sticks until about 6% of the peak load or more, and lags from then on, looks
   just like an early yield. So it gets the results withheld.
 - If a sample is unloaded and reloaded after it yields, its figures come from the first loading.
@@ -71,6 +84,7 @@ The owner has settled these:
   Units that a comment gives in any other way aren't seen.
 - A comment that needs the name `strain` counts only if it fits the next row, with known units or
   none, and no comment just above it does. A comment among a plain log's readings isn't a header.
+- `# load,strain` above two columns is a header, and stops the run for want of a unit.
 - A note would pass as a reading even if its numbers are out of range. They're read with the
   header's separator and the log's decimal mark, so with `--decimal-comma`, `1.5;2` is skipped.
 - If a header has several names for a quantity, the first in README.md's order is used. Two columns
