@@ -124,6 +124,7 @@ pub spec fn is_fair(curve: Curve, refusal: Refusal) -> Bool {
       and is_drawn_from(curve, named)
       and has_flaw(curve, named, tried, flaw)
       and every stretch in tried { not is_credible(curve, stretch, tried) }
+    else => false
   }
 }
 

@@ -37,18 +37,22 @@ fn percent(share: F64) -> Text { "{(share * 100.0).to_fixed(2)}%" }
 
 fn row(label: Str, value: Str) -> Text { "{label.pad_end(19)}{value}\n" }
 
-fn flaw_text(flaw: Flaw, steepest: Stretch) -> Text {
+fn flaw_text(flaw: Flaw, flawed: Stretch) -> Text {
   match flaw {
     :sparse => "has too wide a gap between its readings"
-    :bent => "bows by {percent(steepest.fit.bend)} of its rise, "
+    :bent => "bows by {percent(flawed.fit.bend)} of its rise, "
       + "and the limit is {percent(stretch.max_bend)}"
-    :noisy => "has a slope that's uncertain by {percent(steepest.fit.uncertainty)}, "
+    :noisy => "has a slope that's uncertain by {percent(flawed.fit.uncertainty)}, "
       + "and the limit is {percent(stretch.max_uncertainty)}"
     :steeper_before => "comes after a steeper part of the curve, so the sample may have yielded"
     :reloading => "comes after the sample was loaded and unloaded, so it may have yielded"
     :steeper_after => "comes before a steeper part of the curve, so it may be slack"
     :ends_too_low => "ends too far below the knee of the curve to rule out a gradual bend"
   }
+}
+
+fn Request.range_text(self, pulled: Curve, first: Int, last: Int, fault: Str) -> Text {
+  "the modulus range gives a stretch, on {@lines(pulled, first, last)}, that {fault}"
 }
 
 fn Request.refusal_text(self, pulled: Curve, refusal: Refusal) -> Text {
@@ -60,6 +64,18 @@ fn Request.refusal_text(self, pulled: Curve, refusal: Refusal) -> Text {
     :never_stretches => "the extension doesn't grow as the load rises"
     :flawed(steepest, flaw) => "no stretch is credibly straight. The steepest, on "
       + "{@lines(pulled, steepest.first, steepest.last)}, {flaw_text(flaw, steepest)}"
+    :range_has_too_few =>
+      "the modulus range gives a stretch of fewer than {fit.min_points} readings"
+    :range_never_rises(first, last) =>
+      @range_text(pulled, first, last, "doesn't rise as the extension grows")
+    :range_flawed(named, flaw) =>
+      @range_text(pulled, named.first, named.last, flaw_text(flaw, named))
+    :range_too_short(named) => @range_text(
+      pulled,
+      named.first,
+      named.last,
+      "is too short to rule out a gradual bend",
+    ) + ", and no stretch that doubles the stress is credibly straight"
   }
 }
 

@@ -6,6 +6,7 @@ part credibility
 
 import ./curve { Curve, Point, settling_percent }
 import ./fit { Fit, min_points }
+import ./stress_range { StressRange }
 
 // A bow of this size is a slope that changes by about 4% from one end of the stretch to the other.
 pub const max_bend = 0.0015
@@ -30,8 +31,7 @@ const back_off = 0.8
 // load has to be under this share of a stretch's top, for the stretch to show that it hadn't.
 const reload_share = 0.85
 
-// The curve's points from `first` to `last`, including both, over which the stress at least
-// doubles.
+// The curve's points from `first` to `last`, including both.
 pub data Stretch { first: Size, last: Size, fit: Fit } where last - first + 1 >= min_points
 
 pub type Flaw = sparse | bent | noisy | steeper_before | reloading | steeper_after | ends_too_low
@@ -41,6 +41,10 @@ pub type Refusal =
   | too_few_readings
   | never_stretches
   | flawed(Stretch, Flaw)  // The steepest stretch, and what's wrong with it.
+  | range_has_too_few
+  | range_never_rises(first: Size, last: Size)
+  | range_flawed(Stretch, Flaw)
+  | range_too_short(Stretch)  // It doesn't double the stress, and no stretch that does is credible.
 
 // Returns the points at which a stretch might end, from the last to the first.
 fn ends_to_try(curve: Curve) -> List<Int> {
@@ -216,4 +220,26 @@ pub fn find(curve: Curve) -> Stretch fails Refusal {
   prove is_drawn_from(curve, chosen)
   prove is_best(curve, chosen, stretches)
   chosen
+}
+
+// Returns the stretch that the user's range sets. It's judged like any other.
+pub fn find_in(curve: Curve, range: StressRange) -> Stretch fails Refusal {
+  (first, end) = range.run_in(curve)
+  if end - first < min_points { fail Refusal.range_has_too_few }
+  if curve.points[0].stress > latest_start * curve.peak_stress() { fail Refusal.starts_late }
+
+  last = end - 1
+  fitted = Fit.of(curve.points[first..end]) else fail Refusal.range_never_rises(first, last)
+  named = Stretch { first, last, fit: fitted }
+  rivals = stretches_to_try(curve)
+  if named.flaw(curve, rivals) is some(flaw) { fail Refusal.range_flawed(named, flaw) }
+
+  // The middle of an S has no flaw if it's cut short enough, so a stretch that doesn't double the
+  // stress can't be the only sign that the curve is straight.
+  doubles = curve.points[first].stress <= curve.points[last].stress / 2.0
+  if not doubles and rivals.all(rival => rival.flaw(curve, rivals) is not none) {
+    fail Refusal.range_too_short(named)
+  }
+
+  named
 }

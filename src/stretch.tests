@@ -230,3 +230,67 @@ test "the stretch is high on the straight part, and no longer than it has to be"
   expect 235.0 < top < 301.0
   expect pulled.points[found.first].stress <= top / 2.0 < pulled.points[found.first + 1].stress
 }
+
+fn modulus_in(points: [Truth], low: F64, high: F64) -> F64 {
+  find_in(curve_of(points), StressRange { low, high }).fit.line.slope
+}
+
+test "a range on the straight part gives its modulus, whether or not it doubles the stress" {
+  (low, high) = each((0.0, 300.0), (60.0, 180.0), (250.0, 280.0))
+  expect is_within(1e-5, modulus_in(Metal {}.pulled(), low, high), 200_000.0)
+}
+
+// There's a reading every 3 MPa.
+test "five readings in a range are enough, and four aren't" {
+  expect modulus_in(Metal {}.pulled(), 240.0, 252.0) succeeds
+  expect modulus_in(Metal {}.pulled(), 240.0, 251.9) fails :range_has_too_few
+  expect modulus_in(Metal {}.pulled(), 240.1, 252.0) fails :range_has_too_few
+}
+
+test "a range is refused if it takes in the knee, or is in the hardening or the slack" {
+  expect modulus_in(Metal {}.pulled(), 100.0, 310.0) fails :range_flawed(_, :bent)
+  expect modulus_in(Metal {}.pulled(), 350.0, 450.0) fails :range_flawed(_, :steeper_before)
+
+  slack = sampled(0.0, 0.002, 50, x => 5e4 * x)
+    + Metal {}.pulled().filter(point => point.1 > 100.0).map(((x, y)) => (x + 0.0015, y))
+  expect modulus_in(slack, 30.0, 100.0) fails :range_flawed(_, :steeper_after)
+  expect is_within(1e-5, modulus_in(slack, 100.0, 200.0), 200_000.0)
+}
+
+test "a range has to get a quarter of the way to the knee too" {
+  expect modulus_in(Metal {}.pulled(), 30.0, 78.0) succeeds
+  expect modulus_in(Metal {}.pulled(), 30.0, 75.0) fails :range_flawed(_, :ends_too_low)
+}
+
+test "a range doesn't excuse a late start, or an extension that's stuck" {
+  late = Metal {}.pulled()[50..]
+  expect modulus_in(late, 160.0, 280.0) fails :starts_late
+  expect modulus_in(late, 60.0, 160.0) fails :range_has_too_few
+
+  stuck = Metal {}.pulled().map(((_, stress)) => (0.0, stress))
+  expect modulus_in(stuck, 60.0, 180.0) fails :range_never_rises(_, _)
+}
+
+test "no range gets a modulus from a curve that bends all the way" {
+  shape = each(Shape.all)
+  pulled = curve_of(sampled(0.0, 0.02, each(50, 2000), strain => shape.stress(strain / 0.02)))
+  for low in 0..500 by 20 {
+    for width in [5, 20, 60, 150, 400] {
+      expect find_in(pulled, StressRange { low: F64(low), high: F64(low + width) }) fails _
+    }
+  }
+}
+
+test "the middle of an S is refused only because it's short" {
+  points = sampled(0.0, 0.02, 2000, strain => Shape.s_curve.stress(strain / 0.02))
+  expect modulus_in(points, 220.0, 280.0) fails :range_too_short(_)
+}
+
+test "a long range is enough by itself, in a log that's too noisy for the shorter stretches" {
+  points = List.filled_by(20, i => {
+    (0.0001 * F64(i + 2), 20.0 * F64(i + 2) + if i % 2 == 0 { 4.0 } else { -4.0 })
+  })
+
+  expect modulus_of(points) fails :flawed(_, :noisy)
+  expect is_within(0.005, modulus_in(points, 0.0, 500.0), 200_000.0)
+}
