@@ -5,6 +5,7 @@ import ./curve { Curve, Sample }
 import ./load_loss
 import ./log { Reading }
 import ./offset_yield { Yield }
+import ./stress_range { StressRange }
 import ./stretch { Refusal, Stretch }
 
 pub data Results { curve: Curve, stretch: Stretch, offset_yield: Yield }
@@ -15,7 +16,16 @@ pub type Analysis =
   | load_lost(Curve, at: Size)  // Also withheld. The step to this point loses the load.
   | never_loaded
 
-pub fn analyze(readings: [Reading], sample: Sample, offset: F64) -> Analysis {
+fn stretch_for(pulled: Curve, range: StressRange?) -> Stretch fails Refusal {
+  if range is some(named) { stretch.find_in(pulled, named) } else { stretch.find(pulled) }
+}
+
+pub fn analyze(
+  readings: [Reading],
+  sample: Sample,
+  offset: F64,
+  range: StressRange? = none,
+) -> Analysis {
   // What each part proves holds of the whole, for this log, this sample and this offset.
   claim match result {
     :reported(results) => curve.is_made_from(readings, sample, results.curve)
@@ -44,7 +54,7 @@ pub fn analyze(readings: [Reading], sample: Sample, offset: F64) -> Analysis {
   }
 
   pulled = Curve.of(readings, sample) else return :never_loaded
-  straight = stretch.find(pulled) catch refusal { return :withheld(pulled, refusal) }
+  straight = stretch_for(pulled, range) catch refusal { return :withheld(pulled, refusal) }
   loaded = readings.last_items(pulled.points.size)
   if load_loss.find(loaded, straight.last, pulled.peak) is some(at) {
     return :load_lost(pulled, at)

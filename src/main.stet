@@ -7,6 +7,7 @@ import ./encoding
 import ./log
 import ./offset { Offset }
 import ./report { Request }
+import ./stress_range { StressRange }
 
 // Finds a metal's modulus, offset yield and ultimate strength from a pull test's log.
 data Options {
@@ -14,6 +15,7 @@ data Options {
   area: curve.Dimension,  // the sample's original cross-section, in square millimeters
   length: curve.Dimension,  // the original length that the extension is measured over, in mm
   offset: Offset = Offset { strain: 0.002 },  // the offset line's shift, as in 0.2% or 0.002
+  modulus_range: StressRange?,  // the stresses to take the modulus between, in MPa, as in 60:180
   load_column: Text?,  // the heading of the column of loads, with or without its unit
   extension_column: Text?,  // the heading of the column of extensions or strains
   has_decimal_comma: Bool,  // the log has 1,5 for 1.5, and semicolons or tabs between its cells
@@ -25,6 +27,7 @@ Options is cli.Cli {
   area as "--area MM2",
   length as "--length MM",
   offset as "--offset STRAIN",
+  modulus_range as "--modulus-range LOW:HIGH",
   load_column as "--load-column NAME",
   extension_column as "--extension-column NAME",
   has_decimal_comma as "--decimal-comma",
@@ -57,34 +60,42 @@ fn read_log(options: Options) -> log.PullLog {
   log.parse(encoding.decode(bytes), options.length, format)
 }
 
-spec fn is_for(request: Request, readings: [log.Reading], sample: Sample, offset: F64) -> Bool {
+spec fn is_for(
+  request: Request,
+  readings: [log.Reading],
+  sample: Sample,
+  offset: F64,
+  range: StressRange?,
+) -> Bool {
   request.readings == readings
     and identical(request.sample, sample)
     and identical(request.offset.strain, offset)
+    and identical(request.range, range)
 }
 
 fn main() -> u8 {
-  // It analyzes the log that it read, with the size and the offset that the user gave.
-  claim before analysis.analyze(readings, sample, offset) {
+  // It analyzes the log that it read, with the size, the offset and the range that the user gave.
+  claim before analysis.analyze(readings, sample, offset, range) {
     any cli.read<Options>(_, _, _, _, _) returned options {
       (any read_log(given) returned logged {
         identical(given, options) and logged.readings == readings
       })
         and identical(sample, Sample { area: options.area, length: options.length })
         and identical(offset, options.offset.strain)
+        and identical(range, options.modulus_range)
     }
   }
 
   // What it prints is that analysis, and it names readings from the same log.
   claim before Request.report(request, analyzed) {
-    any analysis.analyze(readings, sample, offset) returned made {
-      is_for(request, readings, sample, offset) and identical(made, analyzed)
+    any analysis.analyze(readings, sample, offset, range) returned made {
+      is_for(request, readings, sample, offset, range) and identical(made, analyzed)
     }
   }
 
   claim before Request.curve_table(request, results) {
-    any analysis.analyze(readings, sample, offset) returned :reported(made) {
-      is_for(request, readings, sample, offset) and identical(made, results)
+    any analysis.analyze(readings, sample, offset, range) returned :reported(made) {
+      is_for(request, readings, sample, offset, range) and identical(made, results)
     }
   }
 
@@ -97,8 +108,15 @@ fn main() -> u8 {
   }
 
   sample = Sample { area: options.area, length: options.length }
-  analyzed = analysis.analyze(readings, sample, options.offset.strain)
-  request = Request { readings, legend, sample, offset: options.offset }
+  analyzed = analysis.analyze(readings, sample, options.offset.strain, options.modulus_range)
+  request = Request {
+    readings,
+    legend,
+    sample,
+    offset: options.offset,
+    range: options.modulus_range,
+  }
+
   output = if not options.as_curve {
     request.report(analyzed)
   } else {

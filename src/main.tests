@@ -574,3 +574,171 @@ test "an export gets the same figures as a plain log of the same readings" (
     }
   })
 }
+
+// This has a curved start and a rounded knee.
+const rounded_rows = (
+  "0,0 100,0.06 400,0.10502 800,0.10998 1200,0.115 1600,0.12002 2000,0.125 2400,0.12998 "
+    + "2800,0.13502 3200,0.14 3600,0.14498 4000,0.15001 4400,0.15504 4800,0.16006 5200,0.16524 "
+    + "5600,0.17068 6000,0.1768 6400,0.1844 6800,0.19528 7200,0.21288 7600,0.24377 8000,0.3 "
+    + "8400,0.40299 8600,0.6 9000,2 9400,5 9000,7 0,7.2 "
+).replace(" ", "\n")
+
+test "a range sets the stretch, and the figures follow from that" with scenarios {
+  with_range = """
+    Modulus            200.1 GPa
+    Offset yield       400.0 MPa at 0.2% offset
+    Ultimate strength  470.0 MPa
+
+    Modulus range      60.00 to 180.0 MPa
+    Straight stretch   lines 5 to 11: 7 readings, from 60.00 to 180.0 MPa
+    Standard error     0.06% of the modulus
+    Zero strain        at an extension of 0.10002 mm
+    Yield              between lines 21 and 22
+    Peak               line 26
+
+    """
+  without = """
+    Modulus            199.8 GPa
+    Offset yield       400.0 MPa at 0.2% offset
+    Ultimate strength  470.0 MPa
+
+    Straight stretch   lines 7 to 13: 7 readings, from 100.0 to 220.0 MPa
+    Standard error     0.08% of the modulus
+    Zero strain        at an extension of 0.09996 mm
+    Yield              between lines 22 and 23
+    Peak               line 26
+
+    """
+  with_tool(() => {
+    expect run_on(rounded_rows, "--modulus-range 60:180") == CommandResult { stdout: with_range }
+    expect run_on(rounded_rows) == CommandResult { stdout: without }
+  })
+}
+
+test "a range is in MPa, whatever the log's units" with scenarios {
+  report = """
+    Modulus            199.8 GPa
+    Offset yield       407.6 MPa at 0.2% offset
+    Ultimate strength  470.0 MPa
+
+    Modulus range      62.50 to 310.0 MPa
+    Straight stretch   lines 10 to 15: 6 readings, from 80.00 to 280.0 MPa
+    Standard error     0.23% of the modulus
+    Zero strain        at an extension of -0.00005 mm
+    Yield              between lines 19 and 20
+    Peak               line 24
+    Header             line 6: "Load" as kN, "Strain 1" as %
+
+    """
+  with_tool(() => {
+    expect run_on(export, `--modulus-range 62.5:310 --extension-column "strain 1"`)
+      == CommandResult { stdout: report }
+  })
+}
+
+test "a range's stretch starts after a dip under it" with scenarios {
+  dipped = plain_rows.replace("3200,", "1900,0.0238\n2500,0.0312\n3200,")
+  report = """
+    Modulus            199.6 GPa
+    Offset yield       407.6 MPa at 0.2% offset
+    Ultimate strength  470.0 MPa
+
+    Modulus range      100.0 to 300.0 MPa
+    Straight stretch   lines 6 to 10: 5 readings, from 125.0 to 280.0 MPa
+    Standard error     0.25% of the modulus
+    Zero strain        at an extension of -0.00011 mm
+    Yield              between lines 14 and 15
+    Peak               line 19
+
+    """
+  with_tool(() => {
+    expect run_on(dipped, "--modulus-range 100:300") == CommandResult { stdout: report }
+  })
+}
+
+test "a range that goes above the peak ends there" with scenarios {
+  report = """
+    Modulus            200.2 GPa
+    Offset yield       none: the curve never meets the 0.2% offset line
+    Ultimate strength  400.0 MPa
+
+    Modulus range      220.0 to 500.0 MPa
+    Straight stretch   lines 7 to 11: 5 readings, from 240.0 to 400.0 MPa
+    Standard error     0.30% of the modulus
+    Zero strain        at an extension of 0.00010 mm
+    Yield              looked for on lines 11 to 11
+    Peak               line 11
+
+    """
+  with_tool(() => {
+    expect run_with_rest("0,0.3", "--modulus-range 220:500") == CommandResult { stdout: report }
+  })
+}
+
+test "--curve is rezeroed by a range's stretch, and marks its readings" with scenarios {
+  plotted = """
+    line,strain,stress_mpa,used_for
+    2,0.00020305,40.0000,
+    3,0.00039905,80.0000,modulus
+    4,0.00060305,120.0000,modulus
+    5,0.00080105,160.0000,modulus
+    6,0.00099905,200.0000,modulus
+    7,0.00120305,240.0000,modulus
+    8,0.00140105,280.0000,modulus
+    9,0.00159905,320.0000,
+    10,0.00180305,360.0000,
+    11,0.00200105,400.0000,
+    12,0.00300105,405.0000,yield
+    13,0.00500105,410.0000,yield
+    14,0.00700105,415.0000,
+    15,0.01000105,420.0000,
+    16,0.04000105,450.0000,
+    17,0.10000105,470.0000,peak
+    18,0.14000105,450.0000,
+    19,0.16000105,430.0000,
+    20,0.16400105,0.0000,
+
+    """
+  with_tool(() => {
+    expect run_on(plain_rows, "--modulus-range 80:280 --curve") == CommandResult { stdout: plotted }
+  })
+}
+
+fn expect_range_withheld(input: Str, range: Str, reason: Str) {
+  message = "Results withheld: the modulus range gives {reason}.\n"
+  expect run_on(input, "--modulus-range {range}") == CommandResult { exit_code: 1, stdout: message }
+  expect run_on(input, "--modulus-range {range} --curve")
+    == CommandResult { exit_code: 1, stderr: "tensile: {message}" }
+}
+
+test "a range that gives no credible stretch gets a reason" with scenarios {
+  with_tool(() => {
+    expect_range_withheld(plain_rows, "120:279.9", "a stretch of fewer than 5 readings")
+    expect_range_withheld(
+      plain_rows,
+      "80:450",
+      "a stretch, on lines 3 to 16, that has too wide a gap between its readings",
+    )
+    expect_range_withheld(
+      "1,5\n2,4\n3,3\n4,2\n5,1",
+      "0:1",
+      "a stretch, on lines 1 to 5, that doesn't rise as the extension grows",
+    )
+    expect_range_withheld(
+      "200,0\n400,6\n1200,12\n1400,13\n1600,14\n1800,15\n2000,16",
+      "60:100",
+      "a stretch, on lines 3 to 7, that is too short to rule out a gradual bend, and no stretch "
+        + "that doubles the stress is credibly straight",
+    )
+  })
+}
+
+test "a bad range is refused, by the option's name" with scenarios {
+  with_tool(() => {
+    for range in ["200:200", "180:60", "-1:60", "0:2e9", "60", "a:b", `""`, ""] {
+      result = run_on(plain_rows, "--modulus-range {range}")
+      expect result.exit_code == 2 and result.stdout == ""
+      expect result.stderr.lines()[0].contains("--modulus-range")
+    }
+  })
+}

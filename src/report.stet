@@ -4,10 +4,17 @@ import ./curve { Curve, Sample }
 import ./fit
 import ./log { Label, Legend, Reading }
 import ./offset { Offset }
+import ./stress_range { StressRange }
 import ./stretch { Flaw, Refusal, Stretch }
 
 // What the user gave.
-pub data Request { readings: List<Reading>, legend: Legend?, sample: Sample, offset: Offset }
+pub data Request {
+  readings: List<Reading>,
+  legend: Legend?,
+  sample: Sample,
+  offset: Offset,
+  range: StressRange?,
+}
 
 // Returns the reading that a point of the curve came from.
 fn Request.reading(self, pulled: Curve, at: Int) -> Reading {
@@ -103,6 +110,11 @@ fn Request.header_row(self) -> Text {
   row("Header", "line {legend.line}: {label_text(legend.load)}, {label_text(legend.extension)}")
 }
 
+fn Request.range_row(self) -> Text {
+  range = @range else return ""
+  row("Modulus range", "{figure(range.low)} to {figure(range.high)} MPa")
+}
+
 fn Request.evidence(self, results: Results) -> Text {
   (pulled, straight) = (results.curve, results.stretch)
   (low, high) = (pulled.points[straight.first].stress, pulled.points[straight.last].stress)
@@ -125,7 +137,8 @@ fn Request.evidence(self, results: Results) -> Text {
     :offset_within_noise => ""
   }
 
-  row("Straight stretch", stretch_text)
+  @range_row()
+    + row("Straight stretch", stretch_text)
     + row("Standard error", "{percent(straight.fit.uncertainty)} of the modulus")
     + row("Zero strain", "at an extension of {fixed(zero_mm, 5)} mm")
     + yield_row
