@@ -56,9 +56,10 @@ pub fn analyze(
   pulled = Curve.of(readings, sample) else return :never_loaded
   straight = stretch_for(pulled, range) catch refusal { return :withheld(pulled, refusal) }
   loaded = readings.last_items(pulled.points.size)
-  if load_loss.find(loaded, straight.last, pulled.peak) is some(at) {
-    return :load_lost(pulled, at)
-  }
+
+  // A range from 0 can run on through the break, so a loss within its stretch counts too.
+  since = if range is none { straight.last } else { straight.first }
+  if load_loss.find(loaded, since, pulled.peak) is some(at) { return :load_lost(pulled, at) }
 
   yielded = offset_yield.find(pulled, straight, offset)
   :reported(Results { curve: pulled, stretch: straight, offset_yield: yielded })

@@ -279,3 +279,13 @@ test "whatever follows the straight part, a yield is finite and no more than the
     expect min(before, past) <= stress <= max(before, past) <= results.curve.peak_stress()
   }
 }
+
+fn analyze_in(readings: [Reading], low: F64, high: F64) -> Analysis {
+  analyze(readings, bar, 0.002, StressRange { low, high })
+}
+
+// The log is so dense that the break and the spike are averaged away, and the stretch is credible.
+test "a range from 0 doesn't run through the break, and make a spike after it the peak" {
+  points = sampled(0.0, 0.0015, 10_000, x => 2e5 * x) + [(0.0015, 0.0), (0.0015, 320.0)]
+  expect analyze_in(logged(points), 0.0, each(200.0, 310.0, 1000.0)) is :load_lost(_, _)
+}
