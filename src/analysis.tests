@@ -267,6 +267,9 @@ test "a log of nonsense is analyzed without a panic" (pairs: List<(log.Steps, lo
   readings = pairs.map(((load, extension)) => Reading { line: 0, load, extension })
   sample = Sample { area: each(1e-9, 1e9), length: each(1e-9, 1e9) }
   expect (analyze(readings, sample, 0.002) is :never_loaded) == pairs.all(pair => pair.0 <= 0)
+
+  ranged = analyze(readings, sample, 0.002, StressRange { low: 0.0, high: 1e9 })
+  expect (ranged is :never_loaded) == pairs.all(pair => pair.0 <= 0)
 }
 
 test "whatever follows the straight part, a yield is finite and no more than the peak" (
@@ -288,4 +291,18 @@ fn analyze_in(readings: [Reading], low: F64, high: F64) -> Analysis {
 test "a range from 0 doesn't run through the break, and make a spike after it the peak" {
   points = sampled(0.0, 0.0015, 10_000, x => 2e5 * x) + [(0.0015, 0.0), (0.0015, 320.0)]
   expect analyze_in(logged(points), 0.0, each(200.0, 310.0, 1000.0)) is :load_lost(_, _)
+}
+
+test "slack that's over by 5% of the peak changes nothing, even with a range from 0" {
+  readings = logged(with_noise(each(Material.all).pulled(), 1, in_stress: 0.1))
+  tight = analyze_in(readings, 0.0, 150.0)
+  expect tight is :reported(_)
+  expect analyze_in(with_slack(readings, each(Toe.all), 0.5, until: 14.0), 0.0, 150.0) == tight
+}
+
+test "a range doesn't take a reload after yield for the straight stretch" {
+  reloaded = with_reload(Metal {}.pulled(20), 300, 200_000.0, share: 0.1, count: 200)
+  top = Metal {}.pulled(20)[300].1
+  expect analyze_in(logged(reloaded), 100.0, top + 0.1)
+    is :withheld(_, :range_flawed(_, :reloading))
 }

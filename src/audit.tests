@@ -140,3 +140,19 @@ pub fn Audit.expect_curve(self, table_text: Str) {
     expect used_for.contains("peak") == (row == peak)
   }
 }
+
+// Checks that the report's stretch is the one that a range sets, by walking the log up and back.
+pub fn Audit.expect_range(self, low: F64, high: F64) {
+  [printed_low, printed_high] = @printed("Modulus range") else panic("a number is missing")
+  expect rounds_to(low, printed_low) and rounds_to(high, printed_high)
+
+  // A stress that's exactly at a limit counts, however it rounds here.
+  (rows, peak) = (@rows(), @peak())
+  first_loaded = rows.find_where(row => row.stress >= peak.stress / 20.0 - 1e-9) else 0
+  var last = first_loaded
+  while rows[last] != peak and rows[last + 1].stress <= high + 1e-9 { last += 1 }
+  var first = last
+  while first > first_loaded and rows[first - 1].stress >= low - 1e-9 { first -= 1 }
+  expect @stretch() == rows[first..last + 1]
+  expect @stretch().all(row => low - 1e-9 <= row.stress <= high + 1e-9)
+}

@@ -742,3 +742,26 @@ test "a bad range is refused, by the option's name" with scenarios {
     }
   })
 }
+
+test "with a range, the lines that are named are in it, and every figure follows from them" (
+  specimen: Specimen,
+  fillers: List<(u8, Filler)>,
+  bottom: u8,
+  top: u8,
+) with scenarios {
+  // It's from up to 40% of the strength, to between 80% and 110%.
+  low = F64(specimen.strength * (Int(bottom) % 41)) / 100.0
+  high = F64(specimen.strength * (80 + Int(top) % 31)) / 100.0
+  (input, option) = (log_with(specimen, fillers), "--modulus-range {low}:{high}")
+  with_tool(() => {
+    result = run_on(input, option)
+    is_straight = specimen.is_exactly_straight() and low >= 12.0 and high <= F64(specimen.strength)
+    if result.exit_code == 1 and not is_straight { return }
+
+    expect result.exit_code == 0
+    checked = Audit { log: input, area: 20.0, length: 50.0, offset: 0.002, report: result.stdout }
+    checked.expect_range(low, high)
+    checked.expect_figures()
+    checked.expect_curve(run_on(input, "{option} --curve").stdout)
+  })
+}

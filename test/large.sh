@@ -15,3 +15,10 @@ grep -q '^Ultimate strength  *1001 MPa$' report
 
 "$PROGRAM" long.csv --area 20 --length 50 --curve > curve.csv
 tail -n 1 curve.csv | grep -q '^1000000,0.0050'
+
+# The widest range has the most to fit, and a short one has the other stretches judged too.
+for range in 0:1e9 700:900; do
+  "$PROGRAM" long.csv --area 20 --length 50 --modulus-range $range > report
+  grep -q '^Modulus  *200.0 GPa$' report
+  grep -q '^Modulus range' report
+done
