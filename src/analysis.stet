@@ -2,6 +2,7 @@
 part slack
 
 import ./curve { Curve, Sample }
+import ./fit { Fit }
 import ./load_loss
 import ./log { Reading }
 import ./offset_yield { Yield }
@@ -16,6 +17,16 @@ pub type Analysis =
   | load_lost(Curve, at: Size)  // Also withheld. The step to this point loses the load.
   | never_loaded
 
+spec fn is_right_stretch(pulled: Curve, range: StressRange?, used: Stretch) -> Bool {
+  named = range else return stretch.is_right_choice(pulled, used)
+  stretch.is_right_choice_in(pulled, named, used)
+}
+
+spec fn is_fair(pulled: Curve, range: StressRange?, refusal: Refusal) -> Bool {
+  named = range else return stretch.is_fair(pulled, refusal)
+  stretch.is_fair_in(pulled, named, refusal)
+}
+
 fn stretch_for(pulled: Curve, range: StressRange?) -> Stretch fails Refusal {
   if range is some(named) { stretch.find_in(pulled, named) } else { stretch.find(pulled) }
 }
@@ -26,20 +37,20 @@ pub fn analyze(
   offset: F64,
   range: StressRange? = none,
 ) -> Analysis {
-  // What each part proves holds of the whole, for this log, this sample and this offset.
+  // What each part proves holds of the whole, for this log, sample, offset and range.
   claim match result {
     :reported(results) => curve.is_made_from(readings, sample, results.curve)
-      and stretch.is_right_choice(results.curve, results.stretch)
+      and is_right_stretch(results.curve, range, results.stretch)
       and offset_yield.is_yield_of(results.curve, results.stretch, offset, results.offset_yield)
     :withheld(pulled, refusal) =>
-      curve.is_made_from(readings, sample, pulled) and stretch.is_fair(pulled, refusal)
+      curve.is_made_from(readings, sample, pulled) and is_fair(pulled, range, refusal)
     :load_lost(pulled, at) => {
       first = readings.size - pulled.points.size
       curve.is_made_from(readings, sample, pulled)
-        and stretch.find(pulled) returns straight
+        and stretch_for(pulled, range) returns straight
         and load_loss.is_first_lost(
           readings,
-          first + straight.last,
+          first + if range is none { straight.last } else { straight.first },
           first + pulled.peak,
           first + at,
         )
@@ -51,6 +62,22 @@ pub fn analyze(
   claim if result is :reported(results) {
     first = readings.size - results.curve.points.size
     load_loss.is_kept(readings, first + results.stretch.last, first + results.curve.peak)
+  }
+
+  // With a range, nor are there any if it's lost within the stretch.
+  claim if result is :reported(results) and range is not none {
+    first = readings.size - results.curve.points.size
+    load_loss.is_kept(readings, first + results.stretch.first, first + results.curve.peak)
+  }
+
+  // The modulus is never fitted to a reading outside the range, give or take rounding.
+  claim if result is :reported(results) and range is some(named) {
+    (points, used) = (results.curve.points, results.stretch)
+    Fit.of(points[used.first..used.last + 1]) is some(fitted)
+      and identical(fitted, used.fit)
+      and every at in used.first..used.last + 1 {
+        named.low - 1e-15 * named.low <= points[at].stress <= named.high + 1e-15 * named.high
+      }
   }
 
   pulled = Curve.of(readings, sample) else return :never_loaded

@@ -124,11 +124,54 @@ pub spec fn is_fair(curve: Curve, refusal: Refusal) -> Bool {
       and is_drawn_from(curve, named)
       and has_flaw(curve, named, tried, flaw)
       and every stretch in tried { not is_credible(curve, stretch, tried) }
-    else => false
+    else => false  // The rest are only for a range.
   }
 }
 
 spec fn is_near_top(curve: Curve, stretch: Stretch, highest: Stretch) -> Bool {
   max(stretch.last, highest.last) < curve.points.size
     and curve.points[stretch.last].stress >= 0.8 * curve.points[highest.last].stress
+}
+
+spec fn is_too_short(curve: Curve, named: Stretch, tried: [Stretch]) -> Bool {
+  named.last < curve.points.size
+    and not (curve.points[named.first].stress <= curve.points[named.last].stress / 2.0)
+    and every stretch in tried { not is_credible(curve, stretch, tried) }
+}
+
+// Whether the stretch has the points that the range sets, and the line that's fitted to just those.
+spec fn is_set_by(curve: Curve, range: StressRange, named: Stretch) -> Bool {
+  stress_range.is_run(curve, range, named.first, named.last + 1)
+    and Fit.of(curve.points[named.first..named.last + 1]) is some(fitted)
+    and identical(fitted, named.fit)
+}
+
+// Whether this is the stretch that the figures should come from, with this range.
+pub spec fn is_right_choice_in(curve: Curve, range: StressRange, named: Stretch) -> Bool {
+  not starts_late(curve)
+    and is_set_by(curve, range, named)
+    and stretches_to_try(curve) returns tried
+    and is_credible(curve, named, tried)
+    and not is_too_short(curve, named, tried)
+}
+
+// Whether results have to be withheld with this range, and the reason is true.
+pub spec fn is_fair_in(curve: Curve, range: StressRange, refusal: Refusal) -> Bool {
+  match refusal {
+    :starts_late | :too_few_readings => is_fair(curve, refusal)
+    :never_stretches | :flawed(_, _) => false
+    :range_has_too_few => {
+      (first, end) = range.run_in(curve)
+      end - first < 5
+    }
+    :range_never_rises(first, last) => stress_range.is_run(curve, range, first, last + 1)
+      and last + 1 - first >= 5
+      and Fit.of(curve.points[first..last + 1]) is none
+    :range_flawed(named, flaw) => is_set_by(curve, range, named)
+      and stretches_to_try(curve) returns tried
+      and has_flaw(curve, named, tried, flaw)
+    :range_too_short(named) => is_set_by(curve, range, named)
+      and stretches_to_try(curve) returns tried
+      and is_too_short(curve, named, tried)
+  }
 }

@@ -13,6 +13,7 @@ pub proof fn slack_changes_nothing(
   slack: Int,
   sample: Sample,
   offset: F64,
+  range: StressRange?,
 ) {
   require curve.is_first_peak(tight, peak), curve.is_first_loaded(tight, tight_start, peak)
   require loose.size - loose_start == tight.size - tight_start
@@ -22,8 +23,8 @@ pub proof fn slack_changes_nothing(
     loose[i].load == same.load and loose[i].extension == same.extension + slack
   }
 
-  claim if analyze(tight, sample, offset) returns before {
-    if analyze(loose, sample, offset) returns after { identical(before, after) }
+  claim if analyze(tight, sample, offset, range) returns before {
+    if analyze(loose, sample, offset, range) returns after { identical(before, after) }
   }
 
   // The two logs make the same curve, and the analysis sees only that and its readings' loads.
@@ -48,13 +49,14 @@ pub proof fn slack_below_the_stretch_changes_no_figure(
   slack: Int,
   sample: Sample,
   offset: F64,
+  range: StressRange?,
 ) {
   require loose.size == tight.size
   require every i in 0..tight.size { loose[i].load == tight[i].load }
   require every i in settled..tight.size { loose[i].extension == tight[i].extension + slack }
 
-  claim if analyze(tight, sample, offset) returns :reported(a)
-      and analyze(loose, sample, offset) returns :reported(b)
+  claim if analyze(tight, sample, offset, range) returns :reported(a)
+      and analyze(loose, sample, offset, range) returns :reported(b)
       and a.stretch.first == b.stretch.first
       and a.stretch.last == b.stretch.last
       and tight.size - a.curve.points.size + a.stretch.first >= settled {
@@ -63,8 +65,8 @@ pub proof fn slack_below_the_stretch_changes_no_figure(
       and identical(a.curve.peak_stress(), b.curve.peak_stress())
   }
 
-  if analyze(tight, sample, offset) returns :reported(a)
-      and analyze(loose, sample, offset) returns :reported(b)
+  if analyze(tight, sample, offset, range) returns :reported(a)
+      and analyze(loose, sample, offset, range) returns :reported(b)
       and a.stretch.first == b.stretch.first
       and a.stretch.last == b.stretch.last
       and tight.size - a.curve.points.size + a.stretch.first >= settled {

@@ -224,6 +224,9 @@ pub fn find(curve: Curve) -> Stretch fails Refusal {
 
 // Returns the stretch that the user's range sets. It's judged like any other.
 pub fn find_in(curve: Curve, range: StressRange) -> Stretch fails Refusal {
+  claim if succeeds { is_right_choice_in(curve, range, result) }
+  claim if fails refusal { is_fair_in(curve, range, refusal) }
+
   (first, end) = range.run_in(curve)
   if end - first < min_points { fail Refusal.range_has_too_few }
   if curve.points[0].stress > latest_start * curve.peak_stress() { fail Refusal.starts_late }
