@@ -353,6 +353,12 @@ test "a name that two headings match stops the run" {
   expect readings_in(text, choosing("strain (%)")) == reading_on(2)
 }
 
+test "a load rate beside the load stops the run, unless the column is chosen" {
+  text = "Load rate,Load,Extension\n9,1.5,0.25"
+  expect problem_with(text) == `line 1: the unit of "Load rate" isn't supported`
+  expect readings_in(text, Format { load_column: "Load" }) == reading_on(2)
+}
+
 const with_commas = Format { mark: :comma }
 
 test "with decimal commas, cells are separated by semicolons or tabs" {
