@@ -19,11 +19,44 @@ Build it with `stet build -o tmp/tensile`, and then:
 
 - `--area` is the original cross-section in mm², and `--length` the measured length in mm.
 - `--offset` is a strain, written as `0.2%` or `0.002`. That's also the default.
+- `--modulus-range LOW:HIGH` names the stresses that the modulus is taken between, as below.
 - `--curve` prints CSV in place of the report: each loaded reading's line, rezeroed strain and
   stress, and the figures that it was used for.
 - `--load-column`, `--extension-column` and `--decimal-comma` say how to read the log, as below.
 - It exits with 0 for results (even with no yield), 1 if they're withheld, 2 for a bad log or
   option, and 3 if the output couldn't be written.
+
+## Naming the range for the modulus
+If your procedure fixes the stresses, give them in MPa, from 0 to 1e9, with the lower first:
+
+    $ tmp/tensile examples/steel.csv --area 78.5 --length 50 --modulus-range 60:180
+    Modulus            200.6 GPa
+    Offset yield       350.0 MPa at 0.2% offset
+    Ultimate strength  400.1 MPa
+
+    Modulus range      60.00 to 180.0 MPa
+    Straight stretch   lines 19 to 42: 24 readings, from 64.71 to 180.0 MPa
+    Standard error     0.20% of the modulus
+    Zero strain        at an extension of 0.11008 mm
+    Yield              between lines 75 and 76
+    Peak               line 87
+    Header             line 2: "Load (kN)" as kN, "Extension (mm)" as mm
+
+The stretch ends just before the stress first goes over HIGH, or at the peak if it never does. It
+runs back until a reading is under LOW, and leaves that one out. Readings at exactly LOW or HIGH are
+in. Those from before the load reaches 5% of its peak are ignored, even if LOW is 0.
+
+The stretch needn't double the stress, but results are withheld, with the reason, if:
+
+- it has fewer than 5 readings;
+- it fails one of the six conditions under "How it judges", as `35:140` does here by reaching into
+  the slack;
+- it doesn't double the stress, and no stretch that does is credible, since a short enough part of
+  any curve looks straight; or
+- the log starts above 25% of its peak, or the load is lost between the stretch's start and the peak.
+
+A very narrow range can hide a bend. On a made-up metal that yields gradually, with no noise,
+`100:103` gave a modulus that was 5% too low.
 
 ## The log
 It's a file, or `-` for standard input, with a reading on each line in the order they were taken.
@@ -94,8 +127,9 @@ over which the stress doubles, each with at least 5 readings. A stretch is avera
 - it isn't a reload of a sample that has already borne 85% of its top stress and taken a set; and
 - it gets at least a quarter of the way up to the curve's knee, and further if it's noisy.
 
-Of the credible stretches that end within 20% of the highest, the steepest is used. That's usually
-from about 40% to 80% of the way up the straight part, clear of both slack and yield.
+Unless you name a range, it uses the steepest of the credible stretches that end within 20% of the
+highest. That's usually from about 40% to 80% of the way up the straight part, clear of both slack
+and yield.
 
 Results are also withheld if the load is lost after that stretch and before the peak, since the peak
 may then be a spike after the break, or from a second test. The load is lost when one step takes it
@@ -152,8 +186,8 @@ The ultimate strength depends only on the loads, so slack can get it withheld bu
 ## What's proved
 Apart from the first, these start from the readings that have been read, and stop at the analysis
 that's handed to the report. They cover the runs that don't crash. The command analyzes the log that
-it read, with the area, length and offset that it parsed, and hands the report that same analysis
-and those readings.
+it read, with the area, length, offset and range that it parsed, and hands the report that same
+analysis and those readings.
 
 **The notes**
 - If a log is read, each line with as many cells as the header and numbers in both columns has a
@@ -161,7 +195,7 @@ and those readings.
   skipped as a note. Finding the header and its columns, and telling what's a cell, a number or a
   comment, are only tested.
 
-**Slack**
+**Slack,** with or without a range
 - It changes nothing in the analysis, to the last bit, if it's taken up before the load reaches 5%
   of its peak. That covers any shift of the extension, and any number of extra readings.
 - If it's over by the start of the stretch, and the same stretch is chosen with it as without, all
@@ -174,9 +208,10 @@ and those readings.
   point.
 - Its peak is the first reading with the highest load in the log.
 - There are no figures if the load is lost between the stretch and the peak. When that's the reason,
-  a stretch was found, and the reading that's named ends the first such step after it.
+  a stretch was found, and the reading that's named ends the first such step after it. With a range,
+  both count from the start of the stretch.
 
-**The stretch**
+**The stretch,** with no range
 - A stretch that's used ends no later than the peak, has at least 5 readings and doubles the stress.
   Its line is fitted to just those readings.
 - It meets all six conditions above, and no credible stretch that was tried, and ends within 20% of
@@ -186,6 +221,15 @@ and those readings.
   one that the stretch named really has.
 - These proofs take two things as they come, and those are only tested: which stretches are tried,
   and the fit, with its measures of gap, bow, scatter and standard error.
+
+**The stretch,** with a range
+- The modulus is never fitted to a reading outside the range. For rounding, a stress that's within
+  1e-15 of a limit, as a share of it, counts as at that limit.
+- A stretch that's used starts and ends just where the range says, among the loaded readings, and
+  has at least 5. It meets all six conditions, and either it doubles the stress or one of the
+  stretches that were tried is credible.
+- If results are withheld, the reason that's given is true. Here too, the fit and which stretches
+  are tried are only tested.
 
 **The yield**
 - There's a figure just when the curve crosses the offset line after the stretch and before the
@@ -209,6 +253,7 @@ and those readings.
   exports vary the notes, other columns, headings, units, separator, decimal mark and encoding.
 - That the printed lines are the ones used. On generated logs with comments and blank lines,
   separate code works each figure out again from the lines that are printed, and checks `--curve`.
+  That's done with and without a range.
 - That slack which ends below the stretch changes nothing on generated metals, unless it gets a
   stretch chosen that reaches into it.
 - That the figures come from the first loading, if the sample is unloaded and reloaded after yield.
