@@ -158,7 +158,8 @@ about 7% of its peak load, or 12% with that much noise, straight hardening can p
 ## How far the correction for slack reaches
 It depends on where the slack ends. The figures are from trials on made-up curves.
 
-**Under 5% of the peak load,** it changes nothing at all.
+**Under 5% of the peak load,** it changes nothing at all. That's proved only for slack before the
+load first reaches 5%. If the slack comes back, as when a preload is let off, see REVIEWS.md.
 
 **Above that, but below the stretch,** it nearly always changes nothing. But it can straighten a
 lower stretch, which is then chosen in place of the right one. With slack that ended just below the
@@ -184,69 +185,65 @@ the modulus and shifts the yield, with no warning, even on a log with no noise.
 The ultimate strength depends only on the loads, so slack can get it withheld but can't change it.
 
 ## What's proved
-Apart from the first, these start from the readings that have been read, and stop at the analysis
-that's handed to the report. They cover the runs that don't crash. The command analyzes the log that
-it read, with the area, length, offset and range that it parsed, and hands the report that same
-analysis and those readings.
+The proofs cover the runs that don't crash. They leave out three jobs, which are only tested:
 
-**The notes**
-- If a log is read, each line with as many cells as the header and numbers in both columns has a
-  reading, wherever it is, unless it's a comment, the header or a row of units. So no such line is
-  skipped as a note. Finding the header and its columns, and telling what's a cell, a number or a
-  comment, are only tested.
+- **Reading:** the options, the header, the units and each number. A misread unit gives wrong
+  figures that meet every rule below.
+- **Fitting:** the line through a stretch, and its gap, bow, scatter and standard error. So it's
+  proved which readings the modulus comes from, but not its value, nor the zero of strain.
+- **Printing:** the report's words and numbers, and `--curve`.
+
+**The log**
+- No line that would pass as a reading is skipped as a note. That's any line with as many cells as
+  the header and numbers in both columns, other than a comment, the header or a row of units.
+- The command analyzes the readings and options that it read, and hands the report that analysis.
+- The curve has every reading from the first that reaches 5% of the peak load. Stress is load over
+  area, and strain is extension over length.
+
+**The ultimate strength**
+- It's the highest load in the log, over the area. Of equal peaks, the first is used.
+- There are no figures if the load is lost between the stretch and the peak. With a range, a loss
+  within the stretch counts too. When that's the reason, the first such loss is named.
 
 **Slack,** with or without a range
-- It changes nothing in the analysis, to the last bit, if it's taken up before the load reaches 5%
-  of its peak. That covers any shift of the extension, and any number of extra readings.
-- If it's over by the start of the stretch, and the same stretch is chosen with it as without, all
-  three figures are the same to the last bit. That the same stretch is chosen isn't proved, and
-  isn't always so.
+- Slack changes nothing at all if it's taken up before the load first reaches 5% of its peak, and
+  stays taken up. Slack that comes back when the load is let off isn't covered, and can change the
+  modulus or get the results withheld.
+- Slack that's over by the start of the stretch changes none of the three figures, if results are
+  still given and the same stretch is chosen. Neither of those is always so.
 
-**The curve and its peak**
-- The curve has one point for each reading from the first that's under load, with that reading's
-  load over the area and extension over the length. The report looks up the right reading for a
-  point.
-- Its peak is the first reading with the highest load in the log.
-- There are no figures if the load is lost between the stretch and the peak. When that's the reason,
-  a stretch was found, and the reading that's named ends the first such step after it. With a range,
-  both count from the start of the stretch.
+**The stretch**
+- It has at least 5 readings, and ends no later than the peak. Its line is fitted to just those.
+- It meets the six conditions under "How it judges".
+- With no range, it doubles the stress. Of the credible stretches that were tried, and that end
+  within 20% of the highest, it's the steepest. Which ones are tried is only tested.
+- With a range, it starts and ends just where the range says, so the modulus is never fitted to a
+  reading outside the range. A stress within rounding of a limit (1e-15 of it) counts as in. If the
+  stretch doesn't double the stress, another that does is credible.
 
-**The stretch,** with no range
-- A stretch that's used ends no later than the peak, has at least 5 readings and doubles the stress.
-  Its line is fitted to just those readings.
-- It meets all six conditions above, and no credible stretch that was tried, and ends within 20% of
-  the highest, is steeper.
-- Results are withheld only if there's no load, the log starts above 25% of its peak, none of the
-  stretches that were tried is credible, or the load is lost. A flaw that's given as the reason is
-  one that the stretch named really has.
-- These proofs take two things as they come, and those are only tested: which stretches are tried,
-  and the fit, with its measures of gap, bow, scatter and standard error.
+**Withholding**
+- Results are withheld only if there's no load, the log starts above 25% of its peak, the load is
+  lost, or no stretch that was tried is credible. With a range, the last is replaced by the reasons
+  under "Naming the range for the modulus".
+- The check that's given as the reason really did fail. But a sound log can fail one, and then the
+  words mislead. One reading after the break can count as "a steeper part of the curve", and a long
+  hold as "too wide a gap".
 
-**The stretch,** with a range
-- The modulus is never fitted to a reading outside the range. For rounding, a stress that's within
-  1e-15 of a limit, as a share of it, counts as at that limit.
-- A stretch that's used starts and ends just where the range says, among the loaded readings, and
-  has at least 5. It meets all six conditions, and either it doubles the stress or one of the
-  stretches that were tried is credible.
-- If results are withheld, the reason that's given is true. Here too, the fit and which stretches
-  are tried are only tested.
-
-**The yield**
-- There's a figure just when the curve crosses the offset line after the stretch and before the
-  break, and stays past it for three readings, all before the break. The break is as NOTES.md
-  defines it. There are three exceptions:
-  - an offset whose line a reading in the stretch already reaches, and only that is called noise;
-  - a crossing that looks like a slip, and spotting those is only tested; and
-  - two readings at the crossing that are further apart than the limit above. For rounding, that
-    allows an extra 1e-15 of their strains, as measured from the peak.
-- With no such crossing, "never meets" is the answer just if no reading between the stretch and the
-  break is on or past the line.
-- The figure is interpolated at the first such crossing, between the two readings on either side.
-- That puts it on the curve and on the offset line, to within 0.0001 MPa. This is proved for
-  stresses up to 100 GPa, strains up to 10 and a modulus up to 10,000 GPa, if the step's height
-  above the line changes by at least 1e-30 MPa.
-- The check for a fall in load, which is one of the two signs of a slip, passes over any drop that
-  keeps half of the stress, as mild steel's does.
+**The yield,** when results are given
+- There's a figure just when the curve crosses the offset line after the stretch, and stays past it
+  for three readings before the break, as NOTES.md defines that. There are three exceptions:
+  - a reading in the stretch already reaches the line, which the report calls noise;
+  - the crossing looks like a slip, and spotting those is only tested; or
+  - the two readings at the crossing are further apart than 0.5% of strain, or than the offset if
+    that's larger, give or take rounding.
+- The figure is interpolated between those two readings, at the first such crossing. It's on both
+  the curve and the offset line, to within 0.0001 MPa. That holds for stresses up to 100 GPa,
+  strains up to 10 and a modulus up to 10,000 GPa, unless the step is all but parallel to the
+  line.
+- The report says "never meets" only if no reading between the stretch and the break reaches the
+  line.
+- Of the two signs of a slip, the fall in load is never seen in a curve that keeps half of its
+  stress, as mild steel does at yield.
 
 ## What's only tested
 - That an export gets the same report and `--curve` as a plain log of the same readings. Generated
