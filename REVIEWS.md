@@ -72,3 +72,67 @@ I saw each of these. The rules allow them, but they could hurt a user. All but t
   spike after a break that took three steps gave 450 MPa, for 400.
 - **A hold inside a range gets the results withheld for "too wide a gap between its readings",**
   though they're 5 MPa apart. That's with 1,000 readings at 100 MPa, and a range of `60:180`.
+
+## 2027-01-06, of 70954a5
+The code is as it was for the review above, so its three bugs are still open. I looked elsewhere:
+3,000 made-up metals read at even steps of extension, with upper yield points, serrations, softening,
+and breaks that ring or fade; 400 with reloads, at several offsets; and stray, repeated and stale
+readings. For the reader, I tried rows of units, `#` as a cell, tabs, decimal commas, encodings,
+links, pipes, a full disk, 20,000 columns and 500,000 notes. Nothing panicked, and the slowest run
+that I timed took 6 s, under 300,000 comments. I had no real lab logs, and didn't check what
+README.md calls proved.
+
+The inputs use `metal` and `t` from above, and this, which is 200 GPa up to its yield at 200 MPa:
+
+    # A reading every $1 mm, up to 50% strain. After yield, the slope is $2 MPa.
+    hard() {
+      seq 0 "$1" 25 | awk -v h="$2" '{ e = $1 / 50
+        printf "%.2f,%s\n", 20 * (e < 0.001 ? 200000 * e : 200 + h * (e - 0.001)), $1 }'
+    }
+
+### Bugs, worst first
+**4. With only a reading or two up to yield, the hardening is reported as the modulus.**
+
+    hard 0.05 1300 | t
+    hard 0.025 600 | t
+
+- Right: results withheld, since there are too few readings to show an early straight stretch (rule
+  2, and SPEC.md). `hard 0.04 1300` and `hard 0.02 600` are withheld, and with steps of 0.002 both
+  give 200.0 GPa. README.md excuses a yield under about 7% of the peak. These are at 24% and 40%,
+  with no noise or slack, and both logs start at zero and show the steep rise.
+- It did: exit code 0 for both. The first gives 1.300 GPa, a standard error of 0.00% and "the curve
+  never meets the 0.2% offset line". The second gives 0.6028 GPa, from a "straight stretch" of 100.0
+  to 391.7 MPa that has the knee inside it. Zero strain is put at -7.6 and -16.5 mm.
+- The first gives the same with `--modulus-range 300:700`. Of the 3,000 metals, 22 did this, and all
+  of those harden in a straight line.
+
+**5. A row of units is dropped if a counter's unit is `#`, so kN is read as N.**
+
+    { echo 'Point,Load,Extension'; echo '#,kN,mm'
+      seq 0 5 400 | metal 0 | awk -F, '{ print NR "," $1 / 1000 "," $2 }'; } | t
+
+- Right: 200.0 GPa, 304.0 MPa and 400.0 MPa, as `(#),kN,mm` and `-,kN,mm` give, or else a stop.
+  Another column mustn't change the figures (rule 8). NOTES.md lets a comment's units go unseen, but
+  this is the export's own row of units, with as many cells as the header. And a lone `#` is taken
+  for a cell in the header `#,Load (kN),Extension (mm)`.
+- It did: 0.2000 GPa, 0.3040 MPa and 0.4000 MPa, with exit code 0 and `"Load" as N` in the Header
+  row. Under `Load (N)` it does the same, where `(#),kN,mm` stops the run for disagreeing.
+
+### For the owner to decide
+I saw each of these. The rules allow them, but they could hurt a user. All but the last exit with 0.
+- **A brittle sample gets a yield if the logger smooths the break,** so that the load falls by under
+  5% of the peak at each reading while the extension jumps. This gives 272.1 MPa, though the curve is
+  straight up to its break at 300. It fits NOTES.md's rule for the break, but not README.md's "The
+  fall in load at the break doesn't count".
+
+      { seq 0 5 300 | metal 0; seq 99 | awk '{ k = exp(-$1 / 15); print 6000 * k "," 1.075 - k }'; } | t
+
+- **One stray load at the crossing sets the yield,** even if it's under the peak.
+  `seq 0 5 400 | metal 0 | sed '62s/^[0-9]*/7800/' | t` gives 387.8 MPa, for 304.0.
+- **A header behind `#` and a tab is read one column over, if each row ends with a tab.** Under
+  `Load (N)`, `Extension (mm)` and `Time (s)`, the extension was read as the load, and the time as the
+  extension. That gave a strength of 0.1288 MPa, for 400, and the Header row looked right. Such a
+  file could also mean a column called `#` and an empty last one.
+- **A plain log with its two columns swapped gets figures:** 0.000003125 GPa, for 200.
+- **A remark can displace a good header.** `# load cell 5, extension gauge 2`, just under
+  `# Load (N),Extension (mm)`, stops the run for a unit that isn't supported.
