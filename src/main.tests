@@ -765,3 +765,34 @@ test "with a range, the lines that are named are in it, and every figure follows
     checked.expect_curve(run_on(input, "{option} --curve").stdout)
   })
 }
+
+// The plain rows, with strains in place of extensions.
+const strain_rows = (
+  "0,0 800,0.000202 1600,0.000398 2400,0.000602 3200,0.0008 4000,0.000998 4800,0.001202 "
+    + "5600,0.0014 6400,0.001598 7200,0.001802 8000,0.002 8100,0.003 8200,0.005 8300,0.007 "
+    + "8400,0.01 9000,0.04 9400,0.1 9000,0.14 8600,0.16 0,0.164 "
+).replace(" ", "\n")
+
+test "a strain in inches per inch isn't read as inches" with scenarios {
+  report = """
+    Modulus            200.2 GPa
+    Offset yield       407.6 MPa at 0.2% offset
+    Ultimate strength  470.0 MPa
+
+    Straight stretch   lines 6 to 10: 5 readings, from 160.0 to 320.0 MPa
+    Standard error     0.30% of the modulus
+    Zero strain        at an extension of 0.00004 mm
+    Yield              between lines 13 and 14
+    Peak               line 18
+    Header             line 1: "Load (N)" as N, "Strain (in / in)" as in/in
+
+    """
+  with_tool(() => {
+    expect run_on("Load (N),Strain (in / in)\n{strain_rows}") == CommandResult { stdout: report }
+    expect_stop(
+      "load_N,strain_in_per_in\n{strain_rows}",
+      "--extension-column strain_in_per_in",
+      `line 1: the unit of "strain_in_per_in" isn't supported`,
+    )
+  })
+}
