@@ -401,3 +401,65 @@ test "a header behind a # may be quoted, or end with a tab" {
     "# Load (kN)\t{each("Extension", "Strain (mm)")}\t\r\n0.0015\t0.25{each("", "\t")}"
   ) == reading_on(2)
 }
+
+fn picked(choices: [Str], at: u8) -> Str { choices[Int(at) % choices.size] }
+
+test "spaces around the slash of a strain's unit don't matter" {
+  (length, slash) = (each("in", "mm", "IN"), each(" / ", "/ ", " /", "  /  "))
+  symbol = "{length}{slash}{length}"
+  name = each("Strain", "Extension")
+  heading = name + each(" U", " (U)", "_U", " in U", " / U").replace("U", symbol)
+  for mark in ["", "# "] {
+    text = "{mark}load,{heading}\n1.5,0.005"
+    expect readings_in(text) == reading_on(2)
+    expect readings_in(text, choosing(name)) == reading_on(2)
+    expect readings_in(text, choosing(heading)) == reading_on(2)
+    expect readings_in(text, choosing(heading.replace(slash, "/"))) == reading_on(2)
+    expect readings_in("{mark}load,{name}\nN,({symbol})\n1.5,0.005") == reading_on(3)
+  }
+}
+
+test "a length over a length is read as a strain or stops the run, however it's spelled" (
+  picks: [u8; 5],
+) {
+  lengths = ["in", "mm", "in", "mm", "in.", "Inch", "inches", "\u{b5}m", "\u{b5}in", "millimetres"]
+  (over, under) = (picked(lengths, picks[0]), picked(lengths, picks[1]))
+  name = picked(["Strain", "Extension", "Axial strain", "Gauge 2"], picks[2])
+
+  // The last three only divide in a strain's heading, and never in "in mm" or "in inches".
+  joints = ["/", " / ", " per ", "_per_", "_", " ", "-"]
+  joint = picked(joints[..if name.ends_with("train") { 7 } else { 4 }], picks[3])
+  if over == "in" and joint is "_" | " " and under is not "in" | "in." { return }
+
+  is_known = over == under and over is "in" | "mm" and joint.has('/')
+  heading = name + picked([" U", "_U", " (U)", "[U]"], picks[4]).replace("U", over + joint + under)
+  var formats: List<Format> = [choosing(name), choosing(heading)]
+  if not name.has(' ') { formats.push(Format {}) }
+  for format in formats {
+    for mark in ["", "# "] {
+      header = "{mark}load,{heading}\n"
+      if is_known {
+        expect readings_in("{header}1.5,0.005", format) == reading_on(2)
+      } else {
+        expect problem_with("{header}1.5,0.005", format).contains("line 1")
+        expect problem_with("{header}N,in\n1.5,0.005", format).contains("line 1")
+      }
+    }
+  }
+}
+
+test "a heading with just one length as its unit is a length" {
+  (heading, steps) = each(
+    ("Extension in in", 25_400_000_000),
+    ("Strain / in", 25_400_000_000),
+    ("Extension / mm", 1_000_000_000),
+    ("Strain (mm)", 1_000_000_000),
+    ("strain_in_mm", 1_000_000_000),
+  )
+  format = each(Format {}, choosing(heading))
+  expect readings_in("load,{heading}\n2,1", format)[0].extension == steps
+}
+
+test "a strain that's misspelled doesn't stop the run if its column isn't used" {
+  expect readings_in("{each("", "# ")}load,strain_in_in,extension\n1.5,9,0.25") == reading_on(2)
+}
