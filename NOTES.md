@@ -83,7 +83,8 @@ The owner has settled these:
   It is if the next row is a reading or a row of units under it, or if no later row is a header.
   Units that a comment gives in any other way aren't seen.
 - A comment that needs the name `strain` counts only if it fits the next row, with known units or
-  none, and no comment just above it does. A comment among a plain log's readings isn't a header.
+  none, and no comment just above it does. But one with an unknown length over a length counts like
+  any other, and stops the run. A comment among a plain log's readings isn't a header.
 - `# load,strain` above two columns is a header, and stops the run for want of a unit.
 - A note would pass as a reading even if its numbers are out of range. They're read with the
   header's separator and the log's decimal mark, so with `--decimal-comma`, `1.5;2` is skipped.
@@ -91,6 +92,10 @@ The owner has settled these:
   with that same name, or a unit that isn't known, stop the run.
 - In a heading, "in" is inches unless it leads into a unit. `Extension (in) mm` and
   `Extension in/mm` stop the run, even if they're chosen by name.
+- A heading ends with a length over a length if a slash or "per" is between its last two lengths. If
+  it has the word "strain", so it does with only spaces or punctuation between them, except that
+  `Strain in mm` is in mm. So `Strain in in` stops the run, and `extension_in_in` is in inches.
+- Spaces around a slash don't matter in a chosen name either.
 - A unit may be in any letter case. `um` is `µm`, but `mm/mm` and `in/in` are different units.
 - A chosen heading's unit is the known one that it ends with. Any other words are part of its name,
   as in `Tensile strain (Strain 1)`, and then the row of units has to give the unit.

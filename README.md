@@ -104,6 +104,9 @@ that can't be read, even a footer.
 Other columns are ignored. One in `%`, `mm/mm` or `in/in` holds strain, whatever its name, and its
 extension is that strain times `--length`. Options and results are never in the log's units.
 
+Spaces around the slash of `mm/mm` or `in/in` don't matter. Any other length over a length, such as
+`strain_in_in` or `Strain inch/in`, stops the run, even if you choose the column.
+
 **A unit** follows the name, as in `Load (kN)`, `load_kN` or `Load in kN`. Or the first row after the
 header gives both units, as `kN`, `(kN)` or `[kN]`. If the two places disagree, the run stops. With
 no unit in either, a column is in N or mm if it has one of the names above other than `strain`, and

@@ -17,7 +17,7 @@ const after_in = ascii_set(" _([")
 
 // Returns the symbol in the end of a heading, such as " (kN)" or " in kN", in lower case.
 fn symbol_in(ending: Str) -> Text {
-  symbol = ending.trim_chars(around_unit).lower_ascii()
+  symbol = unit.close_slashes(ending.trim_chars(around_unit)).lower_ascii()
 
   // Unless it leads into a unit, "in" is inches, as in "Extension (in)".
   has_in = symbol.starts_with("in") and symbol.get(2) is some(after) and after_in.has(after)
@@ -49,6 +49,38 @@ fn split_heading(heading: Str, quantity: Quantity) -> (Str, Unit)? {
   none
 }
 
+// Returns the runs of letters in a text, in lower case.
+fn words_in(text: Str) -> List<Text> {
+  unicode
+    .split_where(text, character => not unicode.is_letter(character))
+    .filter(word => not word.is_empty())
+    .map(word => word.lower_ascii())
+}
+
+const length_symbols = "m cm mm um \u{b5}m \u{3bc}m nm in uin \u{b5}in \u{3bc}in mil ft"
+const length_endings = "inch inches meter meters metre metres micron microns"
+
+fn is_length(word: Str) -> Bool {
+  length_symbols.words().has(word) or length_endings.words().any(ending => word.ends_with(ending))
+}
+
+// Whether a heading ends with a length over a length, other than the very symbol of the unit that's
+// `given` for its column. The last word of such a heading could pass for its unit.
+fn has_other_ratio(heading: Str, given: Unit?) -> Bool {
+  lower = unit.close_slashes(heading).lower_ascii()
+  words = words_in(lower.replace("/", " per "))
+  (over, under) = match words {
+    [.., first, "per", second] => (first, second)
+    // This "in" leads into a unit, as in "Strain in mm".
+    [.., "in", second] if second != "in" and not lower.contains("in.") => return false
+    [.., first, second] if words.has(strain_name) => (first, second)
+    else => return false
+  }
+
+  symbol = "{over}/{under}"
+  is_length(over) and is_length(under) and not (lower.contains(symbol) and given?.symbol == symbol)
+}
+
 // A column as the header gives it. `unit` is the one in its heading.
 type Heading { quantity: Quantity, position: Size, text: Text, unit: Unit? }
 
@@ -69,7 +101,8 @@ fn Heading.as_usual(take self, name: Str) -> Heading? {
 
 // Returns none unless `chosen` is the whole heading, with or without its unit.
 fn Heading.as_chosen(take self, chosen: Str) -> Heading? {
-  (whole, wanted) = (unicode.name_key(@text), unicode.name_key(chosen))
+  whole = unit.close_slashes(unicode.name_key(@text))
+  wanted = unit.close_slashes(unicode.name_key(chosen))
   if not whole.starts_with(wanted) { return none }
   (name, given) = split_heading(whole, @quantity) else {
     return if whole == wanted { self } else { none }
@@ -135,7 +168,7 @@ fn Header.find_column(self, quantity: Quantity) -> Heading {
     if unit_in(cell, name) is none { continue }
     if found is not none { fail invalid_line(@line, "two columns are called {name}") }
     found = candidates.first_where(heading => heading.position == position)
-      else fail invalid_line(@line, "the unit of \"{cell.trim()}\" isn't supported")
+      else fail unsupported_unit(@line, cell.trim())
   }
 
   found else panic("a heading starts with that name")

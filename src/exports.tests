@@ -100,7 +100,10 @@ pub fn Export.as_plain_log(self, rows: [(F64, F64)]) -> Text {
 }
 
 fn Export.names(self) -> (Str, Str) {
-  if @has_own_names { ("Standard force", "Weg 1") } else { ("Force", "Strain") }
+  if @has_own_names { return ("Standard force", "Weg 1") }
+
+  // "Strain in in" may mean inches per inch, and stops the run.
+  ("Force", if @extension_unit == :inch { "Extension" } else { "Strain" })
 }
 
 pub fn Export.options(self) -> Text {

@@ -6,17 +6,17 @@ type Header { line: Int, cells: List<Text>, separator: csv.Separator, format: Fo
 
 // Returns the header that a comment holds, if its likeliest separator gives a cell that's named for
 // each quantity. Such a comment is never passed over for the usual header, even if its units aren't
-// known. The name strain isn't enough, since it's common in remarks such as "strain rate 0.001".
+// known. The name strain is common in remarks such as "strain rate 0.001", so it's only enough with
+// a sound heading for the load, and a length over a length that would otherwise be read as mm.
 fn Format.evident_header_in(self, comment: Row) -> Header? {
   content = comment.text.trim().trim_chars("#")
   separator = csv.guess_separator(content)
   cells = Row { ..comment, text: content }.cells(separator) catch _ { return none }
   header = Header { line: comment.line, cells, separator, format: self }
-  if header.mentions_both() and header.mentioned_name(:extension) != strain_name {
-    header
-  } else {
-    none
-  }
+  if not header.mentions_both() { return none }
+  if header.mentioned_name(:extension) != strain_name { return header }
+  has_ratio = cells.any(cell => has_other_ratio(cell, split_heading(cell, :extension)?.1))
+  if has_ratio and not header.candidates(:load).is_empty() { header } else { none }
 }
 
 // The likeliest is first. It may be wrong if a cell has commas in its text.

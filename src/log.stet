@@ -64,8 +64,16 @@ fn invalid_line(line: Int, message: Str) -> InvalidLog {
   InvalidLog { message: "line {line}: {message}" }
 }
 
+fn unsupported_unit(line: Int, heading: Str) -> InvalidLog {
+  invalid_line(line, "the unit of \"{heading}\" isn't supported")
+}
+
 // Returns the unit that the column's numbers are in.
 fn Heading.unit_with(self, units: UnitRow?, header_line: Int, has_notes: Bool) -> Unit {
+  if @quantity == :extension and has_other_ratio(@text, @unit else units?.extension) {
+    fail unsupported_unit(header_line, @text)
+  }
+
   row = units else {
     // A note may give the unit, so under notes a name doesn't imply one.
     implied = if has_notes { none } else { @implied_unit() }

@@ -429,7 +429,7 @@ test "a length over a length is read as a strain or stops the run, however it's 
   // The last three only divide in a strain's heading, and never in "in mm" or "in inches".
   joints = ["/", " / ", " per ", "_per_", "_", " ", "-"]
   joint = picked(joints[..if name.ends_with("train") { 7 } else { 4 }], picks[3])
-  if over == "in" and joint is "_" | " " and under is not "in" | "in." { return }
+  if over == "in" and joint is "_" | " " | "-" and under is not "in" | "in." { return }
 
   is_known = over == under and over is "in" | "mm" and joint.has('/')
   heading = name + picked([" U", "_U", " (U)", "[U]"], picks[4]).replace("U", over + joint + under)
@@ -462,4 +462,9 @@ test "a heading with just one length as its unit is a length" {
 
 test "a strain that's misspelled doesn't stop the run if its column isn't used" {
   expect readings_in("{each("", "# ")}load,strain_in_in,extension\n1.5,9,0.25") == reading_on(2)
+}
+
+test "nor does a remark that mentions a strain" {
+  remark = each("# load in N, strain rate 2 mm/min", "# load cell 4, strain gauge 25 mm - 50 mm")
+  expect readings_in("{remark}\n1.5,0.25") == reading_on(2)
 }

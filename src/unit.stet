@@ -30,12 +30,15 @@ pub fn Quantity.unit_called(self, symbol: Str) -> Unit? {
   none
 }
 
+// Takes out the spaces around each slash, so that "in / in" is "in/in".
+pub fn close_slashes(text: Str) -> Text { text.split('/').map(piece => piece.trim()).join("/") }
+
 // Returns the unit in a cell of a row of units, which is bare or in brackets.
 pub fn Quantity.unit_in_cell(self, cell: Str) -> Unit? {
   text = cell.trim()
   in_brackets =
     text.strip_prefix("(")?.strip_suffix(")") else text.strip_prefix("[")?.strip_suffix("]")
-  @unit_called((in_brackets else text).trim())
+  @unit_called(close_slashes(in_brackets else text))
 }
 
 expect Quantity.extension.unit_called(each("um", "UM", "\u{b5}m", "\u{3bc}M")) == :micrometer
