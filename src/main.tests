@@ -796,3 +796,17 @@ test "a strain in inches per inch isn't read as inches" with scenarios {
     )
   })
 }
+
+test "hardening isn't the modulus of a log with a reading or two up to yield" with scenarios {
+  (count, slope, gap) = each((500, 1300.0, "42.44 and 200.0"), (1000, 600.0, "100.0 and 200.0"))
+  points = metals.sampled(0.0, 0.5, count, x => min(2e5 * x, 200.0 + slope * (x - 0.001)))
+  input = "0,0\n{metals.log_text(points)}"
+  reason = "Results withheld: the curve rises with no reading between {gap} MPa, and then in far "
+    + "smaller steps, so the sample may have yielded unseen.\n"
+  with_tool(() => {
+    expect run_on(input, "--curve") == CommandResult { exit_code: 1, stderr: "tensile: {reason}" }
+    for options in ["", "--modulus-range 300:700", "--modulus-range 200:210"] {
+      expect run_on(input, options) == CommandResult { exit_code: 1, stdout: reason }
+    }
+  })
+}
