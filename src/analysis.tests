@@ -306,3 +306,47 @@ test "a range doesn't take a reload after yield for the straight stretch" {
   expect analyze_in(logged(reloaded), 100.0, top + 0.1)
     is :withheld(_, :range_flawed(_, :reloading))
 }
+
+// A range within the first 102% of this stress.
+fn range_from(shares: (u8, u8)?, stress: F64) -> StressRange? {
+  (a, b) = try shares
+  StressRange {
+    low: stress * F64(min(a, b)) / 250.0,
+    high: stress * (F64(max(a, b)) + 1.0) / 250.0,
+  }
+}
+
+type YieldPercent = Int where 11 <= it <= 90
+type HardeningCount = Int where 100 <= it <= 2000
+
+// The first reading may be past yield already, or there may be up to three before it.
+test "a metal with too few readings up to yield gets no figures, whatever the range" (
+  percent: YieldPercent,
+  count: HardeningCount,
+  shares: (u8, u8)?,
+) {
+  metal = Metal { corner: 5.0 * F64(percent) }
+  corner = metal.corner / metal.modulus
+  points = [(0.0, 0.0)]
+    + sampled(0.0, corner, each(0..4), x => metal.modulus * x)
+    + sampled(corner, 0.1, count, x => metal.corner + metal.hardening() * (x - corner))
+  expect analyze(logged(points), bar, 0.002, range_from(shares, metal.peak)) is :withheld(_, _)
+}
+
+type ElasticCount = Int where 13 <= it <= 400
+
+// No step is over 5% of the peak, but the steps vary, and there may be a hold or a quick preload.
+test "a metal that's read closely from zero load keeps its modulus" (
+  count: ElasticCount,
+  place: u8,
+  held: u8,
+  has_preload: Bool,
+) {
+  coarse = sampled(0.0, 0.0005, count / 3 + 1, x => 2e5 * x)
+  at = Int(place) % coarse.size
+  hold = with_noise(List.filled(held, coarse[at]), held, in_stress: 0.05)
+  preload: List<Truth> = if has_preload { [(0.0005, 100.0), (0.0, 0.0)] } else { [] }
+  rest = Metal {}.pulled(count).filter(point => point.1 > 100.0)
+  points = preload + coarse[..at] + hold + coarse[at..] + rest
+  expect is_within(1e-4, modulus_of(logged(points)), 200_000.0)
+}
