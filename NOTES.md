@@ -27,7 +27,7 @@ The owner has settled these:
 1. Extra slack in the grips that's over by 5% of the peak load never changes the modulus, the yield
    or the ultimate strength. (README.md has the limits for slack that lasts longer.)
 2. I get no figures from a curve that has no credibly straight early stretch, and I'm told why. (A
-   very early yield can defeat this, as README.md says.)
+   very early yield can defeat this, and so can a log that's sparse throughout, as README.md says.)
 3. The ultimate strength is the highest load in my log, over the area.
 4. I get a yield figure only between two close readings, where my curve crosses the offset line and
    stays past it for three readings before the break.
@@ -44,7 +44,10 @@ The owner has settled these:
 
 ## Other rules
 - Results are withheld if the first loaded reading is already over 25% of the peak load, since the
-  sample may have yielded unseen.
+  sample may have yielded unseen. That reason comes ahead of a sparse start, and both come ahead of
+  any flaw in a stretch.
+- A sparse start is judged on all the readings up to the peak, in order of stress. So a quick preload
+  does no harm if the pull after it is read closely.
 - A lost load is the reason for withholding only if there's no other. The step from the stretch's
   last reading counts as after it, and the highest load so far may be from before it.
 - With a range, a load that's lost within the stretch counts too. A range from 0 could otherwise run

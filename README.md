@@ -53,7 +53,8 @@ The stretch needn't double the stress, but results are withheld, with the reason
   the slack;
 - it doesn't double the stress, and no stretch that does is credible, since a short enough part of
   any curve looks straight; or
-- the log starts above 25% of its peak, or the load is lost between the stretch's start and the peak.
+- the log starts above 25% of its peak, or too sparsely, or the load is lost between the stretch's
+  start and the peak.
 
 A very narrow range can hide a bend. On a made-up metal that yields gradually, with no noise,
 `100:103` gave a modulus that was 5% too low.
@@ -133,6 +134,14 @@ over which the stress doubles, each with at least 5 readings. A stretch is avera
 Unless you name a range, it uses the steepest of the credible stretches that end within 20% of the
 highest. That's usually from about 40% to 80% of the way up the straight part, clear of both slack
 and yield.
+
+With only a reading or two up to yield, the hardening could pass for that stretch. So results are
+withheld if the curve jumps and then creeps. Counting up from 5% of the peak, that's when one of the
+first three gaps between its stresses is over 5% of the peak, and three readings are above that gap
+by between a quarter and three quarters of its width. A log whose steps from zero are all under 5% of
+the peak is never refused for this, but a dense one that starts above 10% is, since it looks just the
+same. The rule can miss a yield under about 11% of the peak, and hardening that's read coarsely too,
+in steps of over a sixth of the gap.
 
 Results are also withheld if the load is lost after that stretch and before the peak, since the peak
 may then be a spike after the break, or from a second test. The load is lost when one step takes it
@@ -225,9 +234,9 @@ The proofs cover the runs that don't crash. They leave out three jobs, which are
   stretch doesn't double the stress, another that does is credible.
 
 **Withholding**
-- Results are withheld only if there's no load, the log starts above 25% of its peak, the load is
-  lost, or no stretch that was tried is credible. With a range, the last is replaced by the reasons
-  under "Naming the range for the modulus".
+- Results are withheld only if there's no load, the log starts above 25% of its peak, it jumps by
+  over 5% of its peak and then creeps, the load is lost, or no stretch that was tried is credible.
+  With a range, the last is replaced by the reasons under "Naming the range for the modulus".
 - The check that's given as the reason really did fail. But a sound log can fail one, and then the
   words mislead. One reading after the break can count as "a steeper part of the curve", and a long
   hold as "too wide a gap".

@@ -93,6 +93,15 @@ spec fn starts_late(curve: Curve) -> Bool {
   curve.points[0].stress > 0.25 * curve.points[curve.peak].stress
 }
 
+// Whether the curve skips over 5% of its peak on the way up, and then has three readings within
+// half as much.
+spec fn jumps_then_creeps(curve: Curve, from: F64, to: F64) -> Bool {
+  rising = curve.points[..curve.peak + 1]
+  to - from > 0.05 * curve.points[curve.peak].stress
+    and (every point in rising { not (from < point.stress < to) })
+    and rising.count(point => to + 0.25 * (to - from) < point.stress < to + 0.75 * (to - from)) >= 3
+}
+
 // Whether `chosen` is credible, and the steepest of the credible stretches that end within 20% of
 // the highest. `tried` runs from the highest down.
 spec fn is_best(curve: Curve, chosen: Stretch, tried: [Stretch]) -> Bool {
@@ -118,6 +127,7 @@ pub spec fn is_right_choice(curve: Curve, chosen: Stretch) -> Bool {
 pub spec fn is_fair(curve: Curve, refusal: Refusal) -> Bool {
   match refusal {
     :starts_late => starts_late(curve)
+    :starts_sparsely(from, to) => jumps_then_creeps(curve, from, to)
     :too_few_readings => stretches_to_try(curve) fails :too_few_readings
     :never_stretches => stretches_to_try(curve) returns tried and tried.is_empty()
     :flawed(named, flaw) => stretches_to_try(curve) returns tried
@@ -158,7 +168,7 @@ pub spec fn is_right_choice_in(curve: Curve, range: StressRange, named: Stretch)
 // Whether results have to be withheld with this range, and the reason is true.
 pub spec fn is_fair_in(curve: Curve, range: StressRange, refusal: Refusal) -> Bool {
   match refusal {
-    :starts_late | :too_few_readings => is_fair(curve, refusal)
+    :starts_late | :starts_sparsely(_, _) | :too_few_readings => is_fair(curve, refusal)
     :never_stretches | :flawed(_, _) => false
     :range_has_too_few => {
       (first, end) = range.run_in(curve)

@@ -66,6 +66,9 @@ fn Request.refusal_text(self, pulled: Curve, refusal: Refusal) -> Text {
   match refusal {
     :starts_late => "the load is already over {stretch.latest_start * 100.0}% of its peak on line "
       + "{@reading(pulled, 0).line}, so the log has missed the early part of the curve"
+    :starts_sparsely(from, to) =>
+      "the curve rises with no reading between {figure(from)} and {figure(to)} MPa, and then in "
+        + "far smaller steps, so the sample may have yielded unseen"
     :too_few_readings => "a straight stretch needs {fit.min_points} readings between "
       + "{curve.settling_percent}% of the peak load and the peak, and there are too few"
     :never_stretches => "the extension doesn't grow as the load rises"

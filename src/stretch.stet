@@ -18,6 +18,15 @@ const max_gap = 0.4
 // A curve whose first loaded reading is above this share of its peak may already have yielded.
 pub const latest_start = 0.25
 
+// The yield can hide in any of this many of the lowest gaps between a curve's stresses, if the gap
+// is over this share of the peak. Higher up, the readings under a gap show the steeper start.
+const lowest_gaps = 3
+const wide_gap = 0.05
+
+// The steps above a gap are far smaller than it, if this many readings are in the middle half of
+// another such gap. A hold at either end of that one isn't counted.
+const small_steps = 3
+
 // A stretch may end just under each of a series of ceilings, which step down from the peak. In a
 // sparse log every reading counts, so it may also end at any of the first few.
 const ceiling_step = 0.98
@@ -38,6 +47,7 @@ pub type Flaw = sparse | bent | noisy | steeper_before | reloading | steeper_aft
 
 pub type Refusal =
   | starts_late
+  | starts_sparsely(from: F64, to: F64)  // No reading up to the peak is between these stresses.
   | too_few_readings
   | never_stretches
   | flawed(Stretch, Flaw)  // The steepest stretch, and what's wrong with it.
@@ -45,6 +55,34 @@ pub type Refusal =
   | range_never_rises(first: Size, last: Size)
   | range_flawed(Stretch, Flaw)
   | range_too_short(Stretch)  // It doesn't double the stress, and no stretch that does is credible.
+
+// Fails if the sample may have yielded before there were enough readings to show it, since its
+// hardening can be just as straight. This goes by the stresses alone, which slack can't change.
+fn check_start(curve: Curve) fails Refusal {
+  claim if succeeds { not starts_late(curve) }
+  claim if fails refusal {
+    refusal is :starts_late | :starts_sparsely(_, _) and is_fair(curve, refusal)
+  }
+
+  (rising, peak) = (curve.points[..curve.peak + 1], curve.peak_stress())
+  if rising[0].stress > latest_start * peak { fail Refusal.starts_late }
+
+  var from = peak * F64(settling_percent) / 100.0
+  for _ in 0..lowest_gaps {
+    var to = peak
+    for point in rising {
+      if from < point.stress < to { to = point.stress }
+    }
+
+    gap = to - from
+    (low, high) = (to + 0.25 * gap, to + 0.75 * gap)
+    if gap > wide_gap * peak and rising.count(point => low < point.stress < high) >= small_steps {
+      fail Refusal.starts_sparsely(from, to)
+    }
+
+    from = to
+  }
+}
 
 // Returns the points at which a stretch might end, from the last to the first.
 fn ends_to_try(curve: Curve) -> List<Int> {
@@ -198,7 +236,7 @@ pub fn find(curve: Curve) -> Stretch fails Refusal {
   claim if succeeds { is_right_choice(curve, result) }
   claim if fails refusal { is_fair(curve, refusal) }
 
-  if curve.points[0].stress > latest_start * curve.peak_stress() { fail Refusal.starts_late }
+  check_start(curve)
   stretches = stretches_to_try(curve)
   credible = stretches.filter(stretch => stretch.flaw(curve, stretches) is none)
   highest = credible.first() else {
@@ -229,7 +267,7 @@ pub fn find_in(curve: Curve, range: StressRange) -> Stretch fails Refusal {
 
   (first, end) = range.run_in(curve)
   if end - first < min_points { fail Refusal.range_has_too_few }
-  if curve.points[0].stress > latest_start * curve.peak_stress() { fail Refusal.starts_late }
+  check_start(curve)
 
   last = end - 1
   fitted = Fit.of(curve.points[first..end]) else fail Refusal.range_never_rises(first, last)

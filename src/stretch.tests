@@ -38,7 +38,8 @@ test "five loaded readings are enough, and four aren't" {
 }
 
 test "hardening isn't taken for the stretch when the readings before it are too few" {
-  expect modulus_of(Metal { corner: 200.0 }.pulled(each(2, 3, 4))) fails :flawed(_, _)
+  expect modulus_of(Metal { corner: 200.0 }.pulled(4)) fails :flawed(_, _)
+  expect modulus_of(Metal { corner: 200.0 }.pulled(each(2, 3))) fails :starts_sparsely(_, _)
   expect modulus_of(Metal { corner: 200.0 }.pulled(1)) fails :starts_late
 }
 
@@ -162,6 +163,27 @@ test "the slope's standard error may be 1.25%" {
 test "the first loaded reading may be a quarter of the peak" {
   expect modulus_of(sampled(0.0, 0.002, 20, x => 2e5 * x)[4..]) succeeds
   expect modulus_of(sampled(0.0, 0.002, 20, x => 2e5 * x)[4..19]) fails :starts_late
+}
+
+// Readings on a line of 200 GPa at these stresses, and then from 120 to 400 MPa.
+fn starting_with(stresses: [F64]) -> List<Truth> {
+  stresses.map(stress => (stress / 2e5, stress)) + sampled(0.0005, 0.002, 15, x => 2e5 * x)
+}
+
+test "a gap at the start may be 5% of the peak, counted from where the grips have settled" {
+  expect modulus_of(starting_with([40.0, 48.0, 50.0, 52.0])) succeeds
+  expect modulus_of(starting_with([40.1, 48.0, 50.0, 52.0])) fails :starts_sparsely(_, _)
+}
+
+test "or wider, unless three readings are in the middle half of the next such gap" {
+  expect modulus_of(starting_with([60.0, 60.1, 60.2, 70.0, 79.0, 81.0, 90.0])) succeeds
+  expect modulus_of(starting_with([60.0, 70.1, 80.0, 89.9])) fails :starts_sparsely(_, _)
+}
+
+test "or if three loaded readings are under it" {
+  rest: List<F64> = [60.0, 75.0, 80.0, 85.0]
+  expect modulus_of(starting_with([21.0, 22.0, 23.0] + rest)) succeeds
+  expect modulus_of(starting_with([19.0, 22.0, 23.0] + rest)) fails :starts_sparsely(_, _)
 }
 
 // Readings on a line of 200 GPa, from 100 to 200 MPa.
