@@ -127,8 +127,9 @@ over which the stress doubles, each with at least 5 readings. A stretch is avera
 - no gap between its points is more than 40% of its strain;
 - it bows by no more than 0.15% of its rise, beyond what noise explains;
 - the standard error of its slope is at most 1.25%;
-- the curve isn't clearly steeper before it or after it;
-- it isn't a reload of a sample that has already borne 85% of its top stress and taken a set; and
+- the curve isn't clearly steeper where it starts, or before or after the stretch;
+- the stretch isn't a reload of a sample that has already borne 85% of its top stress and taken a
+  set; and
 - it gets at least a quarter of the way up to the curve's knee, and further if it's noisy.
 
 Unless you name a range, it uses the steepest of the credible stretches that end within 20% of the
@@ -166,6 +167,7 @@ Noise can hide a gentle bend, and the standard error doesn't include that. In tr
 up to 0.5% of the peak load, the modulus of a metal with a clear straight part was within a few
 percent. For one that bends very gradually, it could be over 10% too low. If a metal yields under
 about 7% of its peak load, or 12% with that much noise, straight hardening can pass for its modulus.
+So it can up to about 15%, in a log of 100 readings or fewer, if a range from 0 takes in the knee.
 
 ## How far the correction for slack reaches
 It depends on where the slack ends. The figures are from trials on made-up curves.

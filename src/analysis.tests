@@ -319,7 +319,8 @@ fn range_from(shares: (u8, u8)?, stress: F64) -> StressRange? {
 type YieldPercent = Int where 11 <= it <= 90
 type HardeningCount = Int where 100 <= it <= 2000
 
-// The first reading may be past yield already, or there may be up to three before it.
+// The first reading may be past yield already, or there may be one or two up to it. Three count
+// too if their steps are over 5% of the peak.
 test "a metal with too few readings up to yield gets no figures, whatever the range" (
   percent: YieldPercent,
   count: HardeningCount,
@@ -328,9 +329,16 @@ test "a metal with too few readings up to yield gets no figures, whatever the ra
   metal = Metal { corner: 5.0 * F64(percent) }
   corner = metal.corner / metal.modulus
   points = [(0.0, 0.0)]
-    + sampled(0.0, corner, each(0..4), x => metal.modulus * x)
+    + sampled(0.0, corner, each(0..if percent > 15 { 4 } else { 3 }), x => metal.modulus * x)
     + sampled(corner, 0.1, count, x => metal.corner + metal.hardening() * (x - corner))
   expect analyze(logged(points), bar, 0.002, range_from(shares, metal.peak)) is :withheld(_, _)
+}
+
+// This keeps the limit in README.md true. The hardening is 4.5 GPa.
+test "a range from 0 can still get the hardening of a short log that yields very early" {
+  points = sampled(0.0, 0.000275, 3, x => 2e5 * x)
+    + sampled(0.000275, 0.1, 100, x => 55.0 + 4462.0 * (x - 0.000275))
+  expect analyze_in(logged(points), 0.0, 328.0) is :reported(results) and results.modulus() < 5000.0
 }
 
 type ElasticCount = Int where 13 <= it <= 400

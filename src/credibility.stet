@@ -17,7 +17,7 @@ spec fn is_steeper_before(curve: Curve, stretch: Stretch) -> Bool {
   (start, top) = (curve.points[0], curve.points[stretch.last].stress)
   (wide, narrow) = (with_noise_of(stretch, 0.05, top), with_noise_of(stretch, 0.01, top))
   dips_under = any at in 0..stretch.first { height(stretch, curve.points[at]) < -wide }
-  starts_steeply = any at in 0..stretch.first {
+  starts_steeply = any at in 0..stretch.last {
     (rise, run) = (curve.points[at].stress - start.stress, curve.points[at].strain - start.strain)
     rise > 2.0 * stretch.fit.line.slope * run + narrow
   }

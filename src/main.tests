@@ -810,3 +810,12 @@ test "hardening isn't the modulus of a log with a reading or two up to yield" wi
     }
   })
 }
+
+// Its steps are all under 5% of the peak, and the two before yield are averaged away.
+test "nor does a range from 0 get the hardening by taking in the knee" with scenarios {
+  points = metals.sampled(0.0, 0.000275, 3, x => 2e5 * x)
+    + metals.sampled(0.000275, 0.1, 124, x => 55.0 + 4462.0 * (x - 0.000275))
+  reason = "a stretch, on lines 2 to 78, that starts with a steeper part of the curve, so the "
+    + "sample may have yielded"
+  with_tool(() => expect_range_withheld(metals.log_text(points), "0:326", reason))
+}

@@ -51,6 +51,8 @@ fn flaw_text(flaw: Flaw, flawed: Stretch) -> Text {
       + "and the limit is {percent(stretch.max_bend)}"
     :noisy => "has a slope that's uncertain by {percent(flawed.fit.uncertainty)}, "
       + "and the limit is {percent(stretch.max_uncertainty)}"
+    :steeper_before if flawed.first == 0 =>
+      "starts with a steeper part of the curve, so the sample may have yielded"
     :steeper_before => "comes after a steeper part of the curve, so the sample may have yielded"
     :reloading => "comes after the sample was loaded and unloaded, so it may have yielded"
     :steeper_after => "comes before a steeper part of the curve, so it may be slack"

@@ -120,10 +120,11 @@ fn Stretch.margin(self, stress: F64, share: F64 = 0.05) -> F64 {
 
 // Whether the curve starts under the line, and then rises more than twice as steeply. No permitted
 // bend does that, so this needs less of a margin, and can see a yield that's early in the curve.
+// That rise may be within the stretch, where averaging would hide it from the fit.
 fn Stretch.follows_steep_start(self, curve: Curve) -> Bool {
   start = curve.points[0]
   margin = @margin(curve.points[@last].stress, share: 0.01)
-  @fit.line.height_of(start) < -margin and curve.points[..@first].any(point => {
+  @fit.line.height_of(start) < -margin and curve.points[..@last].any(point => {
     point.stress - start.stress > 2.0 * @fit.line.slope * (point.strain - start.strain) + margin
   })
 }
