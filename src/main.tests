@@ -819,3 +819,30 @@ test "nor does a range from 0 get the hardening by taking in the knee" with scen
     + "sample may have yielded"
   with_tool(() => expect_range_withheld(metals.log_text(points), "0:326", reason))
 }
+
+test "units behind a # aren't missed" with scenarios {
+  rows = kilonewton_rows.lines()
+  counted = List.filled_by(rows.size, at => "{at + 1},{rows[at]}\n").join("")
+  report = """
+    Modulus            200.2 GPa
+    Offset yield       407.6 MPa at 0.2% offset
+    Ultimate strength  470.0 MPa
+
+    Straight stretch   lines 7 to 11: 5 readings, from 160.0 to 320.0 MPa
+    Standard error     0.30% of the modulus
+    Zero strain        at an extension of 0.00004 mm
+    Yield              between lines 14 and 15
+    Peak               line 19
+    Header             line 1: "Load" as kN, "Extension" as mm
+
+    """
+  with_tool(() => {
+    expect run_on("Point,Load,Extension\n#,kN,mm\n{counted}") == CommandResult { stdout: report }
+    expect_stop(
+      "# Bar 7\n# Force (kN),Stroke (mm)\n{kilonewton_rows}",
+      "",
+      "line 2: this comment mentions kN, but the load has no unit. Give the log a header with "
+        + `units, such as "Load (kN),Extension (mm)"`,
+    )
+  })
+}
