@@ -48,6 +48,14 @@ table Other | heading: Str                 | cell: Str {
   unnamed   | ""                           | ""
 }
 
+// What's written before the row of units.
+table UnitMark | text: Str {
+  unmarked     | ""
+  hash         | "#"
+  spaced       | "# "
+  doubled      | " ## "
+}
+
 type UnitPlace = headings | row | both
 type Others = List<Other> where it.size <= 4
 type Notes = List<Note> where it.size <= 8
@@ -56,6 +64,7 @@ pub data Export {
   load_unit: LoadUnit,
   extension_unit: ExtensionUnit,
   unit_place: UnitPlace,
+  unit_mark: UnitMark,
   dialect: Dialect,
   encoding: Encoding,
   notes: Notes,
@@ -138,7 +147,7 @@ fn Export.top(self) -> List<Text> {
     (if @is_commented { "# " } else { "" }) + @line(load, extension, other => "{other.heading}")
   )
   if @unit_place != :headings {
-    lines.push(@line("({@load_unit.symbol})", @extension_unit.symbol, _ => ""))
+    lines.push(@unit_mark.text + @line("({@load_unit.symbol})", @extension_unit.symbol, _ => ""))
   }
 
   lines

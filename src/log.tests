@@ -468,3 +468,60 @@ test "nor does a remark that mentions a strain" {
   remark = each("# load in N, strain rate 2 mm/min", "# load cell 4, strain gauge 25 mm - 50 mm")
   expect readings_in("{remark}\n1.5,0.25") == reading_on(2)
 }
+
+test "a # before a row of units changes nothing" {
+  (header, units, row) = each(
+    ("Load,Extension", "kN,mm", "2,3"),
+    ("Load,Extension", "N,IN", "2,3"),
+    ("Load (lbf),Strain", `"lbf","%"`, "2,3"),
+    ("Point,Load,Extension", ",(kip),[um]", "1,2,3"),
+    ("Time,Extension,Load,", "S,in / in,KN,", "1,2,3,"),
+  )
+  (top, separator) = (each("", "# ", "bar 7\n", "# 50 kN load cell\n"), each(",", ";", "\t"))
+  text = "{top}{header}\r\n\n# cold\n?{units}\r\n# dry\n{row}".replace(",", separator)
+  expect parse(text.replace("?", each("#", "# ", " ##")), 50.0)
+    == parse(text.replace("?", ""), 50.0)
+}
+
+test "units may be given any number of times, but have to agree" (
+  rows: List<(Bool, Bool)>,
+  place: u8,
+) {
+  // One of the rows may have no #.
+  var lines: List<Text> = [each("Load,Extension", "Load (kN),Extension"), "# kN,mm"]
+  for at, (is_newtons, is_inches) in rows {
+    mark = if at == Int(place) % 4 { "" } else { "#" }
+    lines.push("{mark}{if is_newtons { "N" } else { "kN" }},{if is_inches { "in" } else { "mm" }}")
+  }
+
+  text = "{lines.join("\n")}\n0.0015,0.25"
+  if rows.find_where(row => row != (false, false)) is some(at) {
+    expect problem_with(text).starts_with("line {at + 3}: the unit here is ")
+  } else {
+    expect readings_in(text) == reading_on(lines.size + 1)
+  }
+}
+
+test "a comment that mentions another unit stops a log whose load has none" {
+  comment = each("# U", "#50U cell", "# load_U, cold", "# Force (U),Stroke (mm)", "# U\u{b7}m")
+    .replace("U", each("kN", "KN", "lbf", "Kip"))
+  top = each(
+    "# bar 7\nC\nC",
+    "\nC\nload,extension\nC",
+    "load,Extension (mm)\nC",
+    "# load,Strain (%)\nC",
+  )
+  expect problem_with("{top.replace("C", comment)}\n1,2")
+    .starts_with("line 2: this comment mentions")
+
+  given = each("# bar 7\nLoad (N),extension", "load,extension\nN,mm", "load,extension\n# N,mm")
+  expect readings_in("{comment}\n{given}\n{comment}\n1.5,0.25") == reading_on(5)
+}
+
+test "a unit isn't mentioned by part of a word, by the header, or below the first reading" {
+  top = each("# unknown knee, skipped", "# 5 kips", "# kn\u{e4}ckt", "# N and mm")
+  expect readings_in("{top}\n1.5,0.25") == reading_on(2)
+  expect readings_in("{each("", "# ")}load,extension,Limit (kN)\n1.5,0.25,9") == reading_on(2)
+  expect readings_in("load,extension\n1.5,0.25\n# kN,in\n1.5,0.25") == reading_on(2) + reading_on(4)
+  expect problem_with("load,extension\n1.5,0.25\n#N,mm").starts_with("line 3: ")
+}
