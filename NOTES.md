@@ -40,7 +40,7 @@ The owner has settled these:
    other columns, decimal mark or encoding.
 9. Skipping the notes never loses a line that would pass as a reading.
 10. When I name a range, the modulus is never fitted to a reading outside it.
-11. Without a range, every answer is as it was before there were ranges.
+11. A `#` before my row of units never changes my figures.
 
 ## Other rules
 - Results are withheld if the first loaded reading is already over 25% of the peak load, since the
@@ -84,7 +84,11 @@ The owner has settled these:
   `#`, one word in capitals and a separator. A space after the `#` makes it a comment.
 - Of several comments in a row that have a cell named for each quantity, the last may be the header.
   It is if the next row is a reading or a row of units under it, or if no later row is a header.
-  Units that a comment gives in any other way aren't seen.
+- A header behind a `#` isn't a comment, so a kN in one of its other columns doesn't stop the run.
+- A comment mentions a unit in any letter case, with no letter of any alphabet on either side. So
+  `50kN` counts, and `kips` doesn't.
+- Several `#`s, spaces or tabs may come before a row of units. But it needs a header, the readings'
+  separator and two known units. So `# kgf,mm` is only a comment, and so is `# N,in` with no header.
 - A comment that needs the name `strain` counts only if it fits the next row, with known units or
   none, and no comment just above it does. But one with an unknown length over a length counts like
   any other, and stops the run. A comment among a plain log's readings isn't a header.

@@ -113,6 +113,11 @@ header gives both units, as `kN`, `(kN)` or `[kN]`. If the two places disagree, 
 no unit in either, a column is in N or mm if it has one of the names above other than `strain`, and
 the log has no notes. Otherwise the run stops.
 
+A row of units may start with `#`, as `#,kN,mm` or `# kN,mm`, anywhere between the header and the
+first reading. There may be several, if they agree. And if the load has no unit, a comment above the
+first reading that mentions kN, lbf or kip stops the run, even `# 50 kN load cell`. Give such a log a
+header with units.
+
 **`--load-column NAME` and `--extension-column NAME`** each replace that column's names. NAME is a
 whole heading, with or without its unit, in any letter case. Just one heading has to match it.
 

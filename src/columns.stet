@@ -14,6 +14,7 @@ const strain_name = "strain"
 const around_unit = ascii_set(" _()[]/")
 const before_unit = ascii_set(" _([/%")
 const after_in = ascii_set(" _([")
+const comment_marks = ascii_set("# \t")
 
 // Returns the symbol in the end of a heading, such as " (kN)" or " in kN", in lower case.
 fn symbol_in(ending: Str) -> Text {
@@ -219,6 +220,13 @@ fn Columns.passes_as_reading(self, row: Row) -> Bool {
 
 type UnitRow { line: Int, load: Unit, extension: Unit }
 
+fn UnitRow.unit_of(self, quantity: Quantity) -> Unit {
+  match quantity {
+    :load => @load
+    :extension => @extension
+  }
+}
+
 fn Columns.units_in(self, row: Row) -> UnitRow? {
   (load, extension) = try @cells_in(row)
   UnitRow {
@@ -226,4 +234,10 @@ fn Columns.units_in(self, row: Row) -> UnitRow? {
     load: try Quantity.load.unit_in_cell(load),
     extension: try Quantity.extension.unit_in_cell(extension),
   }
+}
+
+// The same for a line that may start with #, which is either part of its first cell or before it.
+fn Columns.units_in_any(self, row: Row) -> UnitRow? {
+  behind = row.text.trim_start().strip_prefix("#") else return @units_in(row)
+  @units_in(row) else @units_in(Row { ..row, text: behind.trim_start_chars(comment_marks) })
 }

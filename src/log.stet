@@ -69,28 +69,47 @@ fn unsupported_unit(line: Int, heading: Str) -> InvalidLog {
 }
 
 // Returns the unit that the column's numbers are in.
-fn Heading.unit_with(self, units: UnitRow?, header_line: Int, has_notes: Bool) -> Unit {
-  if @quantity == :extension and has_other_ratio(@text, @unit else units?.extension) {
+fn Heading.unit_with(self, rows: [UnitRow], header_line: Int, has_notes: Bool) -> Unit {
+  given = @unit else rows.first()?.unit_of(@quantity)
+  if @quantity == :extension and has_other_ratio(@text, given) {
     fail unsupported_unit(header_line, @text)
   }
 
-  row = units else {
-    // A note may give the unit, so under notes a name doesn't imply one.
-    implied = if has_notes { none } else { @implied_unit() }
-    return @unit
-      else implied
-      else fail invalid_line(
-        header_line,
-        "the column \"{@text}\" needs a unit, in its heading or in a row under it",
-      )
+  for row in rows {
+    below = row.unit_of(@quantity)
+    if given == below { continue }
+    other = if @unit is none {
+      "line {rows[0].line} gives {rows[0].unit_of(@quantity).symbol}"
+    } else {
+      "the heading is \"{@text}\""
+    }
+
+    fail invalid_line(row.line, "the unit here is {below.symbol}, but {other}")
   }
 
-  below = if @quantity == :load { row.load } else { row.extension }
-  if @unit is some(given) and given != below {
-    fail invalid_line(row.line, "the unit here is {below.symbol}, but the heading is \"{@text}\"")
-  }
+  // A note may give the unit, so under notes a name doesn't imply one.
+  implied = if has_notes { none } else { @implied_unit() }
+  given
+    else implied
+    else fail invalid_line(
+      header_line,
+      "the column \"{@text}\" needs a unit, in its heading or in a row under it",
+    )
+}
 
-  below
+// Fails at the first of these comments that mentions a unit of load other than the usual one.
+fn check_mentions(comments: [Row]) {
+  for comment in comments {
+    for word in words_in(comment.text) {
+      if Quantity.load.unit_called(word) is some(other) and other != Quantity.load.usual_unit {
+        fail invalid_line(
+          comment.line,
+          "this comment mentions {other.symbol}, but the load has no unit. Give the log a header "
+            + "with units, such as \"Load ({other.symbol}),Extension (mm)\"",
+        )
+      }
+    }
+  }
 }
 
 // `length` is the sample's, in mm.
@@ -179,7 +198,18 @@ fn first_row(body: Str, after: Int) -> Row? {
   none
 }
 
-// Reads every row below the header, but for the row of units.
+// Returns every line above line `end`.
+fn lines_above(body: Str, end: Int) -> List<Row> {
+  var rows = List<Row>()
+  for text in body.split('\n') {
+    if rows.size + 1 >= end { break }
+    rows.push(Row { line: rows.size + 1, text })
+  }
+
+  rows
+}
+
+// Reads every row below the header, but for the rows of units. `units_line` is the one with no #.
 fn Layout.read_rows(self, body: Str, header_line: Int, units_line: Int?) -> List<Reading> {
   spec lines = body.split('\n').remaining()
   claim if succeeds {
@@ -199,6 +229,7 @@ fn Layout.read_rows(self, body: Str, header_line: Int, units_line: Int?) -> List
     if not is_blank_or_comment(text) {
       readings.push(@read(Row { line, text }))
     } else if may_be_a_row(text) {
+      if readings.is_empty() and @columns.units_in_any(Row { line, text }) is not none { continue }
       fail invalid_line(line, "this may be a row with an error. If not, put a space after the #")
     }
   }
@@ -231,8 +262,16 @@ pub fn parse(text: Str, length: F64, format: Format = Format {}) -> PullLog {
   columns = header.columns()
   has_notes = check_notes(body, header.line, columns)
   units = columns.units_in(first_row(body, header.line) else fail no_readings())
-  load_unit = columns.load.unit_with(units, header.line, has_notes)
-  extension_unit = columns.extension.unit_with(units, header.line, has_notes)
+  first_reading = first_row(body, units?.line else header.line) else fail no_readings()
+  top = lines_above(body, first_reading.line)
+  unit_rows = top[header.line..].filter_map(row => columns.units_in_any(row))
+  load_unit = columns.load.unit_with(unit_rows, header.line, has_notes)
+  if columns.load.unit is none and unit_rows.is_empty() {
+    // The unit was only implied, so there are no notes, and the other lines are comments.
+    check_mentions(top.filter(row => row.line != header.line))
+  }
+
+  extension_unit = columns.extension.unit_with(unit_rows, header.line, has_notes)
   layout = Layout {
     columns,
     load_scale: steps_per_unit(load_unit, length),
@@ -240,7 +279,6 @@ pub fn parse(text: Str, length: F64, format: Format = Format {}) -> PullLog {
   }
 
   readings = layout.read_rows(body, header.line, units?.line)
-  if readings.is_empty() { fail no_readings() }
   legend = Legend {
     line: header.line,
     load: Label { heading: columns.load.text, unit: load_unit },

@@ -85,7 +85,7 @@ test "a comment about strain is the header only if its units are known, and no o
   remark =
     each("# load cell 4, strain rate 0.001", "# time,load,strain", "# load;extension;a, b, c, d")
   expect readings_in("{remark}\n1.5,0.25") == reading_on(2)
-  expect readings_in("# load,extension\n# load in kN, strain in %\n1.5,0.25") == reading_on(3)
+  expect readings_in("# load,extension\n# load in N, strain in %\n1.5,0.25") == reading_on(3)
 }
 
 test "a row of units may be the first row after the header" {
@@ -136,7 +136,7 @@ test "under notes, a column has to give its unit" {
   (header, bare) = each(("Load,Extension (mm)", "Load"), ("Force (N),Elongation", "Elongation"))
   expect problem_with("Force unit,kN\n{header}\n1.5,0.25")
     == "line 2: the column \"{bare}\" needs a unit, in its heading or in a row under it"
-  expect readings_in("# Force unit,kN\n\n{header}\n1.5,0.25") == reading_on(4)
+  expect readings_in("# Force unit,N\n\n{header}\n1.5,0.25") == reading_on(4)
 }
 
 test "with no header, the last line that names both columns is the one at fault" {
@@ -177,8 +177,8 @@ test "any header means the same behind a #, wherever it is among the other comme
 }
 
 test "a comment isn't the header if there's a real one, or if it doesn't name both columns" {
-  expect readings_in("# Load (lbf),Extension (in)\nload,extension\n1.5,0.25") == reading_on(3)
-  comment = each("# Load (kN) was zeroed", "# load cell 4, bar 7", "# load, \"extension")
+  expect readings_in("# Load (lbf),Extension (in)\nload_N,extension\n1.5,0.25") == reading_on(3)
+  comment = each("# Load (N) was zeroed", "# load cell 4, bar 7", "# load, \"extension")
   expect readings_in("{comment}\n1.5,0.25") == reading_on(2)
 }
 
@@ -495,7 +495,7 @@ test "units may be given any number of times, but have to agree" (
   }
 
   text = "{lines.join("\n")}\n0.0015,0.25"
-  if rows.find_where(row => row != (false, false)) is some(at) {
+  if (rows.find_where(row => row.0) else rows.find_where(row => row.1)) is some(at) {
     expect problem_with(text).starts_with("line {at + 3}: the unit here is ")
   } else {
     expect readings_in(text) == reading_on(lines.size + 1)
