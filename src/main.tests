@@ -846,3 +846,23 @@ test "units behind a # aren't missed" with scenarios {
     )
   })
 }
+
+test "a gauge that springs back at the break doesn't get the results withheld" with scenarios {
+  rows = "0,0 800,0.1101 1600,0.1199 2400,0.1301 3200,0.14 4000,0.1499 4800,0.1601 5600,0.17 "
+    + "6400,0.1799 7200,0.1901 8000,0.2 0,0"
+  report = """
+    Modulus            200.2 GPa
+    Offset yield       none: the curve never meets the 0.2% offset line
+    Ultimate strength  400.0 MPa
+
+    Straight stretch   lines 5 to 9: 5 readings, from 160.0 to 320.0 MPa
+    Standard error     0.30% of the modulus
+    Zero strain        at an extension of 0.10004 mm
+    Yield              looked for on lines 9 to 11
+    Peak               line 11
+
+    """
+  with_tool(() => {
+    expect run_on(rows.replace(" ", "\n")) == CommandResult { stdout: report }
+  })
+}
