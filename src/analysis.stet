@@ -96,3 +96,22 @@ pub fn analyze(
 pub fn Results.rezeroed_strain(self, at: Size) -> F64 {
   @curve.points[at].strain - @stretch.fit.line.zero_strain
 }
+
+// Two logs that are the same up to the peak get the same stretch and modulus, or are both withheld.
+pub proof fn nothing_after_the_peak_changes_the_modulus(
+  one: [Reading],
+  other: [Reading],
+  peak: Size,
+  sample: Sample,
+  offset: F64,
+  range: StressRange?,
+) {
+  require curve.is_first_peak(one, peak), curve.is_first_peak(other, peak)
+  require every i in 0..peak + 1 { one[i] == other[i] }
+
+  claim if analyze(one, sample, offset, range) returns a
+      and analyze(other, sample, offset, range) returns b {
+    (a is :reported(_)) == (b is :reported(_))
+      and if a is :reported(x) and b is :reported(y) { identical(x.stretch, y.stretch) }
+  }
+}

@@ -358,3 +358,24 @@ test "a metal that's read closely from zero load keeps its modulus" (
   points = preload + coarse[..at] + hold + coarse[at..] + rest
   expect is_within(1e-4, modulus_of(logged(points)), 200_000.0)
 }
+
+fn stretch_of(readings: [Reading], range: StressRange?) -> Stretch? {
+  if analyze(readings, bar, 0.002, range) is :reported(results) { results.stretch } else { none }
+}
+
+test "whatever follows the peak, the stretch is that of a log that ends there" (
+  specimen: Specimen,
+  tail: List<(u8, i8)>,
+  shares: (u8, u8)?,
+) {
+  readings = logged(specimen.pulled())
+  peak = (curve.landmarks(readings) else panic("it was pulled")).peak
+  after = tail.map(((load, extension)) => Reading {
+    line: 0,
+    load: readings[peak].load * load / 255,
+    extension: readings[peak].extension * extension / 64,
+  })
+
+  (rising, range) = (readings[..peak + 1], range_from(shares, F64(specimen.strength)))
+  expect stretch_of(rising + after, range) == stretch_of(rising, range)
+}
