@@ -41,6 +41,7 @@ The owner has settled these:
 9. Skipping the notes never loses a line that would pass as a reading.
 10. When I name a range, the modulus is never fitted to a reading outside it.
 11. A `#` before my row of units never changes my figures.
+12. No reading after the peak changes the stretch, the modulus, or whether I get results.
 
 ## Other rules
 - Results are withheld if the first loaded reading is already over 25% of the peak load, since the

@@ -132,7 +132,7 @@ over which the stress doubles, each with at least 5 readings. A stretch is avera
 - no gap between its points is more than 40% of its strain;
 - it bows by no more than 0.15% of its rise, beyond what noise explains;
 - the standard error of its slope is at most 1.25%;
-- the curve isn't clearly steeper where it starts, or before or after the stretch;
+- the curve isn't clearly steeper where it starts, before the stretch, or between that and the peak;
 - the stretch isn't a reload of a sample that has already borne 85% of its top stress and taken a
   set; and
 - it gets at least a quarter of the way up to the curve's knee, and further if it's noisy.
@@ -234,6 +234,7 @@ The proofs cover the runs that don't crash. They leave out three jobs, which are
 **The stretch**
 - It has at least 5 readings, and ends no later than the peak. Its line is fitted to just those.
 - It meets the six conditions under "How it judges".
+- No reading after the peak changes it, its line, or whether results are given.
 - With no range, it doubles the stress. Of the credible stretches that were tried, and that end
   within 20% of the highest, it's the steepest. Which ones are tried is only tested.
 - With a range, it starts and ends just where the range says, so the modulus is never fitted to a
@@ -245,8 +246,7 @@ The proofs cover the runs that don't crash. They leave out three jobs, which are
   over 5% of its peak and then creeps, the load is lost, or no stretch that was tried is credible.
   With a range, the last is replaced by the reasons under "Naming the range for the modulus".
 - The check that's given as the reason really did fail. But a sound log can fail one, and then the
-  words mislead. One reading after the break can count as "a steeper part of the curve", and a long
-  hold as "too wide a gap".
+  words mislead. A long hold can count as "too wide a gap".
 
 **The yield,** when results are given
 - There's a figure just when the curve crosses the offset line after the stretch, and stays past it

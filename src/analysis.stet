@@ -18,17 +18,19 @@ pub type Analysis =
   | never_loaded
 
 spec fn is_right_stretch(pulled: Curve, range: StressRange?, used: Stretch) -> Bool {
-  named = range else return stretch.is_right_choice(pulled, used)
-  stretch.is_right_choice_in(pulled, named, used)
+  named = range else return stretch.is_right_choice(pulled.up_to_peak(), used)
+  stretch.is_right_choice_in(pulled.up_to_peak(), named, used)
 }
 
 spec fn is_fair(pulled: Curve, range: StressRange?, refusal: Refusal) -> Bool {
-  named = range else return stretch.is_fair(pulled, refusal)
-  stretch.is_fair_in(pulled, named, refusal)
+  named = range else return stretch.is_fair(pulled.up_to_peak(), refusal)
+  stretch.is_fair_in(pulled.up_to_peak(), named, refusal)
 }
 
+// The search never sees past the peak, since a gauge may read anything once the sample has broken.
 fn stretch_for(pulled: Curve, range: StressRange?) -> Stretch fails Refusal {
-  if range is some(named) { stretch.find_in(pulled, named) } else { stretch.find(pulled) }
+  rising = pulled.up_to_peak()
+  if range is some(named) { stretch.find_in(rising, named) } else { stretch.find(rising) }
 }
 
 pub fn analyze(
@@ -113,5 +115,19 @@ pub proof fn nothing_after_the_peak_changes_the_modulus(
       and analyze(other, sample, offset, range) returns b {
     (a is :reported(_)) == (b is :reported(_))
       and if a is :reported(x) and b is :reported(y) { identical(x.stretch, y.stretch) }
+  }
+
+  // The two curves are the same up to the peak, and so are the places where the load is lost.
+  if Curve.of(one, sample) is some(a) and Curve.of(other, sample) is some(b) {
+    prove one.size - a.points.size + a.peak == peak and other.size - b.points.size + b.peak == peak
+    prove a.peak == b.peak
+    prove every i in 0..a.peak + 1 { identical(a.points[i], b.points[i]) }
+    prove identical(a.up_to_peak(), b.up_to_peak())
+    spec one_loaded = one.last_items(a.points.size)
+    spec other_loaded = other.last_items(b.points.size)
+    prove every i in 0..a.peak + 1 { one_loaded[i].load == other_loaded[i].load }
+    prove every at in 0..a.peak {
+      load_loss.is_lost_at(one_loaded, at) == load_loss.is_lost_at(other_loaded, at)
+    }
   }
 }

@@ -95,3 +95,5 @@ pub fn Curve.of(readings: [Reading], sample: Sample) -> Curve? {
 }
 
 pub fn Curve.peak_stress(self) -> F64 { @points[@peak].stress }
+
+pub fn Curve.up_to_peak(self) -> Curve { Curve { points: @points[..@peak + 1], peak: @peak } }
