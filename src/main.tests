@@ -866,3 +866,43 @@ test "a gauge that springs back at the break doesn't get the results withheld" w
     expect run_on(rows.replace(" ", "\n")) == CommandResult { stdout: report }
   })
 }
+
+// A steel of 200 GPa that's preloaded, let off, and pulled to 400 MPa, all in steps of 5 MPa. Its
+// slack is over by 15 MPa, and comes back under that.
+fn preloaded_rows(preload_steps: Int, slack_mm: F64) -> Text {
+  var text = ""
+  for step in -2 * preload_steps..=80 {
+    stress = 5.0 * F64(if step < -preload_steps { step + 2 * preload_steps } else { step.abs() })
+    taken_up = 1.0 - max(1.0 - stress / 15.0, 0.0).powi(2)
+    extension = stress / 4000.0 + max(stress - 300.0, 0.0) * 0.02475 + slack_mm * taken_up
+    text.add("{20.0 * stress},{extension.to_fixed(7)}\n")
+  }
+
+  text
+}
+
+test "slack that comes back when a preload is let off changes no figure" with scenarios {
+  figures = """
+    Modulus            200.0 GPa
+    Offset yield       304.0 MPa at 0.2% offset
+    Ultimate strength  400.0 MPa
+
+    """
+  evidence = """
+    Modulus range      0 to 180.0 MPa
+    Straight stretch   lines 45 to 77: 33 readings, from 20.00 to 180.0 MPa
+    Standard error     0.00% of the modulus
+    Zero strain        at an extension of 0.10000 mm
+    Yield              between lines 101 and 102
+    Peak               line 121
+
+    """
+  input = preloaded_rows(each(20, 12), each(0.1, 0.0005, 0.0))
+  with_tool(() => {
+    expect run_on(preloaded_rows(20, 0.1), "--modulus-range 0:180")
+      == CommandResult { stdout: "{figures}\n{evidence}" }
+    for options in ["", "--modulus-range 0:180", "--modulus-range 30:90"] {
+      expect run_on(input, options).stdout.starts_with(figures)
+    }
+  })
+}
