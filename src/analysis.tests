@@ -15,9 +15,7 @@ fn Material.pulled(self) -> List<Truth> {
 
 // The modulus, the yield and the ultimate strength, to the last bit.
 fn answers(points: [Truth]) -> (F64, F64?, F64) {
-  :reported(results) = analyze(logged(points), bar, 0.002) else panic("the results were withheld")
-  yield_stress: F64? = if results.offset_yield is :met(stress, _) { stress } else { none }
-  (results.stretch.fit.line.slope, yield_stress, results.curve.peak_stress())
+  figures_of(logged(points), none) else panic("the results were withheld")
 }
 
 test "travel before the grips bite changes nothing" (material: Material, seed: u8, travel: u16) {
@@ -378,4 +376,38 @@ test "whatever follows the peak, the stretch is that of a log that ends there" (
 
   (rising, range) = (readings[..peak + 1], range_from(shares, F64(specimen.strength)))
   expect stretch_of(rising + after, range) == stretch_of(rising, range)
+}
+
+// The three figures, to the last bit, or none if they're withheld.
+fn figures_of(readings: [Reading], range: StressRange?) -> (F64, F64?, F64)? {
+  :reported(results) = analyze(readings, bar, 0.002, range) else return none
+  yield_stress: F64? = if results.offset_yield is :met(stress, _) { stress } else { none }
+  (results.modulus(), yield_stress, results.curve.peak_stress())
+}
+
+// The proof covers any extensions. Here the slack also takes time, and so adds readings.
+test "slack under 5% of the peak changes no figure, wherever the load is let off" (
+  specimen: Specimen,
+  place: u8,
+  steps: u8,
+  size: u8,
+  shares: (u8, u8)?,
+) {
+  points = specimen.pulled()
+  (at, modulus) = (Int(place) % (points.size - 1), F64(specimen.modulus) * 1000.0)
+  tight = logged(with_reload(points, at, modulus, share: 0.0, count: 1 + Int(steps) % 30))
+  peak = tight.map(reading => reading.load).max() else panic("there are readings")
+  slack = (slack_mm(size) * 1e9).round().to_int() else panic("too much slack")
+
+  var loose = List<Reading>()
+  for reading in tight {
+    if reading.load * 20 >= peak {
+      loose.push(Reading { ..reading, extension: reading.extension + slack })
+    } else {
+      loose.grow_by(1 + Int(size) % 20, reading)
+    }
+  }
+
+  range = range_from(shares, F64(specimen.strength))
+  expect figures_of(loose, range) == figures_of(tight, range)
 }

@@ -2,8 +2,8 @@
 part of analysis
 
 // Two logs get exactly the same analysis if they have the same loads from the first that's 5% of
-// the peak, and their extensions from there on differ by a constant. Before that, each may have any
-// number of readings, with any extensions.
+// the peak, and their extensions differ by a constant wherever the load is that high. Under that
+// load they may have any extensions, and before it each may have any number of readings.
 pub proof fn slack_changes_nothing(
   tight: [Reading],
   loose: [Reading],
@@ -20,7 +20,8 @@ pub proof fn slack_changes_nothing(
   require every i in 0..loose_start { loose[i].load * 20 < tight[peak].load }
   require every i in loose_start..loose.size {
     same = tight[i - loose_start + tight_start]
-    loose[i].load == same.load and loose[i].extension == same.extension + slack
+    loose[i].load == same.load
+      and if same.load * 20 >= tight[peak].load { loose[i].extension == same.extension + slack }
   }
 
   claim if analyze(tight, sample, offset, range) returns before {
