@@ -25,7 +25,8 @@ The owner has settled these:
 
 ## Rules that must always hold
 1. Extra slack in the grips that's over by 5% of the peak load never changes the modulus, the yield
-   or the ultimate strength. (README.md has the limits for slack that lasts longer.)
+   or the ultimate strength, or whether I get them, even if it comes back when the load is let off.
+   (README.md has the limits for slack that lasts longer.)
 2. I get no figures from a curve that has no credibly straight early stretch, and I'm told why. (A
    very early yield can defeat this, and so can a log that's sparse throughout, as README.md says.)
 3. The ultimate strength is the highest load in my log, over the area.
@@ -51,8 +52,10 @@ The owner has settled these:
   does no harm if the pull after it is read closely.
 - A lost load is the reason for withholding only if there's no other. The step from the stretch's
   last reading counts as after it, and the highest load so far may be from before it.
-- With a range, a load that's lost within the stretch counts too. A range from 0 could otherwise run
-  on through the break, and let a spike after it pass for the peak.
+- A reading under 5% of the peak load counts for its load, but is on neither side of any line. So it
+  can't show a steeper part of the curve, and it ends a run of readings past the offset line.
+- The knee is no later than a step from over a quarter of the peak to under 5% of where it was, so a
+  spike after such a break isn't called a steeper part of the curve.
 - A range with fewer than 5 readings is the reason for withholding ahead of any other, unless the
   load never rises above zero.
 - A stress counts as exactly LOW or HIGH if it's within 1e-15 of it, as a share, since dividing the

@@ -21,7 +21,7 @@ Build it with `stet build -o tmp/tensile`, and then:
 - `--offset` is a strain, written as `0.2%` or `0.002`. That's also the default.
 - `--modulus-range LOW:HIGH` names the stresses that the modulus is taken between, as below.
 - `--curve` prints CSV in place of the report: each loaded reading's line, rezeroed strain and
-  stress, and the figures that it was used for.
+  stress, and the figures that it was used for. Later readings under 5% of the peak are shown too.
 - `--load-column`, `--extension-column` and `--decimal-comma` say how to read the log, as below.
 - It exits with 0 for results (even with no yield), 1 if they're withheld, 2 for a bad log or
   option, and 3 if the output couldn't be written.
@@ -43,8 +43,8 @@ If your procedure fixes the stresses, give them in MPa, from 0 to 1e9, with the 
     Header             line 2: "Load (kN)" as kN, "Extension (mm)" as mm
 
 The stretch ends just before the stress first goes over HIGH, or at the peak if it never does. It
-runs back until a reading is under LOW, and leaves that one out. Readings at exactly LOW or HIGH are
-in. Those from before the load reaches 5% of its peak are ignored, even if LOW is 0.
+runs back until a reading is under LOW or under 5% of the peak load, and leaves that one out.
+Readings at exactly LOW or HIGH are in.
 
 The stretch needn't double the stress, but results are withheld, with the reason, if:
 
@@ -125,9 +125,10 @@ whole heading, with or without its unit, in any letter case. Just one heading ha
 semicolons or tabs. A point in either stops the run, since `1.600` may mean 1600.
 
 ## How it judges
-Readings are ignored until the load first reaches 5% of its peak. After that, it tries stretches
-over which the stress doubles, each with at least 5 readings. A stretch is averaged down to at most
-20 points, and a line is fitted to those by least squares. It's credible if:
+Readings are ignored until the load first reaches 5% of its peak, and so is the extension whenever
+the load is under that again. Up to the peak, it tries stretches over which the stress doubles, each
+with at least 5 readings, and none under 5%. A stretch is averaged down to at most 20 points, and a
+line is fitted to those by least squares. It's credible if:
 
 - no gap between its points is more than 40% of its strain;
 - it bows by no more than 0.15% of its rise, beyond what noise explains;
@@ -166,7 +167,8 @@ limit can still cut the corner: one step from 280 MPa to 0.62% strain gives 292 
 
 Nor is there one if the crossing looks like a slip of the grips. That's so if the curve falls far
 behind its line and then climbs parallel to it by about a sixth, or if the load falls by over half at
-the crossing and the peak is still to come.
+the crossing and the peak is still to come. It's also so if the reading just before the crossing is
+under 5% of the peak.
 
 Noise can hide a gentle bend, and the standard error doesn't include that. In trials with noise of
 up to 0.5% of the peak load, the modulus of a metal with a clear straight part was within a few
@@ -177,8 +179,8 @@ So it can up to about 15%, in a log of 100 readings or fewer, if a range from 0 
 ## How far the correction for slack reaches
 It depends on where the slack ends. The figures are from trials on made-up curves.
 
-**Under 5% of the peak load,** it changes nothing at all. That's proved only for slack before the
-load first reaches 5%. If the slack comes back, as when a preload is let off, see REVIEWS.md.
+**Under 5% of the peak load,** it changes no figure, nor whether you get them. That's so even if it
+comes back, as when a preload is let off.
 
 **Above that, but below the stretch,** it nearly always changes nothing. But it can straighten a
 lower stretch, which is then chosen in place of the right one. With slack that ended just below the
@@ -217,7 +219,7 @@ The proofs cover the runs that don't crash. They leave out three jobs, which are
   the header and numbers in both columns, other than a comment, the header or a row of units.
 - The command analyzes the readings and options that it read, and hands the report that analysis.
 - The curve has every reading from the first that reaches 5% of the peak load. Stress is load over
-  area, and strain is extension over length.
+  area, and strain is extension over length. No extension under 5% of the peak load is analyzed.
 
 **The ultimate strength**
 - It's the highest load in the log, over the area. Of equal peaks, the first is used.
@@ -225,14 +227,15 @@ The proofs cover the runs that don't crash. They leave out three jobs, which are
   within the stretch counts too. When that's the reason, the first such loss is named.
 
 **Slack,** with or without a range
-- Slack changes nothing at all if it's taken up before the load first reaches 5% of its peak, and
-  stays taken up. Slack that comes back when the load is let off isn't covered, and can change the
-  modulus or get the results withheld.
+- Slack changes no figure, nor whether or why they're withheld, if it's all taken up whenever the
+  load is 5% of its peak or more. It may come back under that. The proof lets it add readings at the
+  start, but that it may add them when it comes back is only tested.
 - Slack that's over by the start of the stretch changes none of the three figures, if results are
   still given and the same stretch is chosen. Neither of those is always so.
 
 **The stretch**
-- It has at least 5 readings, and ends no later than the peak. Its line is fitted to just those.
+- It has at least 5 readings, none under 5% of the peak load, and ends no later than the peak. Its
+  line is fitted to just those.
 - It meets the six conditions under "How it judges".
 - No reading after the peak changes it, its line, or whether results are given.
 - With no range, it doubles the stress. Of the credible stretches that were tried, and that end
@@ -248,7 +251,8 @@ The proofs cover the runs that don't crash. They leave out three jobs, which are
 - The check that's given as the reason really did fail. But a sound log can fail one, and then the
   words mislead. A long hold can count as "too wide a gap".
 
-**The yield,** when results are given
+**The yield,** when results are given. A reading under 5% of the peak load never counts as reaching
+the offset line.
 - There's a figure just when the curve crosses the offset line after the stretch, and stays past it
   for three readings before the break, as NOTES.md defines that. There are three exceptions:
   - a reading in the stretch already reaches the line, which the report calls noise;

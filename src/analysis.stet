@@ -85,18 +85,12 @@ pub fn analyze(
   pulled = Curve.of(readings, sample) else return :never_loaded
   straight = stretch_for(pulled, range) catch refusal { return :withheld(pulled, refusal) }
   loaded = readings.last_items(pulled.points.size)
-
-  // A range from 0 can run on through the break, so a loss within its stretch counts too.
-  since = if range is none { straight.last } else { straight.first }
-  if load_loss.find(loaded, since, pulled.peak) is some(at) { return :load_lost(pulled, at) }
+  if load_loss.find(loaded, straight.last, pulled.peak) is some(at) {
+    return :load_lost(pulled, at)
+  }
 
   yielded = offset_yield.find(pulled, straight, offset)
   :reported(Results { curve: pulled, stretch: straight, offset_yield: yielded })
-}
-
-// A point's strain, measured from where the straight stretch reaches zero stress.
-pub fn Results.rezeroed_strain(self, at: Size) -> F64 {
-  @curve.points[at].strain - @stretch.fit.line.zero_strain
 }
 
 // Two logs that are the same up to the peak get the same stretch and modulus, or are both withheld.

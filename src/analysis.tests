@@ -18,13 +18,16 @@ fn answers(points: [Truth]) -> (F64, F64?, F64) {
   figures_of(logged(points), none) else panic("the results were withheld")
 }
 
+// `==` won't do, since an unknown strain isn't equal to itself. Printing keeps every bit.
+fn is_same(a: Analysis, b: Analysis) -> Bool { "{a}" == "{b}" }
+
 test "travel before the grips bite changes nothing" (material: Material, seed: u8, travel: u16) {
   readings = logged(with_noise(material.pulled(), seed, in_stress: 0.5, in_strain: 2e-6))
   step = 1_234_567
   idle = List.filled_by(travel % 50, i => Reading { line: 0, load: i * 999, extension: i * step })
   moved =
     readings.map(reading => Reading { ..reading, extension: reading.extension + travel * step })
-  expect analyze(idle + moved, bar, 0.002) == analyze(readings, bar, 0.002)
+  expect is_same(analyze(idle + moved, bar, 0.002), analyze(readings, bar, 0.002))
 }
 
 test "a curved start that ends below the stretch changes no answer" {
@@ -285,17 +288,19 @@ fn analyze_in(readings: [Reading], low: F64, high: F64) -> Analysis {
   analyze(readings, bar, 0.002, StressRange { low, high })
 }
 
-// The log is so dense that the break and the spike are averaged away, and the stretch is credible.
+// The log is so dense that the break and the spike would be averaged away.
 test "a range from 0 doesn't run through the break, and make a spike after it the peak" {
   points = sampled(0.0, 0.0015, 10_000, x => 2e5 * x) + [(0.0015, 0.0), (0.0015, 320.0)]
-  expect analyze_in(logged(points), 0.0, each(200.0, 310.0, 1000.0)) is :load_lost(_, _)
+  expect analyze_in(logged(points), 0.0, 200.0) is :load_lost(_, _)
+  expect analyze_in(logged(points), 0.0, each(310.0, 1000.0)) is :withheld(_, :range_has_too_few)
 }
 
 test "slack that's over by 5% of the peak changes nothing, even with a range from 0" {
   readings = logged(with_noise(each(Material.all).pulled(), 1, in_stress: 0.1))
   tight = analyze_in(readings, 0.0, 150.0)
   expect tight is :reported(_)
-  expect analyze_in(with_slack(readings, each(Toe.all), 0.5, until: 14.0), 0.0, 150.0) == tight
+  loose = with_slack(readings, each(Toe.all), 0.5, until: 14.0)
+  expect is_same(analyze_in(loose, 0.0, 150.0), tight)
 }
 
 test "a range doesn't take a reload after yield for the straight stretch" {

@@ -152,7 +152,10 @@ pub fn Audit.expect_range(self, low: F64, high: F64) {
   var last = first_loaded
   while rows[last] != peak and rows[last + 1].stress <= high + 1e-9 { last += 1 }
   var first = last
-  while first > first_loaded and rows[first - 1].stress >= low - 1e-9 { first -= 1 }
+  while first > first_loaded and rows[first - 1].stress >= max(low, peak.stress / 20.0) - 1e-9 {
+    first -= 1
+  }
+
   expect @stretch() == rows[first..last + 1]
   expect @stretch().all(row => low - 1e-9 <= row.stress <= high + 1e-9)
 }

@@ -36,10 +36,14 @@ spec fn follows_a_set(curve: Curve, stretch: Stretch) -> Bool {
   was_as_high and was_shorter
 }
 
-// Whether the curve holds half of the line's stress from the end of the stretch up to this point.
+// Whether the curve holds half of the line's stress from the end of the stretch up to this point,
+// and never drops from over a quarter of its peak to under 5% of where it was.
 spec fn is_before_knee(curve: Curve, stretch: Stretch, at: Int) -> Bool {
   at < curve.points.size and every i in stretch.last..at + 1 {
     not (curve.points[i].stress < line_stress(stretch, curve.points[i]) / 2.0)
+      and not (i > stretch.last
+        and curve.points[i].stress < 0.05 * curve.points[i - 1].stress
+        and curve.points[i - 1].stress > 0.25 * curve.points[curve.peak].stress)
   }
 }
 

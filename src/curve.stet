@@ -1,5 +1,5 @@
 // Turns a log into a stress-strain curve that has no trace of where the extension was zeroed, or of
-// what happened before the grips took up the load.
+// what it did while the grips may have been slack.
 import ./log { Reading }
 
 // These bounds are far beyond any sample. They keep every later sum and square finite.
@@ -16,13 +16,21 @@ pub fn Sample.strain(self, extension: Int) -> F64 {
 }
 
 // Strain is measured from the peak, which slack moves by as much as it does the rest of the curve.
+// While the grips are settling, the strain is unknown, and so is NaN. Such a point is neither above
+// nor under any line.
 pub data Point { strain: F64, stress: F64 }
+
+pub fn Point.is_loaded(self) -> Bool { not @strain.is_nan() }
 
 // `points` has one point for each reading, from the first that's under load to the end of the log.
 pub data Curve { points: List<Point>, peak: Size } where peak < points.size
 
-// The grips are taken to be settling until the load first reaches this share of its peak.
+// The grips are taken to be settling whenever the load is under this share of its peak.
 pub const settling_percent = 5
+
+fn is_settled(reading: Reading, peak_load: Int) -> Bool {
+  reading.load * 100 >= peak_load * settling_percent
+}
 
 // Positions in the log: its first reading under load, and the first that has the highest load.
 pub data Landmarks { first_loaded: Size, peak: Size } where first_loaded <= peak
@@ -55,20 +63,26 @@ pub fn landmarks(readings: [Reading]) -> Landmarks? {
 
   peak_load = (try readings.get(peak)).load
   if peak_load <= 0 { return none }
-  first_loaded = readings.find_where(reading => reading.load * 100 >= peak_load * settling_percent)
+  first_loaded = readings.find_where(reading => is_settled(reading, peak_load))
     else panic("the peak is under load")
   Landmarks { first_loaded, peak }
 }
 
-// Whether a curve holds nothing but the log's loaded readings, with their extensions measured from
-// the peak's. So its peak stress is the highest load in the whole log, over the area.
+// Whether a curve holds nothing but the log's loads from the first that's 5% of the peak, and the
+// extensions at loads that high, measured from the peak's. So its peak stress is the highest load
+// in the whole log, over the area.
 pub spec fn is_made_from(readings: [Reading], sample: Sample, made: Curve) -> Bool {
   first = readings.size - made.points.size
   is_first_peak(readings, first + made.peak)
     and is_first_loaded(readings, first, first + made.peak)
     and every i, point in made.points {
       stretched = readings[first + i].extension - readings[first + made.peak].extension
-      identical(point.strain, F64(stretched) / 1e9 / sample.length)
+      is_loaded = readings[first + i].load * 20 >= readings[first + made.peak].load
+      point.is_loaded() == is_loaded
+        and identical(
+          point.strain,
+          if is_loaded { F64(stretched) / 1e9 / sample.length } else { F64.nan() },
+        )
         and identical(point.stress, F64(readings[first + i].load) / 1e6 / sample.area)
     }
 }
@@ -85,9 +99,13 @@ pub fn Curve.of(readings: [Reading], sample: Sample) -> Curve? {
   }
 
   marks = try landmarks(readings)
-  origin = readings[marks.peak].extension
+  peak = readings[marks.peak]
   points = readings[marks.first_loaded..].map(reading => Point {
-    strain: sample.strain(reading.extension - origin),
+    strain: if is_settled(reading, peak.load) {
+      sample.strain(reading.extension - peak.extension)
+    } else {
+      F64.nan()
+    },
     stress: sample.stress(reading.load),
   })
 

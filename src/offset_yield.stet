@@ -62,15 +62,17 @@ fn unbroken_size(curve: Curve, modulus: F64) -> Size {
   size
 }
 
-fn has_reached(line: Line, point: Point) -> Bool { not (line.height_of(point) > 0.0) }
+fn has_reached(line: Line, point: Point) -> Bool {
+  point.is_loaded() and not (line.height_of(point) > 0.0)
+}
 
 // Returns the first point after `start` from which the points stay on or past the line.
 fn first_crossing(points: [Point], line: Line, start: Size) -> Size? {
   // No earlier three in a row have reached the line, and these three have.
   claim every at in start + 1..(result else points.size - 2) {
-    line.height_of(points[at]) > 0.0
-      or line.height_of(points[at + 1]) > 0.0
-      or line.height_of(points[at + 2]) > 0.0
+    not has_reached(line, points[at])
+      or not has_reached(line, points[at + 1])
+      or not has_reached(line, points[at + 2])
   }
 
   claim if result is some(at) {
@@ -97,6 +99,8 @@ fn is_within_gap(before: Point, after: Point, offset: F64) -> Bool {
 }
 
 fn may_be_slip(curve: Curve, stretch: Stretch, after: Int) -> Bool {
+  // A sample that got past the line while its load was off didn't yield there.
+  if not curve.points[after - 1].is_loaded() { return true }
   slip.is_suspected(curve.points[stretch.last..curve.peak + 1], stretch.fit, after - stretch.last)
 }
 
@@ -132,9 +136,10 @@ pub spec fn is_unbroken(curve: Curve, modulus: F64, at: Int) -> Bool {
   at <= curve.peak or any later in at..curve.points.size { shows_it_whole(curve, modulus, later) }
 }
 
-// Whether this point comes before the break, and is on or past the offset line.
+// Whether this point is loaded, comes before the break, and is on or past the offset line.
 pub spec fn is_past(curve: Curve, straight: Line, offset: F64, at: Int) -> Bool {
   0 <= at < curve.points.size
+    and curve.points[at].is_loaded()
     and is_unbroken(curve, straight.slope, at)
     and not is_short_of(straight, offset, curve.points[at])
 }
@@ -168,7 +173,8 @@ pub spec fn stress_between(straight: Line, offset: F64, from: Point, to: Point) 
 pub spec fn is_first_crossing(curve: Curve, stretch: Stretch, offset: F64, after: Int) -> Bool {
   line = stretch.fit.line
   stretch.last < after < curve.points.size
-    and is_short_of(line, offset, curve.points[after - 1])
+    and (is_short_of(line, offset, curve.points[after - 1])
+      or not curve.points[after - 1].is_loaded())
     and stays_past(curve, line, offset, after)
     and every at in stretch.last + 1..after { not stays_past(curve, line, offset, at) }
 }
@@ -177,7 +183,10 @@ pub spec fn is_first_crossing(curve: Curve, stretch: Stretch, offset: F64, after
 pub spec fn is_yield_of(curve: Curve, stretch: Stretch, offset: F64, answer: Yield) -> Bool {
   (line, points) = (stretch.fit.line, curve.points)
   if stretch.last >= points.size { return false }
-  is_clear = every at in stretch.first..stretch.last + 1 { is_short_of(line, offset, points[at]) }
+  is_clear = every at in stretch.first..stretch.last + 1 {
+    is_short_of(line, offset, points[at]) or not points[at].is_loaded()
+  }
+
   match answer {
     :offset_within_noise => not is_clear
     :never_met(last) => is_clear
@@ -212,6 +221,7 @@ pub fn find(curve: Curve, stretch: Stretch, offset: F64) -> Yield {
       and is_short_of(stretch.fit.line, offset, curve.points[after - 1])
       and every at in after..after + 3 {
         is_unbroken(curve, stretch.fit.line.slope, at)
+          and curve.points[at].is_loaded()
           and not is_short_of(stretch.fit.line, offset, curve.points[at])
       }
   }
@@ -221,12 +231,13 @@ pub fn find(curve: Curve, stretch: Stretch, offset: F64) -> Yield {
     is_close(curve.points[after - 1], curve.points[after], offset)
   }
 
-  // A curve that's past the line for three points before its peak isn't said to fall short.
+  // A curve that's past the line for three loaded points before its peak isn't said to fall short.
   claim if result is :never_met(_) | :unconfirmed(_) {
     every at in stretch.last + 1..curve.peak - 1 {
       is_short_of(stretch.fit.line, offset, curve.points[at])
         or is_short_of(stretch.fit.line, offset, curve.points[at + 1])
         or is_short_of(stretch.fit.line, offset, curve.points[at + 2])
+        or any i in at..at + 3 { not curve.points[i].is_loaded() }
     }
   }
 

@@ -258,7 +258,8 @@ test "a rounded knee isn't a slip, however small the offset" {
 }
 
 test "a brittle break isn't yield even if a stray reading after it is the peak" {
-  expect yield_of(elastic(800.0) + List.filled(5, (0.0041, 0.0)) + [(0.0041, 900.0)]) is :slipped(_)
+  expect yield_of(elastic(800.0) + List.filled(5, (0.0041, 0.0)) + [(0.0041, 900.0)])
+    is :never_met(_)
 }
 
 test "an offset that's within the noise gives no figure" {
@@ -276,4 +277,13 @@ test "an offset is within the noise just if a reading in the stretch reaches its
   furthest = shifts.max() else panic("a stretch has points")
   expect find(pulled, straight, 0.999 * furthest) == :offset_within_noise
   expect find(pulled, straight, 1.001 * furthest) is :met(_, _)
+}
+
+// The load is let off to 1 MPa, where the strain is short of the line or past it.
+test "a reading under 5% of the peak is on neither side of the line" {
+  let_off: List<Truth> = [(each(0.0, 0.003), 1.0)]
+  past: List<Truth> = [(0.0041, 401.0), (0.0042, 402.0), (0.0043, 403.0)]
+  expect yield_of(elastic(400.0) + let_off + [(0.00201, 402.0)]) is :never_met(_)
+  expect yield_of(elastic(400.0) + past[..2] + let_off + past[2..]) is :unconfirmed(_)
+  expect yield_of(elastic(400.0) + let_off + past) is :slipped(_)
 }

@@ -174,9 +174,11 @@ fn uses_of(results: Results, at: Size) -> Text {
 // The rezeroed curve as CSV, with a row for each of its points.
 pub fn Request.curve_table(self, results: Results) -> Text {
   var text = "line,strain,stress_mpa,used_for\n"
+  origin = @reading(results.curve, results.curve.peak).extension
   for at, point in results.curve.points {
-    strain = fixed(results.rezeroed_strain(at), 8)
-    line = @reading(results.curve, at).line
+    // The strain comes from the reading, since a point that isn't loaded has none.
+    Reading { line, extension, .. } = @reading(results.curve, at)
+    strain = fixed(@sample.strain(extension - origin) - results.stretch.fit.line.zero_strain, 8)
     text.add("{line},{strain},{fixed(point.stress, 4)},{uses_of(results, at)}\n")
   }
 

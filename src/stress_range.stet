@@ -1,5 +1,5 @@
 // The stresses between which the modulus is to be taken, and the part of a curve that they mark.
-import ./curve { Curve }
+import ./curve { Curve, Point }
 
 // In MPa.
 pub data StressRange { low: F64, high: F64 }
@@ -22,15 +22,16 @@ pub StressRange is FromText {
   }
 }
 
-// Returns `(first, end)`, where the points `first..end` are the last run in the range before the
-// stress first goes over it, or up to the peak. The run may be empty.
+// Returns `(first, end)`, where the points `first..end` are the last loaded run in the range
+// before the stress first goes over it, or up to the peak. The run may be empty.
 pub fn StressRange.run_in(self, curve: Curve) -> (Size, Size) {
   claim is_run(curve, self, result.0, result.1)
 
   (floor, ceiling) = (@low - rounding * @low, @high + rounding * @high)
   rising = curve.points[..curve.peak + 1]
   end = rising.find_where(point => not (point.stress <= ceiling)) else rising.size
-  under = rising[..end].find_last_where(point => not (point.stress >= floor)) else return (0, end)
+  under = rising[..end].find_last_where(point => not (point.is_loaded() and point.stress >= floor))
+    else return (0, end)
   (under + 1, end)
 }
 
@@ -41,8 +42,9 @@ spec fn is_over(range: StressRange, stress: F64) -> Bool {
   not (stress <= range.high + 1e-15 * range.high)
 }
 
-spec fn is_under(range: StressRange, stress: F64) -> Bool {
-  not (stress >= range.low - 1e-15 * range.low)
+// Whether the point is under the range, or under 5% of the peak load.
+spec fn is_under(range: StressRange, point: Point) -> Bool {
+  not (point.stress >= range.low - 1e-15 * range.low) or not point.is_loaded()
 }
 
 // Whether the points `first..end` are the ones that the range sets.
@@ -50,6 +52,6 @@ pub spec fn is_run(curve: Curve, range: StressRange, first: Int, end: Int) -> Bo
   0 <= first <= end <= curve.peak + 1
     and (every at in 0..end { not is_over(range, curve.points[at].stress) })
     and (end == curve.peak + 1 or is_over(range, curve.points[end].stress))
-    and (every at in first..end { not is_under(range, curve.points[at].stress) })
-    and (first == 0 or is_under(range, curve.points[first - 1].stress))
+    and (every at in first..end { not is_under(range, curve.points[at]) })
+    and (first == 0 or is_under(range, curve.points[first - 1]))
 }

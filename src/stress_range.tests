@@ -33,8 +33,10 @@ test "it goes back only as far as a reading that's under the range" {
   expect taken(20.0, 40.0, [10.0, 25.0, 19.9, 30.0, 20.0, 35.0, 50.0]) == [30.0, 20.0, 35.0]
 }
 
-test "it leaves out the readings from before the load reaches 5% of its peak" {
-  expect taken(0.0, 40.0, [0.0, 4.9, 5.0, 4.0, 30.0, 100.0]) == [5.0, 4.0, 30.0]
+test "or under 5% of the peak load" {
+  expect taken(0.0, 40.0, [0.0, 4.9, 5.0, 30.0, 100.0]) == [5.0, 30.0]
+  expect taken(0.0, 40.0, [0.0, 4.9, 5.0, 4.0, 30.0, 100.0]) == [30.0]
+  expect taken(0.0, 40.0, [20.0, 4.9, 10.0, 5.0, 30.0, 100.0]) == [10.0, 5.0, 30.0]
 }
 
 test "it's empty if the range is under the curve, stepped over or above it" {

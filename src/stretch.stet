@@ -28,7 +28,7 @@ const wide_gap = 0.05
 const small_steps = 3
 
 // A stretch may end just under each of a series of ceilings, which step down from the peak. In a
-// sparse log every reading counts, so it may also end at any of the first few.
+// sparse log every reading counts, so it may also end at any of the first few that are loaded.
 const ceiling_step = 0.98
 const early_points = 40
 
@@ -90,7 +90,12 @@ fn ends_to_try(curve: Curve) -> List<Int> {
   claim every i in 1..result.size { result[i - 1] >= result[i] }
 
   rising = curve.points[..curve.peak + 1]
-  var ends = List.filled_by(min(rising.size, early_points), at => at), share = 1.0
+  var ends = List<Int>(), share = 1.0
+  for at, point in rising {
+    if ends.size == early_points { break }
+    if point.is_loaded() { ends.push(at) }
+  }
+
   while share * 100.0 >= 2.0 * F64(settling_percent) {
     ceiling = share * curve.peak_stress()
     ends.push_unique((rising.find_where(point => point.stress > ceiling) else rising.size) - 1)
@@ -101,15 +106,17 @@ fn ends_to_try(curve: Curve) -> List<Int> {
 }
 
 // Returns the start of the shortest run up to `last` that doubles the stress, and has enough points
-// to judge.
+// to judge. They all have to be loaded.
 fn start_for(curve: Curve, last: Int) -> Size? {
   claim if result is some(first) {
     curve.points[first].stress <= curve.points[last].stress / 2.0
+      and every at in first..last + 1 { curve.points[at].is_loaded() }
   }
 
   if last + 1 < min_points { return none }
   half = curve.points[last].stress / 2.0
-  curve.points[..last + 2 - min_points].find_last_where(point => point.stress <= half)
+  first = try curve.points[..last + 2 - min_points].find_last_where(point => point.stress <= half)
+  if curve.points[first..last + 1].all(point => point.is_loaded()) { first } else { none }
 }
 
 // How far from the line a point at about this stress has to be, for noise not to explain it.
@@ -138,12 +145,26 @@ fn Stretch.is_reloading(self, curve: Curve) -> Bool {
     and earlier.any(point => point.stress > top / 2.0 and @fit.line.height_of(point) > margin)
 }
 
+// Whether this step is sure to lose the load. That shows a break even though its strain is unknown.
+fn breaks(from: Point, to: Point, peak_stress: F64) -> Bool {
+  to.stress < 0.05 * from.stress and from.stress > 0.25 * peak_stress
+}
+
 // Returns the points from the end of the stretch to the knee, which is where the curve has fallen
-// to half of the line's stress.
+// to half of the line's stress, or breaks.
 fn Stretch.points_to_knee(self, curve: Curve) -> [Point] {
+  claim identical(result, curve.points[@last..@last + result.size])
+  claim every at in @last..curve.points.size {
+    is_before_knee(curve, self, at) == (at < @last + result.size)
+  }
+
   rest = curve.points[@last..]
-  knee = rest.find_where(point => point.stress < @fit.line.stress_at(point.strain) / 2.0)
-  rest[..knee else rest.size]
+  for at, point in rest {
+    if point.stress < @fit.line.stress_at(point.strain) / 2.0 { return rest[..at] }
+    if at > 0 and breaks(rest[at - 1], point, curve.peak_stress()) { return rest[..at] }
+  }
+
+  rest
 }
 
 // Every smooth curve is straight over a small enough part, so the stretch has to get some way to
@@ -188,10 +209,11 @@ fn Stretch.flaw(self, curve: Curve, rivals: [Stretch]) -> Flaw? {
 // The least slope that the readings support, so that a short, noisy stretch isn't steepest by luck.
 fn Stretch.assured_slope(self) -> F64 { @fit.line.slope * (1.0 - 3.0 * @fit.uncertainty) }
 
-// Whether the stretch comes before the peak, doubles the stress, and has the line that's fitted to
-// just the points that it names.
+// Whether the stretch comes before the peak, stays loaded, doubles the stress, and has the line
+// that's fitted to just the points that it names.
 pub spec fn is_drawn_from(curve: Curve, stretch: Stretch) -> Bool {
   stretch.last <= curve.peak
+    and (every at in stretch.first..stretch.last + 1 { curve.points[at].is_loaded() })
     and curve.points[stretch.first].stress <= curve.points[stretch.last].stress / 2.0
     and Fit.of(curve.points[stretch.first..stretch.last + 1]) is some(fitted)
     and identical(fitted, stretch.fit)
