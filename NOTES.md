@@ -1,16 +1,11 @@
 # Notes
 
 ## Open questions
-- **Should a modulus range take in readings from before the load first reaches 5% of its peak?** By
-  the ticket, `0:180` would run back to them, but slack there would then change the figures. Rule 1
-  wins, so the stretch stops at the first loaded reading, and only those from there count toward 5.
-- **Should a range give figures from a stretch that isn't credible?** The ticket only waives the
-  doubling, so README.md's six conditions still apply, for rule 2. A range that's bent, in the slack
-  or past yield gets no figures, even if another stretch is credible. Nor does a straight one that
-  ends under about a quarter of the way to the knee.
-- **Should a range that doesn't double the stress be enough to show that a curve is straight?** A
-  short enough part of an S-shaped curve meets all six conditions. So for rule 2, such a stretch is
-  used only if the curve also has a credible one that does double it.
+- **Should `Strain in in` be inches?** It's `strain_in_in` with spaces, so it stops the run.
+  `Strain in mm` and `extension_in_in` are still lengths.
+- **Should a comment such as `# kgf,mm`, or `# N,in` with no header, stop the run?** Either would
+  stop it without its `#`. But neither passes as a row of units or mentions kN, lbf or kip, so the
+  log is read in N and mm.
 
 The owner has settled these:
 - **The ultimate strength is withheld with the rest,** though it doesn't need a straight stretch.
@@ -22,6 +17,12 @@ The owner has settled these:
 - **A stretch that's taken from a second test in the file** stays a limit that README.md states.
 - **`# Load (kN),Strain (%)` is a header,** even in a log with two columns.
 - **`Load rate` beside `Load` stops the run,** unless the column is chosen by its heading.
+- **A range never takes in a reading under 5% of the peak load,** even if LOW is 0, and such
+  readings don't count toward its 5.
+- **A range's stretch has to meet README.md's six conditions,** even if another stretch is credible.
+- **A range that doesn't double the stress** is used only if a stretch that does is credible too.
+- **An answer without a range needn't be as it was** before there were ranges.
+- **The reviews' other findings stay as limits.** README.md lists those that can mislead.
 
 ## Rules that must always hold
 1. Extra slack in the grips that's over by 5% of the peak load never changes the modulus, the yield
@@ -48,12 +49,13 @@ The owner has settled these:
 - Results are withheld if the first loaded reading is already over 25% of the peak load, since the
   sample may have yielded unseen. That reason comes ahead of a sparse start, and both come ahead of
   any flaw in a stretch.
-- A sparse start is judged on all the readings up to the peak, in order of stress. So a quick preload
-  does no harm if the pull after it is read closely.
+- A sparse start is judged on all the readings up to the peak, in order of stress. So a quick
+  preload does no harm if the pull after it is read closely.
 - A lost load is the reason for withholding only if there's no other. The step from the stretch's
   last reading counts as after it, and the highest load so far may be from before it.
 - A reading under 5% of the peak load counts for its load, but is on neither side of any line. So it
   can't show a steeper part of the curve, and it ends a run of readings past the offset line.
+- A stretch isn't tried if it would have to reach under 5% of the peak load to double the stress.
 - The knee is no later than a step from over a quarter of the peak to under 5% of where it was, so a
   spike after such a break isn't called a steeper part of the curve.
 - A range with fewer than 5 readings is the reason for withholding ahead of any other, unless the
@@ -92,7 +94,7 @@ The owner has settled these:
 - A comment mentions a unit in any letter case, with no letter of any alphabet on either side. So
   `50kN` counts, and `kips` doesn't.
 - Several `#`s, spaces or tabs may come before a row of units. But it needs a header, the readings'
-  separator and two known units. So `# kgf,mm` is only a comment, and so is `# N,in` with no header.
+  separator and two known units.
 - A comment that needs the name `strain` counts only if it fits the next row, with known units or
   none, and no comment just above it does. But one with an unknown length over a length counts like
   any other, and stops the run. A comment among a plain log's readings isn't a header.

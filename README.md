@@ -108,15 +108,15 @@ extension is that strain times `--length`. Options and results are never in the 
 Spaces around the slash of `mm/mm` or `in/in` don't matter. Any other length over a length, such as
 `strain_in_in` or `Strain inch/in`, stops the run, even if you choose the column.
 
-**A unit** follows the name, as in `Load (kN)`, `load_kN` or `Load in kN`. Or the first row after the
-header gives both units, as `kN`, `(kN)` or `[kN]`. If the two places disagree, the run stops. With
-no unit in either, a column is in N or mm if it has one of the names above other than `strain`, and
-the log has no notes. Otherwise the run stops.
+**A unit** follows the name, as in `Load (kN)`, `load_kN` or `Load in kN`. Or the first row after
+the header gives both units, as `kN`, `(kN)` or `[kN]`. If the two places disagree, the run stops.
+With no unit in either, a column is in N or mm if it has one of the names above other than `strain`,
+and the log has no notes. Otherwise the run stops.
 
 A row of units may start with `#`, as `#,kN,mm` or `# kN,mm`, anywhere between the header and the
 first reading. There may be several, if they agree. And if the load has no unit, a comment above the
-first reading that mentions kN, lbf or kip stops the run, even `# 50 kN load cell`. Give such a log a
-header with units.
+first reading that mentions kN, lbf or kip stops the run, even `# 50 kN load cell`. Give such a log
+a header with units.
 
 **`--load-column NAME` and `--extension-column NAME`** each replace that column's names. NAME is a
 whole heading, with or without its unit, in any letter case. Just one heading has to match it.
@@ -145,10 +145,10 @@ and yield.
 With only a reading or two up to yield, the hardening could pass for that stretch. So results are
 withheld if the curve jumps and then creeps. Counting up from 5% of the peak, that's when one of the
 first three gaps between its stresses is over 5% of the peak, and three readings are above that gap
-by between a quarter and three quarters of its width. A log whose steps from zero are all under 5% of
-the peak is never refused for this, but a dense one that starts above 10% is, since it looks just the
-same. The rule can miss a yield under about 11% of the peak, and hardening that's read coarsely too,
-in steps of over a sixth of the gap.
+by between a quarter and three quarters of its width. A log whose steps from zero are all under 5%
+of the peak is never refused for this, but a dense one that starts above 10% is, since it looks just
+the same. The rule can miss a yield under about 11% of the peak, and hardening that's read coarsely
+too, in steps of over a sixth of the gap.
 
 Results are also withheld if the load is lost after that stretch and before the peak, since the peak
 may then be a spike after the break, or from a second test. The load is lost when one step takes it
@@ -166,9 +166,9 @@ There's no yield figure if the strains of the two readings at that crossing diff
 limit can still cut the corner: one step from 280 MPa to 0.62% strain gives 292 MPa, for 304.
 
 Nor is there one if the crossing looks like a slip of the grips. That's so if the curve falls far
-behind its line and then climbs parallel to it by about a sixth, or if the load falls by over half at
-the crossing and the peak is still to come. It's also so if the reading just before the crossing is
-under 5% of the peak.
+behind its line and then climbs parallel to it by about a sixth, or if the load falls by over half
+at the crossing and the peak is still to come. It's also so if the reading just before the crossing
+is under 5% of the peak.
 
 Noise can hide a gentle bend, and the standard error doesn't include that. In trials with noise of
 up to 0.5% of the peak load, the modulus of a metal with a clear straight part was within a few
@@ -204,6 +204,23 @@ the modulus and shifts the yield, with no warning, even on a log with no noise.
   softer metal, so no analysis could tell them apart.
 
 The ultimate strength depends only on the loads, so slack can get it withheld but can't change it.
+
+## What can mislead
+Each of these can give a wrong answer with no warning.
+
+- **A coarse gauge** can look perfect. One that read to 0.01 mm gave 240 GPa for 200, with a
+  standard error of 0.00%.
+- **A log that's cut short** gets an ultimate strength, even if its load is still rising.
+- **An extensometer that freezes or is taken off** can give "never meets" for a metal that yields.
+- **A break that the logger smooths,** to under 5% of the peak a step, can give a brittle sample a
+  yield.
+- **A stray reading** can set the yield if it's at the crossing, or the strength if it's the
+  highest.
+- **Swapped or shifted columns** are read as they stand. A header behind `#` and a tab is read one
+  column over, if each row ends with a tab.
+- **A range that reaches a second test** in the file takes every figure from that test.
+- **A row like `#n/a,1`** is skipped as a comment, since its error isn't in capitals.
+- **An unknown unit in a chosen heading,** such as `Load (kgf)`, is overridden by the row of units.
 
 ## What's proved
 The proofs cover the runs that don't crash. They leave out three jobs, which are only tested:
@@ -249,7 +266,8 @@ The proofs cover the runs that don't crash. They leave out three jobs, which are
   over 5% of its peak and then creeps, the load is lost, or no stretch that was tried is credible.
   With a range, the last is replaced by the reasons under "Naming the range for the modulus".
 - The check that's given as the reason really did fail. But a sound log can fail one, and then the
-  words mislead. A long hold can count as "too wide a gap".
+  words mislead. A long hold can count as "too wide a gap". That a jump is among the first three
+  gaps above 5% of the peak, and that every such jump is found, is only tested.
 
 **The yield,** when results are given. A reading under 5% of the peak load never counts as reaching
 the offset line.
@@ -271,6 +289,9 @@ the offset line.
 ## What's only tested
 - That an export gets the same report and `--curve` as a plain log of the same readings. Generated
   exports vary the notes, other columns, headings, units, separator, decimal mark and encoding.
+- That a `#` before a row of units changes nothing, and that a length over a length isn't read as a
+  length.
+- That a log with a reading or two up to yield is withheld, and one that's read closely isn't.
 - That the printed lines are the ones used. On generated logs with comments and blank lines,
   separate code works each figure out again from the lines that are printed, and checks `--curve`.
   That's done with and without a range.

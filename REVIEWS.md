@@ -1,4 +1,5 @@
 # Reviews
+Bugs 1 to 5 below are fixed, and the owner has kept the other findings as limits.
 
 ## 2027-01-06, of 84eb5c5
 I ran the built program on 4,000 made-up metals, with and without a range, varying the slack, noise,
