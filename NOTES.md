@@ -1,11 +1,10 @@
 # Notes
 
 ## Open questions
-- **Should `Strain in in` be inches?** It's `strain_in_in` with spaces, so it stops the run.
-  `Strain in mm` and `extension_in_in` are still lengths.
-- **Should a comment such as `# kgf,mm`, or `# N,in` with no header, stop the run?** Either would
-  stop it without its `#`. But neither passes as a row of units or mentions kN, lbf or kip, so the
-  log is read in N and mm.
+- **Should `# N,in` above a log with no header be only a comment?** The owner settled it "as the
+  program now behaves", and called it only a comment, because these notes wrongly said so. In fact
+  it's read as a row of units, and so is `# kN,mm`, with no Header row in the report to show it. No
+  answer was to change, so that stays.
 
 The owner has settled these:
 - **The ultimate strength is withheld with the rest,** though it doesn't need a straight stretch.
@@ -93,8 +92,8 @@ The owner has settled these:
 - A header behind a `#` isn't a comment, so a kN in one of its other columns doesn't stop the run.
 - A comment mentions a unit in any letter case, with no letter of any alphabet on either side. So
   `50kN` counts, and `kips` doesn't.
-- Several `#`s, spaces or tabs may come before a row of units. But it needs a header, the readings'
-  separator and two known units.
+- Several `#`s, spaces or tabs may come before a row of units. But it needs the readings'
+  separator and two known units, so `# kgf,mm` is only a comment.
 - A comment that needs the name `strain` counts only if it fits the next row, with known units or
   none, and no comment just above it does. But one with an unknown length over a length counts like
   any other, and stops the run. A comment among a plain log's readings isn't a header.

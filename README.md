@@ -220,6 +220,9 @@ Each of these can give a wrong answer with no warning.
   column over, if each row ends with a tab.
 - **A range that reaches a second test** in the file takes every figure from that test.
 - **A row like `#n/a,1`** is skipped as a comment, since its error isn't in capitals.
+- **Units in a comment** can be missed. `# kgf,mm` is only a comment, so a log that gives no other
+  units is read in N and mm. But `# N,in` is a row of units even in a log with no header, and the
+  report then has no Header row to show it.
 - **An unknown unit in a chosen heading,** such as `Load (kgf)`, is overridden by the row of units.
 
 ## What's proved

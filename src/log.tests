@@ -483,6 +483,15 @@ test "a # before a row of units changes nothing" {
     == parse(text.replace("?", ""), 50.0)
 }
 
+test "a row of units behind a # needs no header" {
+  expect readings_in(each("# kN,mm\n0.0015,0.25", "#N,um\n1.5,250")) == reading_on(2)
+  expect readings_in("# N,in\n2,3")[0].extension == 76_200_000_000
+}
+
+test "a row of units behind a # is only a comment if one of them isn't known" {
+  expect readings_in("{each("", "load,extension")}\n# kgf,mm\n1.5,0.25") == reading_on(3)
+}
+
 test "units may be given any number of times, but have to agree" (
   rows: List<(Bool, Bool)>,
   place: u8,
