@@ -1,6 +1,6 @@
 import ./metals {
-  Metal, Specimen, Truth, bar, gradual, is_within, logged, sampled, with_noise, with_reload,
-  with_slip, with_toe,
+  Metal, Specimen, Toe, Truth, bar, gradual, is_within, logged, sampled, with_noise, with_reload,
+  with_slack, with_slip,
 }
 
 type Material = sharp | rounded | brittle
@@ -32,36 +32,12 @@ test "travel before the grips bite changes nothing" (material: Material, seed: u
 
 test "a curved start that ends below the stretch changes no answer" {
   points = with_noise(each(Material.all).pulled(), each(0..5), in_stress: each(0.0, 0.5))
-  exact = logged(points).map(reading => (F64(reading.extension) / 5e10, F64(reading.load) / 2e7))
-  slack = with_toe(exact, each(0.0001, 0.002, 0.1), until: each(10.0, 30.0, 55.0))
-  expect answers(slack) == answers(exact)
+  loose = with_slack(points, each(0.005, 0.1, 5.0), until: each(10.0, 30.0, 55.0))
+  expect answers(loose) == answers(points)
 }
 
-// How slack is taken up as the load rises.
-type Toe = curved | even | sudden
-
-// The share of the slack that's taken up, at this share of the load that ends it.
-fn Toe.taken_up(self, share: F64) -> F64 {
-  if share >= 1.0 { return 1.0 }
-  match self {
-    :curved => 1.0 - (1.0 - share).powi(2)
-    :even => share
-    :sudden => 0.0
-  }
-}
-
-// Adds slack that's all taken up when the stress first reaches `until`.
-fn with_slack(readings: [Reading], toe: Toe, mm: F64, until: F64) -> List<Reading> {
-  var highest = 0.0
-  readings.map(reading => {
-    highest = max(highest, bar.stress(reading.load))
-    steps = (mm * 1e9 * toe.taken_up(highest / until)).round().to_int() else panic("too much slack")
-    Reading { ..reading, extension: reading.extension + steps }
-  })
-}
-
-fn results_of(readings: [Reading]) -> Results? {
-  if analyze(readings, bar, 0.002) is :reported(results) { results } else { none }
+fn results_of(points: [Truth]) -> Results? {
+  if analyze(logged(points), bar, 0.002) is :reported(results) { results } else { none }
 }
 
 fn Results.modulus(self) -> F64 { @stretch.fit.line.slope }
@@ -73,14 +49,14 @@ fn slack_mm(size: u8) -> F64 { 1e-4 * 5e4.pow(F64(size) / 255.0) }
 
 // Returns whether the slack changed the stretch, which it may do in just one way.
 fn check_slack(specimen: Specimen, toe: Toe, mm: F64, share_of_start: F64) -> Bool {
-  readings = logged(specimen.pulled())
-  tight = results_of(readings) else {
+  points = specimen.pulled()
+  tight = results_of(points) else {
     expect not specimen.is_exactly_straight()
     return false
   }
 
   until = tight.stretch_start() * share_of_start
-  loose = results_of(with_slack(readings, toe, mm, until)) else panic("slack got it withheld")
+  loose = results_of(with_slack(points, mm, until, toe)) else panic("slack got it withheld")
   expect loose.curve.peak_stress() == tight.curve.peak_stress()
   if loose.stretch == tight.stretch {
     expect loose.offset_yield == tight.offset_yield
@@ -116,45 +92,44 @@ test "in a sparse log, slack that ends only halfway up to the stretch can do tha
 }
 
 // A Ramberg-Osgood steel of 200 GPa, with a reading every 0.5 MPa up to 400.
-fn steel(exponent: Int) -> List<Reading> {
-  logged(List.filled_by(801, i => {
+fn steel(exponent: Int) -> List<Truth> {
+  List.filled_by(801, i => {
     stress = F64(i) / 2.0
     (stress / 2e5 + 0.002 * (stress / 250.0).powi(exponent), stress)
-  }))
+  })
 }
 
-fn modulus_of(readings: [Reading]) -> F64 {
-  (results_of(readings) else panic("the results were withheld")).modulus()
+fn modulus_of(points: [Truth]) -> F64 {
+  (results_of(points) else panic("the results were withheld")).modulus()
 }
 
 test "slack that ends right at the stretch moves the figures only a little" {
   points = with_noise(each(Material.all).pulled(), each(0..4), in_stress: each(0.0, 0.5))
-  readings = logged(points)
-  tight = results_of(readings) else panic("these logs are sound")
-  loose = with_slack(readings, each(Toe.all), each(0.001, 0.03, 2.0), tight.stretch_start())
+  tight = results_of(points) else panic("these logs are sound")
+  loose = with_slack(points, each(0.001, 0.03, 2.0), tight.stretch_start(), each(Toe.all))
   expect is_within(0.005, modulus_of(loose), tight.modulus())
 }
 
-// The last three tests about slack show where rule 1 stops. They keep the figures in README.md
-// true, so change those if these get better.
+// The next three tests show what slack can do if it lasts past 5% of the peak load. README.md gives
+// these limits, so change it if they get better.
 
 // The slack straightens a lower stretch, which then becomes credible and is chosen.
 test "slack that ends just below the stretch can change which stretch is used" {
   tight = results_of(steel(5)) else panic("this log is sound")
-  loose = results_of(with_slack(steel(5), :curved, 0.05, until: 30.0)) else panic("so is this")
+  loose = results_of(with_slack(steel(5), 0.05, until: 30.0)) else panic("so is this")
   expect tight.stretch_start() == 30.5 and loose.stretch_start() == 29.5
   expect tight.modulus().is_near(198_000.0, 50.0) and loose.modulus().is_near(198_200.0, 50.0)
 }
 
 test "slack that cancels the bend of a gradual yield lowers the modulus, even with no noise" {
   expect modulus_of(steel(7)).is_near(199_400.0, 50.0)
-  expect modulus_of(with_slack(steel(7), :curved, 0.005, until: 125.0)).is_near(178_200.0, 50.0)
+  expect modulus_of(with_slack(steel(7), 0.005, until: 125.0)).is_near(178_200.0, 50.0)
 }
 
 test "slack that's taken up evenly until yield makes the very log of a softer metal" {
-  stiff = logged(sampled(0.0, 0.0015, 100, x => 2e5 * x) + [(0.05, 400.0)])
-  soft = logged(sampled(0.0, 0.003, 100, x => 1e5 * x) + [(0.0515, 400.0)])
-  expect with_slack(stiff, :even, 0.075, until: 300.0) == soft
+  stiff = sampled(0.0, 0.0015, 100, x => 2e5 * x) + [(0.05, 400.0)]
+  soft = sampled(0.0, 0.003, 100, x => 1e5 * x) + [(0.0515, 400.0)]
+  expect logged(with_slack(stiff, 0.075, until: 300.0, toe: :even)) == logged(soft)
   expect is_within(1e-9, modulus_of(soft), 100_000.0)
 }
 
@@ -171,7 +146,7 @@ test "however it's unloaded and reloaded after yield, the figures are from the f
   extra_points: u8,
 ) {
   points = specimen.pulled()
-  steady = results_of(logged(points)) else return
+  steady = results_of(points) else return
   :met(_, after) = steady.offset_yield else return
   confirmed = points.size - steady.curve.points.size + after + 2
   if confirmed >= points.size - 1 { return }
@@ -179,7 +154,7 @@ test "however it's unloaded and reloaded after yield, the figures are from the f
   at = confirmed + Int(place) % (points.size - 1 - confirmed)
   (share, count) = (F64(depth) / 320.0, 5 + Int(extra_points) % 40)
   reloaded = with_reload(points, at, F64(specimen.modulus) * 1000.0, share, count)
-  results = results_of(logged(reloaded))
+  results = results_of(reloaded)
   if results is some(same) and same.stretch == steady.stretch {
     // After the peak, a fall to under half of it is the break, and what follows doesn't count.
     peak = steady.curve.peak_stress()
@@ -234,7 +209,7 @@ test "no slip that leaves a quarter of the straight part, or lets the load off, 
     :falls_slowly => points[..at + 1] + fall + again
   }
 
-  if results_of(logged(slipped))?.offset_yield is :met(figure, _) {
+  if results_of(slipped)?.offset_yield is :met(figure, _) {
     expect specimen.knee != :breaks and figure > 0.8 * strength
   }
 }
@@ -248,7 +223,7 @@ test "whatever follows a break, one sample's stretch never gets a peak from afte
   end = first_test[first_test.size - 1].0
   noise = spikes.map(height => (end, F64(specimen.strength) * F64(height % 400) / 100.0))
   points = first_test + noise + (second?.pulled() else [])
-  results = results_of(logged(points)) else return
+  results = results_of(points) else return
   first_after_break = first_test.size - (points.size - results.curve.points.size)
   expect (results.stretch.last < first_after_break) == (results.curve.peak < first_after_break)
 }
@@ -296,11 +271,11 @@ test "a range from 0 doesn't run through the break, and make a spike after it th
 }
 
 test "slack that's over by 5% of the peak changes nothing, even with a range from 0" {
-  readings = logged(with_noise(each(Material.all).pulled(), 1, in_stress: 0.1))
-  tight = analyze_in(readings, 0.0, 150.0)
+  points = with_noise(each(Material.all).pulled(), 1, in_stress: 0.1)
+  tight = analyze_in(logged(points), 0.0, 150.0)
   expect tight is :reported(_)
-  loose = with_slack(readings, each(Toe.all), 0.5, until: 14.0)
-  expect is_same(analyze_in(loose, 0.0, 150.0), tight)
+  loose = with_slack(points, 0.5, until: 14.0, toe: each(Toe.all))
+  expect is_same(analyze_in(logged(loose), 0.0, 150.0), tight)
 }
 
 test "a range doesn't take a reload after yield for the straight stretch" {
@@ -359,7 +334,7 @@ test "a metal that's read closely from zero load keeps its modulus" (
   preload: List<Truth> = if has_preload { [(0.0005, 100.0), (0.0, 0.0)] } else { [] }
   rest = Metal {}.pulled(count).filter(point => point.1 > 100.0)
   points = preload + coarse[..at] + hold + coarse[at..] + rest
-  expect is_within(1e-4, modulus_of(logged(points)), 200_000.0)
+  expect is_within(1e-4, modulus_of(points), 200_000.0)
 }
 
 fn stretch_of(readings: [Reading], range: StressRange?) -> Stretch? {

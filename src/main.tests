@@ -232,7 +232,7 @@ table Filler | text: Str {
 
 // Each of `fillers` goes before one of the readings.
 fn log_with(specimen: Specimen, fillers: [(u8, Filler)]) -> Text {
-  rows = metals.log_text(metals.with_toe(specimen.pulled(), 0.003, until: 12.0)).lines()
+  rows = metals.log_text(metals.with_slack(specimen.pulled(), 0.15, until: 12.0)).lines()
   var text = "load,extension\n"
   for at, row in rows {
     for (place, filler) in fillers {
@@ -869,16 +869,14 @@ test "a gauge that springs back at the break doesn't get the results withheld" w
 
 // A steel of 200 GPa that's preloaded, let off, and pulled to 400 MPa, all in steps of 5 MPa. Its
 // slack is over by 15 MPa, and comes back under that.
-fn preloaded_rows(preload_steps: Int, slack_mm: F64) -> Text {
-  var text = ""
-  for step in -2 * preload_steps..=80 {
-    stress = 5.0 * F64(if step < -preload_steps { step + 2 * preload_steps } else { step.abs() })
-    taken_up = 1.0 - max(1.0 - stress / 15.0, 0.0).powi(2)
-    extension = stress / 4000.0 + max(stress - 300.0, 0.0) * 0.02475 + slack_mm * taken_up
-    text.add("{20.0 * stress},{extension.to_fixed(7)}\n")
-  }
+fn preloaded_log(preload_steps: Int, slack_mm: F64) -> Text {
+  steel = List.filled_by(81, step => {
+    stress = 5.0 * F64(step)
+    (stress / 2e5 + max(stress - 300.0, 0.0) * 0.000495, stress)
+  })
 
-  text
+  preloaded = metals.with_reload(steel, preload_steps, 2e5, share: 0.0, count: preload_steps)
+  metals.log_text(metals.with_slack(preloaded, slack_mm, until: 15.0, comes_back: true))
 }
 
 test "slack that comes back when a preload is let off changes no figure" with scenarios {
@@ -897,9 +895,9 @@ test "slack that comes back when a preload is let off changes no figure" with sc
     Peak               line 121
 
     """
-  input = preloaded_rows(each(20, 12), each(0.1, 0.0005, 0.0))
+  input = preloaded_log(each(20, 12), each(0.1, 0.0005, 0.0))
   with_tool(() => {
-    expect run_on(preloaded_rows(20, 0.1), "--modulus-range 0:180")
+    expect run_on(preloaded_log(20, 0.1), "--modulus-range 0:180")
       == CommandResult { stdout: "{figures}\n{evidence}" }
     for options in ["", "--modulus-range 0:180", "--modulus-range 30:90"] {
       expect run_on(input, options).stdout.starts_with(figures)

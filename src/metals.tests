@@ -83,12 +83,33 @@ pub fn Specimen.pulled(self) -> List<Truth> {
   with_noise(bearing + [broken], @seed, in_stress: strength * F64(@noise) / 1000.0)
 }
 
-// Adds `slack` to the strain, along a curve that's finished when the stress first reaches `until`.
-pub fn with_toe(points: [Truth], slack: F64, until: F64) -> List<Truth> {
-  var highest = 0.0
-  points.map(((strain, stress)) => {
-    highest = max(highest, stress)
-    (strain + slack * (1.0 - max(1.0 - highest / until, 0.0).powi(2)), stress)
+// How slack is taken up as the load rises.
+pub type Toe = curved | even | sudden
+
+// The share of the slack that's taken up, at this share of the load that ends it.
+fn Toe.taken_up(self, share: F64) -> F64 {
+  if share >= 1.0 { return 1.0 }
+  match self {
+    :curved => 1.0 - (1.0 - share).powi(2)
+    :even => share
+    :sudden => 0.0
+  }
+}
+
+// Adds slack that's all taken up when the stress first reaches `until`. If it `comes_back`, it's
+// there again whenever the stress is under that. The points and the slack are both rounded as a log
+// would round them, so that all the extensions after the slack move by exactly the same amount.
+pub fn with_slack(
+  points: [Truth],
+  mm: F64,
+  until: F64,
+  toe: Toe = :curved,
+  comes_back: Bool = false,
+) -> List<Truth> {
+  var borne = 0.0
+  points_in(log_text(points)).map(((strain, stress)) => {
+    borne = if comes_back { stress } else { max(borne, stress) }
+    (strain + (mm * toe.taken_up(borne / until)).round_to(8) / bar.length, stress)
   })
 }
 
@@ -130,6 +151,11 @@ pub fn log_text(points: [Truth]) -> Text {
 }
 
 pub fn logged(points: [Truth]) -> List<Reading> { log.parse(log_text(points), bar.length).readings }
+
+pub fn points_in(text: Str) -> List<Truth> {
+  log.parse(text, bar.length).readings
+    .map(reading => (bar.strain(reading.extension), bar.stress(reading.load)))
+}
 
 pub fn curve_of(points: [Truth]) -> Curve {
   Curve.of(logged(points), bar) else panic("the metal was pulled")

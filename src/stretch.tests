@@ -1,4 +1,4 @@
-import ./metals { Metal, Truth, curve_of, gradual, is_within, sampled, with_noise, with_toe }
+import ./metals { Metal, Truth, curve_of, gradual, is_within, sampled, with_noise, with_slack }
 
 fn modulus_of(points: [Truth]) -> F64 { find(curve_of(points)).fit.line.slope }
 
@@ -12,18 +12,18 @@ test "a metal that yields gradually" {
 }
 
 test "a curved start isn't part of the stretch" {
-  points = with_toe(Metal {}.pulled(), each(0.0005, 0.05), until: each(10.0, 60.0, 140.0))
+  points = with_slack(Metal {}.pulled(), each(0.025, 2.5), until: each(10.0, 60.0, 140.0))
   expect is_within(1e-5, modulus_of(points), 200_000.0)
 }
 
 // The stress has to double along the stretch, so here it can't quite avoid the slack.
 test "a curved start that's half as high as the corner is only just reached" {
-  points = with_toe(Metal {}.pulled(), 0.0005, until: 150.0)
+  points = with_slack(Metal {}.pulled(), 0.025, until: 150.0)
   expect is_within(1e-4, modulus_of(points), 200_000.0)
 }
 
 test "a curved start that leaves too little of the straight part is refused" {
-  points = with_toe(Metal {}.pulled(), each(0.0005, 0.05), until: each(220.0, 300.0))
+  points = with_slack(Metal {}.pulled(), each(0.025, 2.5), until: each(220.0, 300.0))
   expect modulus_of(points) fails :flawed(_, _)
 }
 
@@ -103,7 +103,7 @@ test "noise doesn't get a strong bend accepted" {
 }
 
 test "however high the slack and loud the noise, a modulus that's given is near the truth" {
-  points = with_toe(Metal {}.pulled(), 0.001, until: each(80.0, 180.0, 240.0, 300.0))
+  points = with_slack(Metal {}.pulled(), 0.05, until: each(80.0, 180.0, 240.0, 300.0))
   modulus = modulus_of(with_noise(points, each(0..20), in_stress: each(1.0, 2.5, 5.0))) catch _ {
     return
   }
