@@ -1,6 +1,7 @@
 // These tests run the real main on a simulated machine.
 import server/scenarios { CommandResult, run_command }
 import ./audit { Audit }
+import ./command { run_on }
 import ./encoding { Encoding }
 import ./exports { Export }
 import ./metals { Specimen }
@@ -42,7 +43,7 @@ const bar_report = """
 
   """
 
-fn with_tool(scene: fn()) {
+pub fn with_tool(scene: fn()) {
   scenarios.run(main, autostart: false, files: [("bar.csv", bar)], scene)
 }
 
@@ -116,63 +117,6 @@ test "a slip of the grips gets a reason, and names the crossing" with scenarios 
   })
 }
 
-fn expect_withheld(input: Str, reason: Str) {
-  expect run_command("- --area 2 --length 50", input: input)
-    == CommandResult { exit_code: 1, stdout: "Results withheld: {reason}.\n" }
-}
-
-test "withheld results have a reason, and no figures" with scenarios {
-  with_tool(() => {
-    expect_withheld("0,0\n-5,1", "the load never rises above zero")
-    expect_withheld("1,5\n2,4\n3,3\n4,2\n5,1", "the extension doesn't grow as the load rises")
-    expect_withheld(
-      "0,0\n30,1\n100,2",
-      "the load is already over 25% of its peak on line 2, so the log has missed the early part "
-        + "of the curve",
-    )
-    expect_withheld(
-      "0,0\n10,1\n100,2",
-      "a straight stretch needs 5 readings between 5% of the peak load and the peak, and there "
-        + "are too few",
-    )
-    expect_withheld(
-      "0,0\n10,1\n19,2\n27,3\n34,4\n40,5",
-      "no stretch is credibly straight. The steepest, on lines 2 to 6, bows by 2.79% of its rise, "
-        + "and the limit is 0.15%",
-    )
-  })
-}
-
-fn expect_flaw(input: Str, flaw: Str) {
-  expect_withheld(input, "no stretch is credibly straight. The steepest, on lines {flaw}")
-}
-
-test "each flaw in a stretch has its own reason" with scenarios {
-  with_tool(() => {
-    expect_flaw("10,1\n20,2\n30,3\n40,4\n90,9", "1 to 5, has too wide a gap between its readings")
-    expect_flaw(
-      "10.1,1\n19.6,2\n30.6,3\n39.6,4\n50.1,5",
-      "1 to 5, has a slope that's uncertain by 1.53%, and the limit is 1.25%",
-    )
-    expect_flaw(
-      "20,0.9\n60,1\n80,2\n100,3\n120,4\n140,5",
-      "2 to 6, comes after a steeper part of the curve, so the sample may have yielded",
-    )
-    expect_flaw(
-      "10,0\n45,3.5\n50,9\n10,5\n20,6\n30,7\n40,8\n51,9.1",
-      "4 to 8, comes after the sample was loaded and unloaded, so it may have yielded",
-    )
-    expect_flaw(
-      "10,1\n20,2\n30,3\n40,4\n50,5\n58,5",
-      "1 to 5, comes before a steeper part of the curve, so it may be slack",
-    )
-    expect_flaw(
-      "11,1.1\n20,2\n30,3\n40,4\n50,5\n210,40",
-      "1 to 5, ends too far below the knee of the curve to rule out a gradual bend",
-    )
-  })
-}
-
 const bar_curve = """
   line,strain,stress_mpa,used_for
   4,0.00020000,50.0000,
@@ -197,10 +141,6 @@ test "--curve prints each loaded reading, and what it was used for" with scenari
   with_tool(() => {
     expect run_command("bar.csv --area 2 --length 50 --curve")
       == CommandResult { stdout: bar_curve }
-    expect run_command("- --area 2 --length 50 --curve", input: "0,0") == CommandResult {
-      exit_code: 1,
-      stderr: "tensile: Results withheld: the load never rises above zero.\n",
-    }
   })
 }
 
@@ -273,87 +213,8 @@ fn run_with_rest(rest: Str, options: Str = "") -> CommandResult {
   run_command("- --area 20 --length 50 {options}", input: straight_start + rest.replace(" ", "\n"))
 }
 
-fn expect_report(rest: Str, offset_yield: Str, ultimate: Str, yield_row: Str, peak_line: Int) {
-  report = """
-    Modulus            200.2 GPa
-    Offset yield       {offset_yield}
-    Ultimate strength  {ultimate} MPa
-
-    Straight stretch   lines 5 to 9: 5 readings, from 160.0 to 320.0 MPa
-    Standard error     0.30% of the modulus
-    Zero strain        at an extension of 0.00004 mm
-    Yield              {yield_row}
-    Peak               line {peak_line}
-
-    """
-  expect run_with_rest(rest) == CommandResult { stdout: report }
-
-  plotted = run_with_rest(rest, "--curve")
-  expect plotted.exit_code == 0
-  expect plotted.stdout.count("yield") == if offset_yield.starts_with("none") { 0 } else { 2 }
-}
-
-const doesnt_stay = "none: the curve doesn't stay past the 0.2% offset line for three readings"
-
-test "a jump in the extension at a brittle break isn't yield" with scenarios {
-  with_tool(() => {
-    expect_report("7950,0.3 0,0.35", doesnt_stay, "400.0", "looked for on lines 9 to 12", 11)
-  })
-}
-
-test "nor are two readings past the line at the end of the log" with scenarios {
-  rest = "8100,0.15 8200,0.25 8300,0.35"
-  with_tool(() => expect_report(rest, doesnt_stay, "415.0", "looked for on lines 9 to 14", 14))
-}
-
-const too_far_apart = "none: the readings on either side of the 0.2% offset line are too far apart"
-
-// 0.25 mm is a strain of 0.5%.
-test "a yield is drawn across a gap of 0.5%, and no wider" with scenarios {
-  exact = "8100,0.15 8300,0.4 8350,0.5 8400,0.6"
-  wider = "8100,0.15 8300,0.401 8350,0.5 8400,0.6"
-  with_tool(() => {
-    expect_report(exact, "407.1 MPa at 0.2% offset", "420.0", "between lines 12 and 13", 15)
-    expect_report(
-      wider,
-      too_far_apart,
-      "420.0",
-      "not taken from the crossing on lines 12 to 13",
-      15,
-    )
-  })
-}
-
 // After the straight start, this peaks at 470 MPa, and ends on line 19 just before it breaks.
 const ductile = "8100,0.15 8200,0.25 8300,0.35 8400,0.5 9000,2 9400,5 9000,7 8600,8"
-
-fn expect_load_lost(rest: Str, lost_line: Int, peak_line: Int) {
-  reason = "Results withheld: the load is lost on line {lost_line}, before its peak on line "
-    + "{peak_line}, so the log may go on past the break.\n"
-  expect run_with_rest(rest) == CommandResult { exit_code: 1, stdout: reason }
-  expect run_with_rest(rest, "--curve")
-    == CommandResult { exit_code: 1, stderr: "tensile: {reason}" }
-}
-
-test "a spike after the break isn't the ultimate strength" with scenarios {
-  with_tool(() => expect_load_lost("{ductile} 0,8.2 11000,8.3 12000,8.3 0,8.3", 20, 22))
-}
-
-test "nor is the peak of a second test in the file" with scenarios {
-  second = straight_start + "9000,0.15 9100,0.25 9200,0.35 9300,0.5 10400,5 10000,7"
-  with_tool(() => expect_load_lost("{ductile} {second}", 20, 35))
-}
-
-test "the first loss of the load is the one that's named" with scenarios {
-  with_tool(() => expect_load_lost("{ductile} 0,8.2 9000,8.3 0,8.3 12000,8.3", 20, 23))
-}
-
-test "a log with no credible stretch keeps that reason, even if its load is lost" with scenarios {
-  with_tool(() => {
-    result = run_command("- --area 2 --length 50", input: "10,1\n19,2\n27,3\n34,4\n40,5\n0,6\n41,7")
-    expect result.exit_code == 1 and result.stdout.contains("no stretch is credibly straight")
-  })
-}
 
 test "a log in kN that's unloaded in small steps gets its figures" with scenarios {
   rows = "0,0 0.8,0.0101 1.6,0.0199 2.4,0.0301 3.2,0.04 4,0.0499 4.8,0.0601 5.6,0.07 6.4,0.0799 "
@@ -377,17 +238,6 @@ test "a log in kN that's unloaded in small steps gets its figures" with scenario
     expect run_command("- --area 20 --length 50 --offset 1%", input: input)
       == CommandResult { stdout: report }
   })
-}
-
-test "mild steel's drop at yield isn't a slip" with scenarios {
-  rest = "7200,0.12 7200,0.18 7200,0.24 7200,0.4 7200,1 9000,4 10000,9 9600,11 0,11.5"
-  with_tool(() => {
-    expect_report(rest, "360.0 MPa at 0.2% offset", "500.0", "between lines 13 and 14", 18)
-  })
-}
-
-fn run_on(input: [u8], options: Str = "") -> CommandResult {
-  run_command("- --area 20 --length 50 {options}", input: input)
 }
 
 test "a log in lbf and inches gets its figures in today's units" with scenarios {
@@ -797,20 +647,6 @@ test "a strain in inches per inch isn't read as inches" with scenarios {
   })
 }
 
-test "hardening isn't the modulus of a log with a reading or two up to yield" with scenarios {
-  (count, slope, gap) = each((500, 1300.0, "42.44 and 200.0"), (1000, 600.0, "100.0 and 200.0"))
-  points = metals.sampled(0.0, 0.5, count, x => min(2e5 * x, 200.0 + slope * (x - 0.001)))
-  input = "0,0\n{metals.log_text(points)}"
-  reason = "Results withheld: the curve rises with no reading between {gap} MPa, and then in far "
-    + "smaller steps, so the sample may have yielded unseen.\n"
-  with_tool(() => {
-    expect run_on(input, "--curve") == CommandResult { exit_code: 1, stderr: "tensile: {reason}" }
-    for options in ["", "--modulus-range 300:700", "--modulus-range 200:210"] {
-      expect run_on(input, options) == CommandResult { exit_code: 1, stdout: reason }
-    }
-  })
-}
-
 // Its steps are all under 5% of the peak, and the two before yield are averaged away.
 test "nor does a range from 0 get the hardening by taking in the knee" with scenarios {
   points = metals.sampled(0.0, 0.000275, 3, x => 2e5 * x)
@@ -844,63 +680,5 @@ test "units behind a # aren't missed" with scenarios {
       "line 2: this comment mentions kN, but the load has no unit. Give the log a header with "
         + `units, such as "Load (kN),Extension (mm)"`,
     )
-  })
-}
-
-test "a gauge that springs back at the break doesn't get the results withheld" with scenarios {
-  rows = "0,0 800,0.1101 1600,0.1199 2400,0.1301 3200,0.14 4000,0.1499 4800,0.1601 5600,0.17 "
-    + "6400,0.1799 7200,0.1901 8000,0.2 0,0"
-  report = """
-    Modulus            200.2 GPa
-    Offset yield       none: the curve never meets the 0.2% offset line
-    Ultimate strength  400.0 MPa
-
-    Straight stretch   lines 5 to 9: 5 readings, from 160.0 to 320.0 MPa
-    Standard error     0.30% of the modulus
-    Zero strain        at an extension of 0.10004 mm
-    Yield              looked for on lines 9 to 11
-    Peak               line 11
-
-    """
-  with_tool(() => {
-    expect run_on(rows.replace(" ", "\n")) == CommandResult { stdout: report }
-  })
-}
-
-// A steel of 200 GPa that's preloaded, let off, and pulled to 400 MPa, all in steps of 5 MPa. Its
-// slack is over by 15 MPa, and comes back under that.
-fn preloaded_log(preload_steps: Int, slack_mm: F64) -> Text {
-  steel = List.filled_by(81, step => {
-    stress = 5.0 * F64(step)
-    (stress / 2e5 + max(stress - 300.0, 0.0) * 0.000495, stress)
-  })
-
-  preloaded = metals.with_reload(steel, preload_steps, 2e5, share: 0.0, count: preload_steps)
-  metals.log_text(metals.with_slack(preloaded, slack_mm, until: 15.0, comes_back: true))
-}
-
-test "slack that comes back when a preload is let off changes no figure" with scenarios {
-  figures = """
-    Modulus            200.0 GPa
-    Offset yield       304.0 MPa at 0.2% offset
-    Ultimate strength  400.0 MPa
-
-    """
-  evidence = """
-    Modulus range      0 to 180.0 MPa
-    Straight stretch   lines 45 to 77: 33 readings, from 20.00 to 180.0 MPa
-    Standard error     0.00% of the modulus
-    Zero strain        at an extension of 0.10000 mm
-    Yield              between lines 101 and 102
-    Peak               line 121
-
-    """
-  input = preloaded_log(each(20, 12), each(0.1, 0.0005, 0.0))
-  with_tool(() => {
-    expect run_on(preloaded_log(20, 0.1), "--modulus-range 0:180")
-      == CommandResult { stdout: "{figures}\n{evidence}" }
-    for options in ["", "--modulus-range 0:180", "--modulus-range 30:90"] {
-      expect run_on(input, options).stdout.starts_with(figures)
-    }
   })
 }
