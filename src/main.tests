@@ -2,8 +2,6 @@
 import server/scenarios { CommandResult, run_command }
 import ./audit { Audit }
 import ./command { run_on }
-import ./encoding { Encoding }
-import ./exports { Export }
 import ./metals { Specimen }
 
 // With an area of 2 and a length of 50, this has a curved start, a modulus of 200 GPa up to 400 MPa
@@ -216,214 +214,10 @@ fn run_with_rest(rest: Str, options: Str = "") -> CommandResult {
 // After the straight start, this peaks at 470 MPa, and ends on line 19 just before it breaks.
 const ductile = "8100,0.15 8200,0.25 8300,0.35 8400,0.5 9000,2 9400,5 9000,7 8600,8"
 
-test "a log in kN that's unloaded in small steps gets its figures" with scenarios {
-  rows = "0,0 0.8,0.0101 1.6,0.0199 2.4,0.0301 3.2,0.04 4,0.0499 4.8,0.0601 5.6,0.07 6.4,0.0799 "
-    + "7.2,0.0901 8,0.1 8.1,0.15 8.2,0.25 8.3,0.4 8.4,0.8 8.5,1 8.6,1.2 6.4,1.1725 4,1.1425 "
-    + "2,1.1175 0,1.0925 4,1.1425 8,1.1925 8.7,1.4 9.4,5 9,7 0,7.2"
-  input = "# load in kN, extension in mm\n" + rows.replace(" ", "\n")
-  report = """
-    Modulus            200.2 GPa
-    Offset yield       417.6 MPa at 1% offset
-    Ultimate strength  470.0 MPa
-
-    Straight stretch   lines 6 to 10: 5 readings, from 160.0 to 320.0 MPa
-    Standard error     0.30% of the modulus
-    Zero strain        at an extension of 0.00004 mm
-    Yield              between lines 15 and 16
-    Peak               line 26
-    Header             line 1: "load in kN" as kN, "extension in mm" as mm
-
-    """
-  with_tool(() => {
-    expect run_command("- --area 20 --length 50 --offset 1%", input: input)
-      == CommandResult { stdout: report }
-  })
-}
-
-test "a log in lbf and inches gets its figures in today's units" with scenarios {
-  rows = "0.00000,0 0.00040,180 0.00079,355 0.00119,540 0.00158,715 0.00199,900 0.00238,1080 "
-    + "0.00279,1260 0.00319,1445 0.00358,1620 0.00398,1800 0.00600,1820 0.01000,1840 0.01400,1860 "
-    + "0.02000,1890 0.08000,2020 0.20000,2110 0.28000,2020 0.31000,1930 0.32000,0 "
-  input = "Extension (in)\tForce [lbf]\n" + rows.replace(",", "\t").replace(" ", "\n")
-  report = """
-    Modulus            198.2 GPa
-    Offset yield       407.0 MPa at 0.2% offset
-    Ultimate strength  469.3 MPa
-
-    Straight stretch   lines 6 to 10: 5 readings, from 159.0 to 321.4 MPa
-    Standard error     0.42% of the modulus
-    Zero strain        at an extension of 0.00001 mm
-    Yield              between lines 13 and 14
-    Peak               line 18
-    Header             line 1: "Force [lbf]" as lbf, "Extension (in)" as in
-
-    """
-  with_tool(() => { expect run_on(input) == CommandResult { stdout: report } })
-}
-
-test "the report gives the headings as they're written, and the units in one spelling"
-    with scenarios {
-  header = each(
-    `"Force_KN", Elongation (um) `,
-    `#"Force_KN"," Elongation (um)"`,
-    "## Force_KN,Elongation (um)\r",
-  )
-  with_tool(() => {
-    expect run_on("\n{header}\n{straight_start}").stdout.ends_with(
-      "\nHeader             line 2: \"Force_KN\" as kN, \"Elongation (um)\" as \u{b5}m\n"
-    )
-  })
-}
-
 // The straight start and the ductile rest, with loads in N and extensions in mm.
 const plain_rows = straight_start + "{ductile} 0,8.2\n".replace(" ", "\n")
 
-// The same with loads in kN.
-const kilonewton_rows = (
-  "0,0 0.8,0.0101 1.6,0.0199 2.4,0.0301 3.2,0.04 4,0.0499 4.8,0.0601 5.6,0.07 "
-    + "6.4,0.0799 7.2,0.0901 8,0.1 8.1,0.15 8.2,0.25 8.3,0.35 8.4,0.5 9,2 9.4,5 9,7 8.6,8 0,8.2 "
-).replace(" ", "\n")
-
-fn expect_stop(input: Str, options: Str, message: Str) {
-  expect run_on(input, options) == refusal(message)
-  expect run_on(input, "{options} --curve") == refusal(message)
-}
-
-test "an export that leaves a reading or a unit in doubt stops the run" with scenarios {
-  with_tool(() => {
-    expect_stop(
-      "Specimen,Bar 7\n9900,6\nLoad (N),Extension (mm)\n{plain_rows}",
-      "",
-      "line 2: this would pass as a reading, but it's above the header",
-    )
-    expect_stop(
-      "Load (N),Extension\nkN,mm\n{kilonewton_rows}",
-      "",
-      `line 2: the unit here is kN, but the heading is "Load (N)"`,
-    )
-    expect_stop(
-      "Force unit,kN\nSpecimen,Bar 7\nLoad,Extension\n{kilonewton_rows}",
-      "",
-      `line 3: the column "Load" needs a unit, in its heading or in a row under it`,
-    )
-  })
-}
-
 const export: Str = embed "../examples/export.csv"
-
-test "an export is read with its notes and its row of units" with scenarios {
-  report = """
-    Modulus            40.01 GPa
-    Offset yield       407.6 MPa at 0.2% offset
-    Ultimate strength  470.0 MPa
-
-    Straight stretch   lines 12 to 16: 5 readings, from 160.0 to 320.0 MPa
-    Standard error     0.06% of the modulus
-    Zero strain        at an extension of 0.00004 mm
-    Yield              between lines 19 and 20
-    Peak               line 24
-    Header             line 6: "Load" as kN, "Extension" as mm
-
-    """
-  with_tool(() => { expect run_on(export) == CommandResult { stdout: report } })
-}
-
-test "the extensometer's strain may be chosen over the crosshead's travel" with scenarios {
-  report = """
-    Modulus            200.2 GPa
-    Offset yield       407.6 MPa at 0.2% offset
-    Ultimate strength  470.0 MPa
-
-    Straight stretch   lines 12 to 16: 5 readings, from 160.0 to 320.0 MPa
-    Standard error     0.30% of the modulus
-    Zero strain        at an extension of 0.00004 mm
-    Yield              between lines 19 and 20
-    Peak               line 24
-    Header             line 6: "Load" as kN, "Strain 1" as %
-
-    """
-  with_tool(() => {
-    expect run_on(export, `--extension-column "strain 1"`) == CommandResult { stdout: report }
-    expect_stop(
-      export,
-      "--load-column Kraft",
-      `no header has columns for "Kraft" and the extension, each with a known unit or none`,
-    )
-  })
-}
-
-test "an export with decimal commas gets its figures, with a point" with scenarios {
-  rows = "0;0,0 0,0202;800,0 0,0398;1600,0 0,0602;2400,0 0,08;3200,0 0,0998;4000,0 0,1202;4800,0 "
-    + "0,14;5600,0 0,1598;6400,0 0,1802;7200,0 0,2;8000,0 0,3;8100,0 0,5;8200,0 0,7;8300,0 "
-    + "1;8400,0 4;9000,0 10;9400,0 14;9000,0 16;8600,0 16,4;0,0"
-  top = """
-    Sample;B-12
-    Date;06.01.2027
-    "Day";"Strain";"Standard force"
-    "";"%";"N"
-
-    """
-  input = top + rows.words().map(row => "06.01.2027;{row}\n").join("")
-  report = """
-    Modulus            200.2 GPa
-    Offset yield       407.6 MPa at 0.2% offset
-    Ultimate strength  470.0 MPa
-
-    Straight stretch   lines 9 to 13: 5 readings, from 160.0 to 320.0 MPa
-    Standard error     0.30% of the modulus
-    Zero strain        at an extension of 0.00004 mm
-    Yield              between lines 16 and 17
-    Peak               line 21
-    Header             line 3: "Standard force" as N, "Strain" as %
-
-    """
-  with_tool(() => {
-    expect run_on(input, `--load-column "Standard force" --decimal-comma`)
-      == CommandResult { stdout: report }
-  })
-}
-
-test "a point between the thousands isn't taken for a decimal mark" with scenarios {
-  rows = "0;0 800;0,0101 1.600;0,0199 2.400;0,0301 3.200;0,04 4.000;0,0499 4.800;0,0601 5.600;0,07 "
-    + "6.400;0,0799 7.200;0,0901 8.000;0,1 8.100;0,15 8.200;0,25 8.300;0,35 8.400;0,5 9.000;2 "
-    + "9.400;5 9.000;7 8.600;8 0;8,2 "
-  input = "Load (N);Extension (mm)\n" + rows.replace(" ", "\n")
-  with_tool(
-    () => expect_stop(
-      input,
-      "--decimal-comma",
-      `line 4: the load "1.600" isn't a number with a decimal comma`,
-    )
-  )
-}
-
-test "a log in UTF-16 gets the same report, unless it's cut off inside a character" with scenarios {
-  bytes =
-    encoding.encoded(export.trim().replace("\"", ""), each(Encoding.little_endian, :big_endian))
-  options = `--extension-column "Strain 1"`
-  with_tool(() => {
-    expect run_on(bytes, options) == run_on(export, options)
-    expect run_on(bytes[..bytes.size - 1], options)
-      == refusal("line 27: the extension \"16.\u{fffd}\" isn't a number")
-  })
-}
-
-test "an export gets the same figures as a plain log of the same readings" (
-  specimen: Specimen,
-  exported: Export,
-) with scenarios {
-  rows = exported.rows_of(specimen.pulled())
-  options = "--area 20 --length {exported.length()}"
-  with_tool(() => {
-    for form in ["", "--curve"] {
-      plain = run_command("- {options} {form}", input: exported.as_plain_log(rows))
-      result = run_command("- {options} {form} {exported.options()}", input: exported.bytes(rows))
-      header_row = if form == "" and plain.exit_code == 0 { exported.header_row() } else { "" }
-      expect plain.exit_code <= 1
-      expect result == CommandResult { ..plain, stdout: plain.stdout + header_row }
-    }
-  })
-}
 
 // This has a curved start and a rounded knee.
 const rounded_rows = (
@@ -616,37 +410,6 @@ test "with a range, the lines that are named are in it, and every figure follows
   })
 }
 
-// The plain rows, with strains in place of extensions.
-const strain_rows = (
-  "0,0 800,0.000202 1600,0.000398 2400,0.000602 3200,0.0008 4000,0.000998 4800,0.001202 "
-    + "5600,0.0014 6400,0.001598 7200,0.001802 8000,0.002 8100,0.003 8200,0.005 8300,0.007 "
-    + "8400,0.01 9000,0.04 9400,0.1 9000,0.14 8600,0.16 0,0.164 "
-).replace(" ", "\n")
-
-test "a strain in inches per inch isn't read as inches" with scenarios {
-  report = """
-    Modulus            200.2 GPa
-    Offset yield       407.6 MPa at 0.2% offset
-    Ultimate strength  470.0 MPa
-
-    Straight stretch   lines 6 to 10: 5 readings, from 160.0 to 320.0 MPa
-    Standard error     0.30% of the modulus
-    Zero strain        at an extension of 0.00004 mm
-    Yield              between lines 13 and 14
-    Peak               line 18
-    Header             line 1: "Load (N)" as N, "Strain (in / in)" as in/in
-
-    """
-  with_tool(() => {
-    expect run_on("Load (N),Strain (in / in)\n{strain_rows}") == CommandResult { stdout: report }
-    expect_stop(
-      "load_N,strain_in_per_in\n{strain_rows}",
-      "--extension-column strain_in_per_in",
-      `line 1: the unit of "strain_in_per_in" isn't supported`,
-    )
-  })
-}
-
 // Its steps are all under 5% of the peak, and the two before yield are averaged away.
 test "nor does a range from 0 get the hardening by taking in the knee" with scenarios {
   points = metals.sampled(0.0, 0.000275, 3, x => 2e5 * x)
@@ -654,31 +417,4 @@ test "nor does a range from 0 get the hardening by taking in the knee" with scen
   reason = "a stretch, on lines 2 to 78, that starts with a steeper part of the curve, so the "
     + "sample may have yielded"
   with_tool(() => expect_range_withheld(metals.log_text(points), "0:326", reason))
-}
-
-test "units behind a # aren't missed" with scenarios {
-  rows = kilonewton_rows.lines()
-  counted = List.filled_by(rows.size, at => "{at + 1},{rows[at]}\n").join("")
-  report = """
-    Modulus            200.2 GPa
-    Offset yield       407.6 MPa at 0.2% offset
-    Ultimate strength  470.0 MPa
-
-    Straight stretch   lines 7 to 11: 5 readings, from 160.0 to 320.0 MPa
-    Standard error     0.30% of the modulus
-    Zero strain        at an extension of 0.00004 mm
-    Yield              between lines 14 and 15
-    Peak               line 19
-    Header             line 1: "Load" as kN, "Extension" as mm
-
-    """
-  with_tool(() => {
-    expect run_on("Point,Load,Extension\n#,kN,mm\n{counted}") == CommandResult { stdout: report }
-    expect_stop(
-      "# Bar 7\n# Force (kN),Stroke (mm)\n{kilonewton_rows}",
-      "",
-      "line 2: this comment mentions kN, but the load has no unit. Give the log a header with "
-        + `units, such as "Load (kN),Extension (mm)"`,
-    )
-  })
 }

@@ -16,6 +16,9 @@ pub const up_to_break: Text =
 
 pub const bar_log: Text = up_to_break + "0,8.2\n"
 
+// The same readings as a testing machine exports them, with the crosshead's travel beside them.
+pub const exported_bar: Str = embed "../examples/export.csv"
+
 // The parts of a report that vary.
 pub data Report {
   modulus: Text,
@@ -62,3 +65,16 @@ pub fn bar_report(above: Int = 0, take header: Text? = none) -> Report {
     header,
   }
 }
+
+// Writes each reading of a plain log again, from its load and its extension.
+pub fn rewritten(plain: Str, row: fn(F64, F64) -> Text) -> Text {
+  var text = ""
+  for line in plain.lines() {
+    [load, extension] = line.split(',').filter_map(cell => cell.to_float()) else panic("a bad row")
+    text.add("{row(load, extension)}\n")
+  }
+
+  text
+}
+
+pub fn in_kilonewtons(plain: Str) -> Text { rewritten(plain, (load, mm) => "{load / 1000.0},{mm}") }
