@@ -3,7 +3,7 @@ import server/scenarios
 import ./command { Outcome, expect_outcome, run_on }
 import ./main { with_tool }
 import ./metals
-import ./steel_bar { Report, bar_report, rows, straight_part, up_to_break }
+import ./steel_bar { Report, bar_log, bar_report, rows, straight_part, up_to_break }
 
 // The yield
 
@@ -48,6 +48,23 @@ test "mild steel's drop at yield isn't a slip" with scenarios {
   with_tool(() => expect_outcome(input, outcome))
 }
 
+test "a crossing just after the load was off may be a slip" with scenarios {
+  input = bar_log.replace("8100,0.15", "1900,0.0238\n200,0.0025")
+  slipped = "none: the curve meets the 0.2% offset line, but the grips may have slipped"
+  outcome = ending(slipped, "470.0", "not taken from the crossing on lines 13 to 14", 18)
+  with_tool(() => expect_outcome(input, outcome))
+}
+
+test "an offset that's within the noise costs only the yield" with scenarios {
+  report = Report {
+    ..bar_report(),
+    offset_yield: "none: an offset of 0.0001% is within the noise of the readings",
+    yield_lines: none,
+  }
+
+  with_tool(() => expect_outcome(bar_log, :reported(report), "--offset 0.0001%"))
+}
+
 // Slack
 
 test "a gauge that springs back at the break doesn't get the results withheld" with scenarios {
@@ -90,9 +107,16 @@ test "slack that comes back when a preload is let off changes no figure" with sc
     peak_line: 121,
   }
 
+  in_preload = Report {
+    ..report,
+    range: "30.00 to 90.00",
+    stretch: "lines 7 to 19: 13 readings, from 30.00 to 90.00",
+  }
+
   input = preloaded_log(each(20, 12), each(0.1, 0.0005, 0.0))
   with_tool(() => {
     expect_outcome(preloaded_log(20, 0.1), :reported(report), "--modulus-range 0:180")
+    expect_outcome(preloaded_log(20, 0.1), :reported(in_preload), "--modulus-range 30:90")
     for options in ["", "--modulus-range 0:180", "--modulus-range 30:90"] {
       expect run_on(input, options).stdout.lines()[..3] == report.text().lines()[..3]
     }
@@ -168,6 +192,11 @@ fn load_lost(lost_line: Int, peak_line: Int) -> Outcome {
 test "a spike after the break isn't the ultimate strength" with scenarios {
   input = up_to_break + rows("0,8.2 11000,8.3 12000,8.3 0,8.3")
   with_tool(() => expect_outcome(input, load_lost(20, 22)))
+}
+
+test "a spike after the break isn't the ultimate strength with a range either" with scenarios {
+  input = bar_log + rows("12000,8.3 0,8.3")
+  with_tool(() => expect_outcome(input, load_lost(20, 21), "--modulus-range 80:280"))
 }
 
 test "the peak of a second test in the file isn't the ultimate strength" with scenarios {

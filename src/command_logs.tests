@@ -70,6 +70,10 @@ test "a strain in inches per inch isn't read as inches" with scenarios {
       :stopped(`line 1: the unit of "strain_in_per_in" isn't supported`),
       "--extension-column strain_in_per_in",
     )
+    expect_outcome(
+      "Load (N),Strain in in\n{strains}",
+      :stopped(`line 1: the unit of "Strain in in" isn't supported`),
+    )
   })
 }
 
@@ -83,6 +87,26 @@ test "units behind a # aren't missed" with scenarios {
     expect_outcome("Point,Load,Extension\n#,kN,mm\n{counted}", :reported(report))
     expect_outcome("# Bar 7\n# Force (kN),Stroke (mm)\n{readings.join("")}", :stopped(message))
   })
+}
+
+test "the last of several comments is the header, and one among the readings gives no unit"
+    with scenarios {
+  top =
+    "# Bar 7, 50 kN load cell\n# load,extension\n# Load (kN),Extension (mm)\n# kN,mm\n(kN),(mm)\n"
+  readings = in_kilonewtons(bar_log).replace("8.2,0.25", "# load in lbf, extension in in\n8.2,0.25")
+  report = Report {
+    ..bar_report(5, `line 3: "Load (kN)" as kN, "Extension (mm)" as mm`),
+    yield_lines: "between lines 17 and 19",
+    peak_line: 23,
+  }
+
+  with_tool(() => expect_outcome(top + readings, :reported(report)))
+}
+
+test "two rows of units that disagree stop the run" with scenarios {
+  input = "Load,Extension\n# kN,mm\nN,mm\n{in_kilonewtons(bar_log)}"
+  message = "line 3: the unit here is N, but line 2 gives kN"
+  with_tool(() => expect_outcome(input, :stopped(message)))
 }
 
 // Exports

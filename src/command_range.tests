@@ -84,32 +84,61 @@ test "a range that goes above the peak ends there" with scenarios {
   with_tool(() => expect_outcome(input, :reported(report), "--modulus-range 220:500"))
 }
 
+const range_curve = """
+  line,strain,stress_mpa,used_for
+  2,0.00020305,40.0000,
+  3,0.00039905,80.0000,modulus
+  4,0.00060305,120.0000,modulus
+  5,0.00080105,160.0000,modulus
+  6,0.00099905,200.0000,modulus
+  7,0.00120305,240.0000,modulus
+  8,0.00140105,280.0000,modulus
+  9,0.00159905,320.0000,
+  10,0.00180305,360.0000,
+  11,0.00200105,400.0000,
+  12,0.00300105,405.0000,yield
+  13,0.00500105,410.0000,yield
+  14,0.00700105,415.0000,
+  15,0.01000105,420.0000,
+  16,0.04000105,450.0000,
+  17,0.10000105,470.0000,peak
+  18,0.14000105,450.0000,
+  19,0.16000105,430.0000,
+  20,0.16400105,0.0000,
+
+  """
+
 test "--curve is rezeroed by a range's stretch, and marks its readings" with scenarios {
-  plotted = """
-    line,strain,stress_mpa,used_for
-    2,0.00020305,40.0000,
-    3,0.00039905,80.0000,modulus
-    4,0.00060305,120.0000,modulus
-    5,0.00080105,160.0000,modulus
-    6,0.00099905,200.0000,modulus
-    7,0.00120305,240.0000,modulus
-    8,0.00140105,280.0000,modulus
-    9,0.00159905,320.0000,
-    10,0.00180305,360.0000,
-    11,0.00200105,400.0000,
-    12,0.00300105,405.0000,yield
-    13,0.00500105,410.0000,yield
-    14,0.00700105,415.0000,
-    15,0.01000105,420.0000,
-    16,0.04000105,450.0000,
-    17,0.10000105,470.0000,peak
-    18,0.14000105,450.0000,
-    19,0.16000105,430.0000,
-    20,0.16400105,0.0000,
+  with_tool(() => {
+    expect run_on(bar_log, "--modulus-range 80:280 --curve")
+      == CommandResult { stdout: range_curve }
+  })
+}
+
+test "--curve shows a later reading under 5% of the peak, with the strain that was logged"
+    with scenarios {
+  let_off = rows("6000,0.075 4000,0.05 1900,0.0238 200,-0.3 4000,0.05 8000,0.1")
+  input = bar_log.replace("8100,", "{let_off}8100,")
+  plotted = range_curve.lines()[..11].join("\n") + "\n" + """
+    12,0.00150105,300.0000,
+    13,0.00100105,200.0000,
+    14,0.00047705,95.0000,
+    15,-0.00599895,10.0000,
+    16,0.00100105,200.0000,
+    17,0.00200105,400.0000,
+    18,0.00300105,405.0000,yield
+    19,0.00500105,410.0000,yield
+    20,0.00700105,415.0000,
+    21,0.01000105,420.0000,
+    22,0.04000105,450.0000,
+    23,0.10000105,470.0000,peak
+    24,0.14000105,450.0000,
+    25,0.16000105,430.0000,
+    26,0.16400105,0.0000,
 
     """
   with_tool(() => {
-    expect run_on(bar_log, "--modulus-range 80:280 --curve") == CommandResult { stdout: plotted }
+    expect run_on(input, "--modulus-range 80:280 --curve") == CommandResult { stdout: plotted }
   })
 }
 
