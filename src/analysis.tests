@@ -248,15 +248,26 @@ test "a log of nonsense is analyzed without a panic" (pairs: List<(log.Steps, lo
   expect (ranged is :never_loaded) == pairs.all(pair => pair.0 <= 0)
 }
 
+// Returns whether there's a yield figure.
+fn check_yield(points: [Truth]) -> Bool {
+  results = results_of(points) else return false
+  :met(stress, after) = results.offset_yield else return false
+  (before, past) = (results.curve.points[after - 1].stress, results.curve.points[after].stress)
+  expect min(before, past) <= stress <= max(before, past) <= results.curve.peak_stress()
+  true
+}
+
 test "whatever follows the straight part, a yield is finite and no more than the peak" (
   tail: List<(i16, i16)>,
+  hardening: u8,
 ) {
-  points = Metal {}.pulled(20)[..20] + tail.map(((x, y)) => (F64(x) / 1000.0, F64(y) * 10.0))
-  if analyze(logged(points), bar, 0.002) is :reported(results)
-      and results.offset_yield is :met(stress, after) {
-    (before, past) = (results.curve.points[after - 1].stress, results.curve.points[after].stress)
-    expect min(before, past) <= stress <= max(before, past) <= results.curve.peak_stress()
-  }
+  straight = Metal {}.pulled(20)[..20]
+  anything = tail.map(((x, y)) => (F64(x) / 1000.0, F64(y) * 10.0))
+  _ = check_yield(straight + anything)
+
+  // Few of those logs have a yield. This one has to, since it flows first and has no later peak.
+  flow = sampled(0.0015, 0.0085, 7, x => 300.0 + 20.0 * F64(hardening) * (x - 0.0015))
+  expect check_yield(straight + flow + anything.filter(point => point.1 <= 300.0))
 }
 
 fn analyze_in(readings: [Reading], low: F64, high: F64) -> Analysis {

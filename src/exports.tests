@@ -1,5 +1,5 @@
 // Writes a log as a testing machine might export it, and as a plain log of the same readings. Its
-// units come from the ticket's words, and not from the program's table.
+// units are written out here, so that a slip in the program's table would show.
 import ./encoding { Encoding }
 import ./metals { Truth }
 
