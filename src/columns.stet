@@ -14,7 +14,6 @@ const strain_name = "strain"
 const around_unit = ascii_set(" _()[]/")
 const before_unit = ascii_set(" _([/%")
 const after_in = ascii_set(" _([")
-const comment_marks = ascii_set("# \t")
 
 // Returns the symbol in the end of a heading, such as " (kN)" or " in kN", in lower case.
 fn symbol_in(ending: Str) -> Text {
@@ -85,11 +84,9 @@ fn has_other_ratio(heading: Str, given: Unit?) -> Bool {
 // A column as the header gives it. `unit` is the one in its heading.
 type Heading { quantity: Quantity, position: Size, text: Text, unit: Unit? }
 
-// Returns the unit that a heading stands for if it's only one of the usual names.
-fn Heading.implied_unit(self) -> Unit? {
-  is_usual =
-    usual_names(@quantity).words().any(name => name != strain_name and unit_in(@text, name) == "")
-  if is_usual { @quantity.usual_unit } else { none }
+// Whether the heading is only one of the names that stand for the quantity's usual unit.
+fn Heading.implies_unit(self) -> Bool {
+  usual_names(@quantity).words().any(name => name != strain_name and unit_in(@text, name) == "")
 }
 
 // Returns none unless the heading is this usual name, with a known unit or none.
@@ -177,6 +174,7 @@ fn Header.find_column(self, quantity: Quantity) -> Heading {
 
 // Where a log's rows have their loads and extensions.
 type Columns {
+  header_line: Int?,
   separator: csv.Separator,
   mark: DecimalMark,
   cell_count: Size,
@@ -186,12 +184,19 @@ type Columns {
 
 fn Header.columns(self) -> Columns {
   Columns {
+    header_line: @line,
     separator: @separator,
     mark: @format.mark,
     cell_count: @cells.size,
     load: @find_column(:load),
     extension: @find_column(:extension),
   }
+}
+
+// Every line of a log with no header counts as under it.
+fn Columns.is_under_header(self, line: Int) -> Bool {
+  header_line = @header_line else return true
+  line > header_line
 }
 
 // Returns a row's cells for the load and the extension, if it has as many cells as the header.
@@ -236,8 +241,7 @@ fn Columns.units_in(self, row: Row) -> UnitRow? {
   }
 }
 
-// The same for a line that may start with #, which is either part of its first cell or before it.
-fn Columns.units_in_any(self, row: Row) -> UnitRow? {
-  behind = row.text.trim_start().strip_prefix("#") else return @units_in(row)
-  @units_in(row) else @units_in(Row { ..row, text: behind.trim_start_chars(comment_marks) })
+// The same for a comment, whose # is either part of its first cell or before it.
+fn Columns.units_in_any(self, comment: Row) -> UnitRow? {
+  @units_in(comment) else @units_in(comment.as_units())
 }

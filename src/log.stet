@@ -1,5 +1,5 @@
 // Reads a pull test's log, which is a table of loads and extensions.
-part columns, header
+part columns, comments, header, preamble
 
 import csv
 import unicode
@@ -68,50 +68,6 @@ fn unsupported_unit(line: Int, heading: Str) -> InvalidLog {
   invalid_line(line, "the unit of \"{heading}\" isn't supported")
 }
 
-// Returns the unit that the column's numbers are in.
-fn Heading.unit_with(self, rows: [UnitRow], header_line: Int, has_notes: Bool) -> Unit {
-  given = @unit else rows.first()?.unit_of(@quantity)
-  if @quantity == :extension and has_other_ratio(@text, given) {
-    fail unsupported_unit(header_line, @text)
-  }
-
-  for row in rows {
-    below = row.unit_of(@quantity)
-    if given == below { continue }
-    other = if @unit is none {
-      "line {rows[0].line} gives {rows[0].unit_of(@quantity).symbol}"
-    } else {
-      "the heading is \"{@text}\""
-    }
-
-    fail invalid_line(row.line, "the unit here is {below.symbol}, but {other}")
-  }
-
-  // A note may give the unit, so under notes a name doesn't imply one.
-  implied = if has_notes { none } else { @implied_unit() }
-  given
-    else implied
-    else fail invalid_line(
-      header_line,
-      "the column \"{@text}\" needs a unit, in its heading or in a row under it",
-    )
-}
-
-// Fails at the first of these comments that mentions a unit of load other than the usual one.
-fn check_mentions(comments: [Row]) {
-  for comment in comments {
-    for word in words_in(comment.text) {
-      if Quantity.load.unit_called(word) is some(other) and other != Quantity.load.usual_unit {
-        fail invalid_line(
-          comment.line,
-          "this comment mentions {other.symbol}, but the load has no unit. Give the log a header "
-            + "with units, such as \"Load ({other.symbol}),Extension (mm)\"",
-        )
-      }
-    }
-  }
-}
-
 // `length` is the sample's, in mm.
 fn steps_per_unit(used: Unit, length: F64) -> F64 {
   steps = used.size * match used.quantity {
@@ -146,31 +102,6 @@ fn Layout.read(self, row: Row) -> Reading {
   }
 }
 
-// What a spreadsheet writes in a cell that it has no value for.
-const cell_errors = "#N/A #DIV/0! #VALUE! #REF! #NUM! #NAME? #NULL!"
-const separators = ascii_set(",;\t|")
-
-// A line that starts with # isn't a comment if it may hide a reading. That's so if its first cell
-// is a spreadsheet's error, or if it holds a lone CR, which some programs take for the end of a
-// line.
-fn is_blank_or_comment(line: Str) -> Bool {
-  content = line.trim()
-  if not content.starts_with("#") { return content.is_empty() }
-  first_cell = content[..content.find_in(separators) else content.size].trim()
-  not content.has('\r') and not cell_errors.words().has(first_cell)
-}
-
-// Spreadsheets have too many errors to list, in too many languages. So among the readings, a
-// comment isn't trusted if it has several cells, and the first is a # joined to one word in
-// capitals.
-fn may_be_a_row(comment: Str) -> Bool {
-  content = comment.trim()
-  end = content.find_in(separators) else return false
-  word = content[..end].trim().trim_prefix("#")
-  word.get(0) is some('A'..='Z' | '#' | 0x80..=0xff)
-    and not word.bytes.any(byte => byte is 'a'..='z' | ' ')
-}
-
 // A row is always one line, so that the report can name readings by their line numbers.
 fn Row.cells(self, separator: csv.Separator) -> List<Text> {
   var rows = csv.rows(@text.trim_suffix("\r"), separator) catch e {
@@ -180,41 +111,23 @@ fn Row.cells(self, separator: csv.Separator) -> List<Text> {
   rows.pop() else []
 }
 
-// Returns the first line below line `after` that isn't blank or a comment.
-fn first_row(body: Str, after: Int) -> Row? {
-  spec lines = body.split('\n').remaining()
-  claim if result is some(row) {
-    1 <= row.line <= lines.size and row.text == lines[row.line - 1]
-  }
-
+// Returns the first line that isn't blank or a comment.
+fn first_row(body: Str) -> Row? {
   var line = 0
   for text in body.split('\n') {
-    invariant 0 <= line <= lines.size and _rest.remaining() == lines[line..]
-
     line += 1
-    if line > after and not is_blank_or_comment(text) { return Row { line, text } }
+    if not is_blank_or_comment(text) { return Row { line, text } }
   }
 
   none
 }
 
-// Returns every line above line `end`.
-fn lines_above(body: Str, end: Int) -> List<Row> {
-  var rows = List<Row>()
-  for text in body.split('\n') {
-    if rows.size + 1 >= end { break }
-    rows.push(Row { line: rows.size + 1, text })
-  }
-
-  rows
-}
-
-// Reads every row below the header, but for the rows of units. `units_line` is the one with no #.
-fn Layout.read_rows(self, body: Str, header_line: Int, units_line: Int?) -> List<Reading> {
+// Reads every row from line `first` on.
+fn Layout.read_rows(self, body: Str, first: Int) -> List<Reading> {
   spec lines = body.split('\n').remaining()
   claim if succeeds {
     every at, text in lines {
-      if at + 1 > header_line and at + 1 != units_line and not is_blank_or_comment(text) {
+      if at + 1 >= first and not is_blank_or_comment(text) {
         any reading in result { reading.line == at + 1 }
       }
     }
@@ -225,13 +138,9 @@ fn Layout.read_rows(self, body: Str, header_line: Int, units_line: Int?) -> List
     invariant 0 <= line <= lines.size and _rest.remaining() == lines[line..]
 
     line += 1
-    if line <= header_line or line == units_line { continue }
-    if not is_blank_or_comment(text) {
-      readings.push(@read(Row { line, text }))
-    } else if may_be_a_row(text) {
-      if readings.is_empty() and @columns.units_in_any(Row { line, text }) is not none { continue }
-      fail invalid_line(line, "this may be a row with an error. If not, put a space after the #")
-    }
+    if line < first { continue }
+    row = Row { line, text }
+    if is_blank_or_comment(text) { check_comment(row) } else { readings.push(@read(row)) }
   }
 
   readings
@@ -245,12 +154,11 @@ pub fn parse(text: Str, length: F64, format: Format = Format {}) -> PullLog {
   // No line that would pass as a reading is lost, whether it's above the header or below it.
   claim if succeeds {
     unmarked = text.trim_prefix("\u{feff}")
-    format.find_header(unmarked) returns found
-      and found.columns() returns named
+    format.find_columns(unmarked) returns named
       and every at, content in unmarked.split('\n').remaining() {
         row = Row { line: at + 1, text: content }
         if named.has_numbers(row) and not is_blank_or_comment(content) {
-          row.line == found.line
+          row.line == named.header_line
             or named.units_in(row) is not none
             or any reading in result.readings { reading.line == row.line }
         }
@@ -258,32 +166,25 @@ pub fn parse(text: Str, length: F64, format: Format = Format {}) -> PullLog {
   }
 
   body = text.trim_prefix("\u{feff}")
-  header = format.find_header(body)
-  columns = header.columns()
-  has_notes = check_notes(body, header.line, columns)
-  units = columns.units_in(first_row(body, header.line) else fail no_readings())
-  first_reading = first_row(body, units?.line else header.line) else fail no_readings()
-  top = lines_above(body, first_reading.line)
-  unit_rows = top[header.line..].filter_map(row => columns.units_in_any(row))
-  load_unit = columns.load.unit_with(unit_rows, header.line, has_notes)
-  if columns.load.unit is none and unit_rows.is_empty() {
-    // The unit was only implied, so there are no notes, and the other lines are comments.
-    check_mentions(top.filter(row => row.line != header.line))
+  columns = format.find_columns(body)
+  preamble = columns.preamble(body)
+  (load_unit, extension_unit) =
+    (preamble.unit_of(columns.load), preamble.unit_of(columns.extension))
+  for remark in preamble.remarks {
+    if columns.is_under_header(remark.line) { check_comment(remark) }
   }
 
-  extension_unit = columns.extension.unit_with(unit_rows, header.line, has_notes)
   layout = Layout {
     columns,
     load_scale: steps_per_unit(load_unit, length),
     extension_scale: steps_per_unit(extension_unit, length),
   }
 
-  readings = layout.read_rows(body, header.line, units?.line)
-  legend = Legend {
-    line: header.line,
+  legend = columns.header_line.map(line => Legend {
+    line,
     load: Label { heading: columns.load.text, unit: load_unit },
     extension: Label { heading: columns.extension.text, unit: extension_unit },
-  }
+  })
 
-  PullLog { readings, legend: if header.line > 0 { legend } else { none } }
+  PullLog { readings: layout.read_rows(body, preamble.first_reading), legend }
 }

@@ -402,6 +402,17 @@ test "a header behind a # may be quoted, or end with a tab" {
   ) == reading_on(2)
 }
 
+test "a tab after a # is before an empty heading, but may be just a space before units" {
+  expect readings_in("#\tload\textension\n9\t1.5\t0.25") == reading_on(2)
+  expect readings_in("load\textension\n#\tkN\tmm\n0.0015\t0.25") == reading_on(3)
+  expect readings_in("n\tload\textension\n#\tkN\tmm\n9\t0.0015\t0.25") == reading_on(3)
+}
+
+test "a quoted heading with an unknown unit stops a plain log only if it's right after the #" {
+  expect problem_with("#\"Load (kgf)\",extension\n1.5,0.25").starts_with("line 1: the unit of ")
+  expect readings_in("# \"Load (kgf)\",extension\n1.5,0.25") == reading_on(2)
+}
+
 fn picked(choices: [Str], at: u8) -> Str { choices[Int(at) % choices.size] }
 
 test "spaces around the slash of a strain's unit don't matter" {
