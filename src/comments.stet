@@ -37,19 +37,19 @@ fn check_comment(comment: Row) {
 // Returns the rows that a comment may stand for, if it's a header. Its cells are counted, so a tab
 // after the # stays. One at the end may be before an empty heading or mean nothing, so the comment
 // is tried without it and then with it.
-fn Row.as_headers(self) -> [Row; 2] {
+fn Row.unmarked_headers(self) -> [Row; 2] {
   text = @text.trim_start().trim_start_chars("#").trim_start_chars(" ")
   [Row { ..self, text: text.trim_end().trim_end_chars("#") }, Row { ..self, text }]
 }
 
 // Returns a comment as a row, to look for the names of columns in. Those are enough to stop the
 // run, so this takes the least. The space in `# "load"` stays, and that cell isn't a name.
-fn Row.as_names(self) -> Row { Row { ..self, text: @text.trim().trim_chars("#") } }
+fn Row.unmarked_names(self) -> Row { Row { ..self, text: @text.trim().trim_chars("#") } }
 
 const comment_marks = ascii_set("# \t")
 
 // Returns a comment as a row of units. That's also tried as it stands, where its # is the first
 // cell and a tab ends that cell. So here every #, space and tab at its start can go.
-fn Row.as_units(self) -> Row {
+fn Row.unmarked_units(self) -> Row {
   Row { ..self, text: @text.trim_start().trim_start_chars(comment_marks) }
 }

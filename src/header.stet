@@ -142,7 +142,7 @@ fn Format.headers_in(self, comments: [Row]) -> List<Header> {
   var headers = List<Header>()
   for comment in comments {
     if @evident_header_in(comment) is some(header) { headers = [header] }
-    for row in comment.as_headers() {
+    for row in comment.unmarked_headers() {
       if @header_in_row(row) is some(header) and header.has_both_columns() { headers.push(header) }
     }
   }
@@ -168,13 +168,14 @@ fn Format.has_evident_header(self, body: Str, first_line: Int) -> Bool {
 // enough with a sound heading for the load, and a length over a length that would otherwise be read
 // as mm.
 fn Format.evident_header_in(self, comment: Row) -> Header? {
-  row = comment.as_names()
+  row = comment.unmarked_names()
   separator = csv.guess_separator(row.text)
   cells = row.cells(separator) catch _ { return none }
   header = Header { line: row.line, cells, separator, format: self }
   if not header.mentions_both() { return none }
   if header.mentioned_name(:extension) != strain_name { return header }
-  has_ratio = cells.any(cell => has_other_ratio(cell, split_heading(cell, :extension)?.1))
+  has_ratio =
+    cells.any(cell => unit.has_other_ratio(cell, Quantity.extension.split_heading(cell)?.1))
   if has_ratio and not header.candidates(:load).is_empty() { header } else { none }
 }
 
@@ -184,7 +185,7 @@ fn Header.fitted_to(self, row: Row) -> Header? {
   for separator in row.separators(@format.mark) {
     fitted = Header { ..self, separator }
     columns = fitted.columns() catch _ { return none }
-    if columns.passes_as_reading(row) or columns.units_in(row) is not none { return fitted }
+    if columns.passes_as_reading(row) or columns.as_unit_row(row) is not none { return fitted }
   }
 
   none

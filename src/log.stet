@@ -1,5 +1,5 @@
 // Reads a pull test's log, which is a table of loads and extensions.
-part columns, comments, header, preamble
+part columns, comments, header, preamble, column_units
 
 import csv
 import unicode
@@ -159,7 +159,7 @@ pub fn parse(text: Str, length: F64, format: Format = Format {}) -> PullLog {
         row = Row { line: at + 1, text: content }
         if named.has_numbers(row) and not is_blank_or_comment(content) {
           row.line == named.header_line
-            or named.units_in(row) is not none
+            or named.as_unit_row(row) is not none
             or any reading in result.readings { reading.line == row.line }
         }
       }
@@ -170,6 +170,8 @@ pub fn parse(text: Str, length: F64, format: Format = Format {}) -> PullLog {
   preamble = columns.preamble(body)
   (load_unit, extension_unit) =
     (preamble.unit_of(columns.load), preamble.unit_of(columns.extension))
+
+  // A row with an error may look like a comment above the first reading too.
   for remark in preamble.remarks {
     if columns.is_under_header(remark.line) { check_comment(remark) }
   }
