@@ -2,6 +2,16 @@
 // no helper with the search, so that a slip there can't change what's claimed.
 part of stretch
 
+// Whether the stretch comes before the peak, stays loaded, doubles the stress, and has the line
+// that's fitted to just the points that it names.
+pub spec fn is_drawn_from(curve: Curve, stretch: Stretch) -> Bool {
+  stretch.last <= curve.peak
+    and (every at in stretch.first..stretch.last + 1 { curve.points[at].is_loaded() })
+    and curve.points[stretch.first].stress <= curve.points[stretch.last].stress / 2.0
+    and Fit.of(curve.points[stretch.first..stretch.last + 1]) is some(fitted)
+    and identical(fitted, stretch.fit)
+}
+
 spec fn line_stress(stretch: Stretch, point: Point) -> F64 {
   stretch.fit.line.slope * (point.strain - stretch.fit.line.zero_strain)
 }
