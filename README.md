@@ -138,8 +138,8 @@ line is fitted to those by least squares. It's credible if:
   set; and
 - it gets at least a quarter of the way up to the curve's knee, and further if it's noisy.
 
-Unless you name a range, it uses the steepest of the credible stretches that end within 20% of the
-highest. That's usually from about 40% to 80% of the way up the straight part, clear of both slack
+Unless you name a range, it uses the steepest of the credible stretches that end at 80% or more of
+the stress where the latest one in the log ends. That's usually from about 40% to 80% of the way up the straight part, clear of both slack
 and yield.
 
 With only a reading or two up to yield, the hardening could pass for that stretch. So results are
@@ -259,7 +259,7 @@ The proofs cover the runs that don't crash. They leave out three jobs, which are
 - It meets the six conditions under "How it judges".
 - No reading after the peak changes it, its line, or whether results are given.
 - With no range, it doubles the stress. Of the credible stretches that were tried, and that end
-  within 20% of the highest, it's the steepest. Which ones are tried is only tested.
+  at 80% or more of the stress where the latest one ends, it's the steepest. Which ones are tried is only tested.
 - With a range, it starts and ends just where the range says, so the modulus is never fitted to a
   reading outside the range. A stress within rounding of a limit (1e-15 of it) counts as in. If the
   stretch doesn't double the stress, another that does is credible.

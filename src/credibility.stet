@@ -116,14 +116,14 @@ spec fn jumps_then_creeps(curve: Curve, from: F64, to: F64) -> Bool {
     and rising.count(point => to + 0.25 * (to - from) < point.stress < to + 0.75 * (to - from)) >= 3
 }
 
-// Whether `chosen` is credible, and the steepest of the credible stretches that end within 20% of
-// the highest. `tried` runs from the highest down.
+// Whether `chosen` is credible, and the steepest of the credible stretches that end at 80% or more
+// of the stress where the latest one does. `tried` runs from the latest in the log to the earliest.
 spec fn is_best(curve: Curve, chosen: Stretch, tried: [Stretch]) -> Bool {
-  highest = tried.filter(stretch => is_credible(curve, stretch, tried)).first() else return false
+  latest = tried.filter(stretch => is_credible(curve, stretch, tried)).first() else return false
   is_credible(curve, chosen, tried)
-    and is_near_top(curve, chosen, highest)
+    and ends_high_enough(curve, chosen, latest)
     and every other in tried {
-      if is_credible(curve, other, tried) and is_near_top(curve, other, highest) {
+      if is_credible(curve, other, tried) and ends_high_enough(curve, other, latest) {
         not (other.fit.line.slope > chosen.fit.line.slope)
       }
     }
@@ -152,9 +152,9 @@ pub spec fn is_fair(curve: Curve, refusal: Refusal) -> Bool {
   }
 }
 
-spec fn is_near_top(curve: Curve, stretch: Stretch, highest: Stretch) -> Bool {
-  max(stretch.last, highest.last) < curve.points.size
-    and curve.points[stretch.last].stress >= 0.8 * curve.points[highest.last].stress
+spec fn ends_high_enough(curve: Curve, stretch: Stretch, latest: Stretch) -> Bool {
+  max(stretch.last, latest.last) < curve.points.size
+    and curve.points[stretch.last].stress >= 0.8 * curve.points[latest.last].stress
 }
 
 spec fn is_too_short(curve: Curve, named: Stretch, tried: [Stretch]) -> Bool {

@@ -1,6 +1,6 @@
 // Finds a curve's early straight stretch, or the reason that it has none.
 //
-// Slack bends the bottom of a curve, so the search works down from the top, and takes no more of
+// Slack bends the bottom of a curve, so the search works back from the peak, and takes no more of
 // the curve than it needs. Widening the stretch downward would let slack into the answers.
 //
 // The search is here. start.stet checks the start of the log first, flaws.stet judges each stretch,
@@ -19,8 +19,9 @@ const early_points = 40
 // Under this ceiling, the stress can't have doubled from that of a loaded reading.
 const lowest_ceiling_percent = 2 * settling_percent
 
-// The highest straight stretch ends where a bend is only just too small to see, so the choice is
-// among all that end above this share of its stress.
+// The latest straight stretch in the log ends where a bend is only just too small to see, so the
+// choice is among all that end at this share of its last stress or more. It's usually the highest
+// too, but needn't be if the sample was unloaded early.
 const back_off = 0.8
 
 // The curve's points from `first` to `last`, including both.
@@ -72,7 +73,7 @@ fn start_for(curve: Curve, last: Int) -> Size? {
   if curve.points[first..last + 1].all(point => point.is_loaded()) { first } else { none }
 }
 
-// Returns every stretch that rises, from the highest down.
+// Returns every stretch that rises, from the latest in the log to the earliest.
 fn stretches_to_try(curve: Curve) -> List<Stretch> fails Refusal {
   claim if succeeds {
     every stretch in result { is_drawn_from(curve, stretch) }
@@ -104,18 +105,13 @@ fn stretches_to_try(curve: Curve) -> List<Stretch> fails Refusal {
 }
 
 pub fn find(curve: Curve) -> Stretch fails Refusal {
-  claim if succeeds { is_drawn_from(curve, result) }
-  claim if succeeds {
-    result.fit.bend <= 0.0015 and result.fit.uncertainty <= 0.0125
-  }
-
   claim if succeeds { is_right_choice(curve, result) }
   claim if fails refusal { is_fair(curve, refusal) }
 
   check_start(curve)
   stretches = stretches_to_try(curve)
   credible = stretches.filter(stretch => stretch.flaw(curve, stretches) is none)
-  highest = credible.first() else {
+  latest = credible.first() else {
     steepest =
       stretches.max_by(stretch => stretch.assured_slope()) else fail Refusal.never_stretches
     fail Refusal.flawed(
@@ -125,10 +121,10 @@ pub fn find(curve: Curve) -> Stretch fails Refusal {
   }
 
   // Both slack and the start of yield flatten a stretch, so the steepest has the least of either.
-  lowest_top = back_off * curve.points[highest.last].stress
-  near_top = credible.filter(stretch => curve.points[stretch.last].stress >= lowest_top)
+  lowest_end = back_off * curve.points[latest.last].stress
+  candidates = credible.filter(stretch => curve.points[stretch.last].stress >= lowest_end)
   chosen =
-    near_top.max_by(stretch => stretch.fit.line.slope) else panic("the highest is near the top")
+    candidates.max_by(stretch => stretch.fit.line.slope) else panic("the latest is among them")
 
   // Without these two steps, the proof needs a much longer search.
   prove is_drawn_from(curve, chosen)

@@ -253,6 +253,13 @@ test "the stretch is high on the straight part, and no longer than it has to be"
   expect pulled.points[found.first].stress <= top / 2.0 < pulled.points[found.first + 1].stress
 }
 
+// It's pulled to 300 MPa, let off, and pulled 1% more steeply to 150. Its next reading is the peak.
+test "the choice is among stretches near the latest credible one, even if another is higher" {
+  again = sampled(0.0003, 0.00075, 6, x => 2.02e5 * x - 1.5)
+  points = sampled(0.0, 0.0015, 10, x => 2e5 * x) + again + [(0.05, 400.0)]
+  expect is_within(1e-4, modulus_of(points), 202_000.0)
+}
+
 fn modulus_in(points: [Truth], low: F64, high: F64) -> F64 {
   find_in(curve_of(points), StressRange { low, high }).fit.line.slope
 }
