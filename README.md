@@ -53,8 +53,7 @@ The stretch needn't double the stress, but results are withheld, with the reason
   the slack;
 - it doesn't double the stress, and no stretch that does is credible, since a short enough part of
   any curve looks straight; or
-- the log starts above 25% of its peak, or too sparsely, or the load is lost between the stretch's
-  start and the peak.
+- the log starts above 25% of its peak, or too sparsely, or the load is lost.
 
 A very narrow range can hide a bend. On a made-up metal that yields gradually, with no noise,
 `100:103` gave a modulus that was 5% too low.
@@ -243,8 +242,8 @@ The proofs cover the runs that don't crash. They leave out three jobs, which are
 
 **The ultimate strength**
 - It's the highest load in the log, over the area. Of equal peaks, the first is used.
-- There are no figures if the load is lost between the stretch and the peak. With a range, a loss
-  within the stretch counts too. When that's the reason, the first such loss is named.
+- There are no figures if the load is lost between the stretch's start and the peak.
+  When that's the reason, the first such loss is named.
 
 **Slack,** with or without a range
 - Slack changes no figure, nor whether or why they're withheld, if it's all taken up whenever the

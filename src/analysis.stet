@@ -52,7 +52,7 @@ pub fn analyze(
         and stretch_for(pulled, range) returns straight
         and load_loss.is_first_lost(
           readings,
-          first + if range is none { straight.last } else { straight.first },
+          first + straight.first,
           first + pulled.peak,
           first + at,
         )
@@ -60,14 +60,8 @@ pub fn analyze(
     :never_loaded => every reading in readings { reading.load <= 0 }
   }
 
-  // There are no figures if the load is lost between the straight stretch and the peak.
+  // There are no figures if the load is lost between the start of the stretch and the peak.
   claim if result is :reported(results) {
-    first = readings.size - results.curve.points.size
-    load_loss.is_kept(readings, first + results.stretch.last, first + results.curve.peak)
-  }
-
-  // With a range, nor are there any if it's lost within the stretch.
-  claim if result is :reported(results) and range is not none {
     first = readings.size - results.curve.points.size
     load_loss.is_kept(readings, first + results.stretch.first, first + results.curve.peak)
   }
@@ -84,8 +78,10 @@ pub fn analyze(
 
   pulled = Curve.of(readings, sample) else return :never_loaded
   straight = stretch_for(pulled, range) catch refusal { return :withheld(pulled, refusal) }
-  loaded = readings.last_items(pulled.points.size)
-  if load_loss.find(loaded, straight.last, pulled.peak) is some(at) {
+
+  // The load can't be lost within the stretch, since every reading there is loaded.
+  curve_readings = readings.last_items(pulled.points.size)
+  if load_loss.find(curve_readings, straight.last, pulled.peak) is some(at) {
     return :load_lost(pulled, at)
   }
 
@@ -117,11 +113,11 @@ pub proof fn nothing_after_the_peak_changes_the_modulus(
     prove a.peak == b.peak
     prove every i in 0..a.peak + 1 { identical(a.points[i], b.points[i]) }
     prove identical(a.up_to_peak(), b.up_to_peak())
-    spec one_loaded = one.last_items(a.points.size)
-    spec other_loaded = other.last_items(b.points.size)
-    prove every i in 0..a.peak + 1 { one_loaded[i].load == other_loaded[i].load }
+    spec one_readings = one.last_items(a.points.size)
+    spec other_readings = other.last_items(b.points.size)
+    prove every i in 0..a.peak + 1 { one_readings[i].load == other_readings[i].load }
     prove every at in 0..a.peak {
-      load_loss.is_lost_at(one_loaded, at) == load_loss.is_lost_at(other_loaded, at)
+      load_loss.is_lost_at(one_readings, at) == load_loss.is_lost_at(other_readings, at)
     }
   }
 }

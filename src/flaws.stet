@@ -65,13 +65,8 @@ fn Stretch.is_reloading(self, curve: Curve) -> Bool {
     and earlier.any(point => point.stress > top / 2.0 and @fit.line.height_of(point) > margin)
 }
 
-// Whether this step is sure to lose the load. That shows a break even though its strain is unknown.
-fn breaks(from: Point, to: Point, peak_stress: F64) -> Bool {
-  to.stress < 0.05 * from.stress and from.stress > 0.25 * peak_stress
-}
-
 // Returns the points from the end of the stretch to the knee, which is where the curve has fallen
-// to half of the line's stress, or breaks.
+// to half of the line's stress, or loses its load.
 fn Stretch.points_to_knee(self, curve: Curve) -> [Point] {
   claim identical(result, curve.points[@last..@last + result.size])
   claim every at in @last..curve.points.size {
@@ -81,7 +76,9 @@ fn Stretch.points_to_knee(self, curve: Curve) -> [Point] {
   rest = curve.points[@last..]
   for at, point in rest {
     if point.stress < @fit.line.stress_at(point.strain) / knee_ratio { return rest[..at] }
-    if at > 0 and breaks(rest[at - 1], point, curve.peak_stress()) { return rest[..at] }
+    if at > 0 and load_loss.is_surely_lost(rest[at - 1].stress, point.stress, curve.peak_stress()) {
+      return rest[..at]
+    }
   }
 
   rest

@@ -1,12 +1,14 @@
 // Spots a log that may go on past the break, so that its peak may not be the sample's.
 //
-// This works on the log's loads, which are whole numbers, so that its limits are exact.
+// `find` works on the log's loads, which are whole numbers, so that its limits are exact.
 import ./log { Reading }
 
 // The load is lost when one step takes it from over the first of these shares of the highest load
 // so far to under the second.
 const bearing_percent = 25
 const lost_percent = 5
+const bearing_share = F64(bearing_percent) / 100.0
+const lost_share = F64(lost_percent) / 100.0
 
 // Returns the first reading between `start` and `end` at which the load is lost.
 pub fn find(readings: [Reading], start: Size, end: Size) -> Size? {
@@ -32,6 +34,12 @@ pub fn find(readings: [Reading], start: Size, end: Size) -> Size? {
   }
 
   none
+}
+
+// Whether a step between two stresses loses the load, whatever the highest so far is. That's at
+// least `from`, and at most `peak`.
+pub fn is_surely_lost(from: F64, to: F64, peak: F64) -> Bool {
+  to < lost_share * from and from > bearing_share * peak
 }
 
 // The rule, for the claims. It spells out its limits, so that changing a constant above doesn't

@@ -183,9 +183,7 @@ pub spec fn is_first_crossing(curve: Curve, stretch: Stretch, offset: F64, after
 pub spec fn is_yield_of(curve: Curve, stretch: Stretch, offset: F64, answer: Yield) -> Bool {
   (line, points) = (stretch.fit.line, curve.points)
   if stretch.last >= points.size { return false }
-  is_clear = every at in stretch.first..stretch.last + 1 {
-    is_short_of(line, offset, points[at]) or not points[at].is_loaded()
-  }
+  is_clear = every at in stretch.first..stretch.last + 1 { is_short_of(line, offset, points[at]) }
 
   match answer {
     :offset_within_noise => not is_clear
@@ -212,6 +210,8 @@ pub spec fn is_yield_of(curve: Curve, stretch: Stretch, offset: F64, answer: Yie
 }
 
 pub fn find(curve: Curve, stretch: Stretch, offset: F64) -> Yield {
+  proved require stretch.last < curve.points.size
+  proved require every at in stretch.first..stretch.last + 1 { curve.points[at].is_loaded() }
   claim is_yield_of(curve, stretch, offset, result)
 
   // There's a figure only where the curve steps across the offset line, after the stretch, and

@@ -32,11 +32,11 @@ pub proof fn slack_changes_nothing(
   if Curve.of(tight, sample) is some(a) and Curve.of(loose, sample) is some(b) {
     prove every i in 0..a.points.size { identical(a.points[i], b.points[i]) }
     prove identical(a, b)
-    spec tight_loaded = tight.last_items(a.points.size)
-    spec loose_loaded = loose.last_items(a.points.size)
-    prove every i in 0..a.points.size { tight_loaded[i].load == loose_loaded[i].load }
+    spec tight_readings = tight.last_items(a.points.size)
+    spec loose_readings = loose.last_items(a.points.size)
+    prove every i in 0..a.points.size { tight_readings[i].load == loose_readings[i].load }
     prove every at: Int {
-      load_loss.is_lost_at(tight_loaded, at) == load_loss.is_lost_at(loose_loaded, at)
+      load_loss.is_lost_at(tight_readings, at) == load_loss.is_lost_at(loose_readings, at)
     }
   }
 }

@@ -9,6 +9,7 @@ part start, flaws, range_stretch, credibility
 
 import ./curve { Curve, Point, settling_percent }
 import ./fit { Fit, min_points }
+import ./load_loss
 import ./stress_range { StressRange }
 
 // A stretch may end just under each of a series of ceilings, which step down from the peak. In a
