@@ -126,8 +126,8 @@ fn Audit.expect_yield(self, line: Regression) {
 // Checks what `--curve` printed against the log and the report.
 pub fn Audit.expect_curve(self, table_text: Str) {
   (rows, peak, stretch, yield_rows) = (@rows(), @peak(), @stretch(), @yield_rows())
-  settled = peak.stress / 20.0 - 1e-9  // A load of exactly 5% counts, however it rounds here.
-  loaded = rows[rows.find_where(row => row.stress >= settled) else 0..]
+  least_loaded = peak.stress / 20.0 - 1e-9  // A load of exactly 5% counts, however it rounds here.
+  loaded = rows[rows.find_where(row => row.stress >= least_loaded) else 0..]
   line = regression(stretch)
   printed = table_text.lines()[1..]
   expect printed.size == loaded.size

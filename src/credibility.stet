@@ -16,7 +16,13 @@ spec fn line_stress(stretch: Stretch, point: Point) -> F64 {
   stretch.fit.line.slope * (point.strain - stretch.fit.line.zero_strain)
 }
 
-spec fn height(stretch: Stretch, point: Point) -> F64 { point.stress - line_stress(stretch, point) }
+spec fn is_above(stretch: Stretch, point: Point, margin: F64) -> Bool {
+  point.is_loaded() and point.stress - line_stress(stretch, point) > margin
+}
+
+spec fn is_under(stretch: Stretch, point: Point, margin: F64) -> Bool {
+  point.is_loaded() and point.stress - line_stress(stretch, point) < -margin
+}
 
 // This share of a stress, and what noise could add to it.
 spec fn with_noise_of(stretch: Stretch, share: F64, stress: F64) -> F64 {
@@ -26,13 +32,13 @@ spec fn with_noise_of(stretch: Stretch, share: F64, stress: F64) -> F64 {
 spec fn is_steeper_before(curve: Curve, stretch: Stretch) -> Bool {
   (start, top) = (curve.points[0], curve.points[stretch.last].stress)
   (wide, narrow) = (with_noise_of(stretch, 0.05, top), with_noise_of(stretch, 0.01, top))
-  dips_under = any at in 0..stretch.first { height(stretch, curve.points[at]) < -wide }
+  dips_under = any at in 0..stretch.first { is_under(stretch, curve.points[at], wide) }
   starts_steeply = any at in 0..stretch.last {
     (rise, run) = (curve.points[at].stress - start.stress, curve.points[at].strain - start.strain)
-    rise > 2.0 * stretch.fit.line.slope * run + narrow
+    curve.points[at].is_loaded() and rise > 2.0 * stretch.fit.line.slope * run + narrow
   }
 
-  dips_under or (height(stretch, start) < -narrow and starts_steeply)
+  dips_under or (is_under(stretch, start, narrow) and starts_steeply)
 }
 
 spec fn follows_a_set(curve: Curve, stretch: Stretch) -> Bool {
@@ -40,17 +46,18 @@ spec fn follows_a_set(curve: Curve, stretch: Stretch) -> Bool {
   was_as_high = any at in 0..stretch.first { curve.points[at].stress >= 0.85 * top }
   was_shorter = any at in 0..stretch.first {
     point = curve.points[at]
-    point.stress > top / 2.0 and height(stretch, point) > with_noise_of(stretch, 0.01, top)
+    point.stress > top / 2.0 and is_above(stretch, point, with_noise_of(stretch, 0.01, top))
   }
 
   was_as_high and was_shorter
 }
 
-// Whether the curve holds half of the line's stress from the end of the stretch up to this point,
-// and never drops from over a quarter of its peak to under 5% of where it was.
+// Whether each loaded point holds half of the line's stress from the end of the stretch up to this
+// point, and the curve never drops from over a quarter of its peak to under 5% of where it was.
 spec fn is_before_knee(curve: Curve, stretch: Stretch, at: Int) -> Bool {
   at < curve.points.size and every i in stretch.last..at + 1 {
-    not (curve.points[i].stress < line_stress(stretch, curve.points[i]) / 2.0)
+    not (curve.points[i].is_loaded()
+        and curve.points[i].stress < line_stress(stretch, curve.points[i]) / 2.0)
       and not (i > stretch.last
         and curve.points[i].stress < 0.05 * curve.points[i - 1].stress
         and curve.points[i - 1].stress > 0.25 * curve.points[curve.peak].stress)
@@ -61,7 +68,7 @@ spec fn is_steeper_after(curve: Curve, stretch: Stretch, rivals: [Stretch]) -> B
   climbs_above = any at in stretch.last..curve.points.size {
     point = curve.points[at]
     is_before_knee(curve, stretch, at)
-      and height(stretch, point) > with_noise_of(stretch, 0.05, point.stress)
+      and is_above(stretch, point, with_noise_of(stretch, 0.05, point.stress))
   }
 
   climbs_above or any rival in rivals {

@@ -16,23 +16,24 @@ pub fn Sample.strain(self, extension: Int) -> F64 {
 }
 
 // Strain is measured from the peak, which slack moves by as much as it does the rest of the curve.
-// While the grips are settling, the strain is unknown, and so is NaN. Such a point is neither above
-// nor under any line.
+// A point that isn't loaded has no strain, so it's neither above nor under any line. Its `strain`
+// is NaN, which keeps a point small, so ask `is_loaded` wherever one may turn up.
 pub data Point { strain: F64, stress: F64 }
 
 pub fn Point.is_loaded(self) -> Bool { not @strain.is_nan() }
 
-// `points` has one point for each reading, from the first that's under load to the end of the log.
+// `points` has one point for each reading, from the first that's loaded to the end of the log.
 pub data Curve { points: List<Point>, peak: Size } where peak < points.size
 
-// The grips are taken to be settling whenever the load is under this share of its peak.
-pub const settling_percent = 5
+// A reading is loaded if it has at least this share of the peak load. Under that, the grips may be
+// slack.
+pub const loaded_percent = 5
 
-fn is_settled(reading: Reading, peak_load: Int) -> Bool {
-  reading.load * 100 >= peak_load * settling_percent
+fn is_loaded_reading(reading: Reading, peak_load: Int) -> Bool {
+  reading.load * 100 >= peak_load * loaded_percent
 }
 
-// Positions in the log: its first reading under load, and the first that has the highest load.
+// Positions in the log: its first loaded reading, and the first that has the highest load.
 pub data Landmarks { first_loaded: Size, peak: Size } where first_loaded <= peak
 
 pub spec fn is_first_peak(readings: [Reading], peak: Int) -> Bool {
@@ -63,8 +64,8 @@ pub fn landmarks(readings: [Reading]) -> Landmarks? {
 
   peak_load = (try readings.get(peak)).load
   if peak_load <= 0 { return none }
-  first_loaded = readings.find_where(reading => is_settled(reading, peak_load))
-    else panic("the peak is under load")
+  first_loaded = readings.find_where(reading => is_loaded_reading(reading, peak_load))
+    else panic("the peak is loaded")
   Landmarks { first_loaded, peak }
 }
 
@@ -101,7 +102,7 @@ pub fn Curve.of(readings: [Reading], sample: Sample) -> Curve? {
   marks = try landmarks(readings)
   peak = readings[marks.peak]
   points = readings[marks.first_loaded..].map(reading => Point {
-    strain: if is_settled(reading, peak.load) {
+    strain: if is_loaded_reading(reading, peak.load) {
       sample.strain(reading.extension - peak.extension)
     } else {
       F64.nan()

@@ -18,7 +18,7 @@ pub data Line { slope: F64, zero_strain: F64 }
 
 pub fn Line.stress_at(self, strain: F64) -> F64 { @slope * (strain - @zero_strain) }
 
-// Negative for a point that's under the line.
+// Negative for a point that's under the line. It's NaN for one that isn't loaded.
 pub fn Line.height_of(self, point: Point) -> F64 { point.stress - @stress_at(point.strain) }
 
 // "Typical" here means the root mean square.
@@ -75,7 +75,8 @@ fn left_by_cubic(xs: [F64], take ys: List<F64>) -> F64 {
   dot(ys, ys)
 }
 
-// Fits stress to strain by least squares. Returns none unless the points rise to the right.
+// Fits stress to strain by least squares, for points that are all loaded. Returns none unless the
+// points rise to the right.
 pub fn Fit.of(points: [Point]) -> Fit? {
   require points.size >= min_points
 

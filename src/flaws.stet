@@ -44,15 +44,24 @@ fn Stretch.margin(self, stress: F64, share: F64) -> F64 {
   (share + slope_errors * @fit.uncertainty) * stress + point_scatters * @fit.scatter
 }
 
+// Whether a point is above the stretch's line, by more than the margin.
+fn Stretch.has_above(self, point: Point, margin: F64) -> Bool {
+  @fit.line.height_of(point) > margin and point.is_loaded()
+}
+
+fn Stretch.has_under(self, point: Point, margin: F64) -> Bool {
+  @fit.line.height_of(point) < -margin and point.is_loaded()
+}
+
 // Whether the curve starts under the line, and then rises more than twice as steeply. No permitted
 // bend does that, so this needs less of a margin, and can see a yield that's early in the curve.
 // That rise may be within the stretch, where averaging would hide it from the fit.
 fn Stretch.follows_steep_start(self, curve: Curve) -> Bool {
   start = curve.points[0]
   margin = @margin(curve.points[@last].stress, narrow_share)
-  @fit.line.height_of(start) < -margin and curve.points[..@last].any(point => {
+  @has_under(start, margin) and curve.points[..@last].any(point => {
     (rise, run) = (point.stress - start.stress, point.strain - start.strain)
-    rise > steep_start * @fit.line.slope * run + margin
+    rise > steep_start * @fit.line.slope * run + margin and point.is_loaded()
   })
 }
 
@@ -62,11 +71,12 @@ fn Stretch.is_reloading(self, curve: Curve) -> Bool {
   (earlier, top) = (curve.points[..@first], curve.points[@last].stress)
   margin = @margin(top, narrow_share)
   earlier.any(point => point.stress >= reload_share * top)
-    and earlier.any(point => point.stress > top / 2.0 and @fit.line.height_of(point) > margin)
+    and earlier.any(point => point.stress > top / 2.0 and @has_above(point, margin))
 }
 
 // Returns the points from the end of the stretch to the knee, which is where the curve has fallen
-// to half of the line's stress, or loses its load.
+// to half of the line's stress, or loses its load. A point that isn't loaded can only show the
+// second.
 fn Stretch.points_to_knee(self, curve: Curve) -> [Point] {
   claim identical(result, curve.points[@last..@last + result.size])
   claim every at in @last..curve.points.size {
@@ -75,7 +85,10 @@ fn Stretch.points_to_knee(self, curve: Curve) -> [Point] {
 
   rest = curve.points[@last..]
   for at, point in rest {
-    if point.stress < @fit.line.stress_at(point.strain) / knee_ratio { return rest[..at] }
+    if point.stress < @fit.line.stress_at(point.strain) / knee_ratio and point.is_loaded() {
+      return rest[..at]
+    }
+
     if at > 0 and load_loss.is_surely_lost(rest[at - 1].stress, point.stress, curve.peak_stress()) {
       return rest[..at]
     }
@@ -106,7 +119,7 @@ fn Stretch.flaw(self, curve: Curve, rivals: [Stretch]) -> Flaw? {
   // Hardening after yield can be straight too, but then the start of the curve is under its line.
   // Slack can only put the start above the line.
   top = curve.points[@last].stress
-  if curve.points[..@first].any(point => @fit.line.height_of(point) < -@margin(top, wide_share))
+  if curve.points[..@first].any(point => @has_under(point, @margin(top, wide_share)))
       or @follows_steep_start(curve) {
     return :steeper_before
   }
@@ -115,7 +128,7 @@ fn Stretch.flaw(self, curve: Curve, rivals: [Stretch]) -> Flaw? {
 
   // Slack can be straight too, but then the curve goes on to climb above its line.
   later = @points_to_knee(curve)
-  if later.any(point => @fit.line.height_of(point) > @margin(point.stress, wide_share))
+  if later.any(point => @has_above(point, @margin(point.stress, wide_share)))
       or rivals.any(rival => rival.last > @last and rival.is_steeper_than(self)) {
     return :steeper_after
   }

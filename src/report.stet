@@ -72,7 +72,7 @@ fn Request.refusal_text(self, pulled: Curve, refusal: Refusal) -> Text {
       "the curve rises with no reading between {figure(from)} and {figure(to)} MPa, and then in "
         + "far smaller steps, so the sample may have yielded unseen"
     :too_few_readings => "a straight stretch needs {fit.min_points} readings between "
-      + "{curve.settling_percent}% of the peak load and the peak, and there are too few"
+      + "{curve.loaded_percent}% of the peak load and the peak, and there are too few"
     :never_stretches => "the extension doesn't grow as the load rises"
     :flawed(steepest, flaw) => "no stretch is credibly straight. The steepest, on "
       + "{@lines(pulled, steepest.first, steepest.last)}, {flaw_text(flaw, steepest)}"

@@ -46,7 +46,7 @@ pub proof fn slack_changes_nothing(
 pub proof fn slack_below_the_stretch_changes_no_figure(
   tight: [Reading],
   loose: [Reading],
-  settled: Size,
+  slack_end: Size,
   slack: Int,
   sample: Sample,
   offset: F64,
@@ -54,13 +54,13 @@ pub proof fn slack_below_the_stretch_changes_no_figure(
 ) {
   require loose.size == tight.size
   require every i in 0..tight.size { loose[i].load == tight[i].load }
-  require every i in settled..tight.size { loose[i].extension == tight[i].extension + slack }
+  require every i in slack_end..tight.size { loose[i].extension == tight[i].extension + slack }
 
   claim if analyze(tight, sample, offset, range) returns :reported(a)
       and analyze(loose, sample, offset, range) returns :reported(b)
       and a.stretch.first == b.stretch.first
       and a.stretch.last == b.stretch.last
-      and tight.size - a.curve.points.size + a.stretch.first >= settled {
+      and tight.size - a.curve.points.size + a.stretch.first >= slack_end {
     identical(a.stretch.fit, b.stretch.fit)
       and identical(a.offset_yield, b.offset_yield)
       and identical(a.curve.peak_stress(), b.curve.peak_stress())
@@ -70,7 +70,7 @@ pub proof fn slack_below_the_stretch_changes_no_figure(
       and analyze(loose, sample, offset, range) returns :reported(b)
       and a.stretch.first == b.stretch.first
       and a.stretch.last == b.stretch.last
-      and tight.size - a.curve.points.size + a.stretch.first >= settled {
+      and tight.size - a.curve.points.size + a.stretch.first >= slack_end {
     prove a.curve.points.size - a.curve.peak == b.curve.points.size - b.curve.peak
     prove a.curve.points.size == b.curve.points.size
     prove every i in a.stretch.first..a.curve.points.size {

@@ -21,6 +21,8 @@ fn climbs_again(rising: [Point], straight: Fit) -> Bool {
   for to in rising {
     rise = to.stress - from.stress
     if rise <= climb_step * from.stress + 5.0 * straight.scatter { continue }
+
+    // Both points are loaded, since neither is under the stretch's last.
     (before, after) = (straight.line.height_of(from), straight.line.height_of(to))
     is_parallel = before < -far_behind * from.stress and (after - before).abs() <= rise / 3.0
     if is_parallel and was_parallel { return true }
@@ -32,7 +34,7 @@ fn climbs_again(rising: [Point], straight: Fit) -> Bool {
 }
 
 // Whether half of the load is lost from the crossing on, before any reading shows the sample
-// stretching while it holds that load.
+// stretching while it holds that load. One that isn't loaded has only its stress to go by.
 fn loses_load(rising: [Point], modulus: F64, crossing: Int) -> Bool {
   // A drop that keeps half of the load, as mild steel's at yield does, is never taken for this.
   claim if result {
@@ -47,7 +49,8 @@ fn loses_load(rising: [Point], modulus: F64, crossing: Int) -> Bool {
   lost = rest.find_where(point => point.stress < high.stress / 2.0) else return false
   rest[..lost].all(point => {
     drop = high.stress - point.stress
-    drop > holding_drop * high.stress or drop > modulus * (point.strain - high.strain)
+    drop > holding_drop * high.stress
+      or (point.is_loaded() and drop > modulus * (point.strain - high.strain))
   })
 }
 

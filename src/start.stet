@@ -26,7 +26,7 @@ fn check_start(curve: Curve) fails Refusal {
   (rising, peak) = (curve.points[..curve.peak + 1], curve.peak_stress())
   if rising[0].stress > latest_start * peak { fail Refusal.starts_late }
 
-  var from = peak * F64(settling_percent) / 100.0
+  var from = peak * F64(loaded_percent) / 100.0
   for _ in 0..lowest_gaps {
     var to = peak
     for point in rising {

@@ -7,7 +7,7 @@
 // and range_stretch.stet takes the stretch from the user's range in place of a search.
 part start, flaws, range_stretch, credibility
 
-import ./curve { Curve, Point, settling_percent }
+import ./curve { Curve, Point, loaded_percent }
 import ./fit { Fit, min_points }
 import ./load_loss
 import ./stress_range { StressRange }
@@ -18,7 +18,7 @@ const ceiling_step = 0.98
 const early_points = 40
 
 // Under this ceiling, the stress can't have doubled from that of a loaded reading.
-const lowest_ceiling_percent = 2 * settling_percent
+const lowest_ceiling_percent = 2 * loaded_percent
 
 // The latest straight stretch in the log ends where a bend is only just too small to see, so the
 // choice is among all that end at this share of its last stress or more. It's usually the highest

@@ -170,7 +170,7 @@ fn starting_with(stresses: [F64]) -> List<Truth> {
   stresses.map(stress => (stress / 2e5, stress)) + sampled(0.0005, 0.002, 15, x => 2e5 * x)
 }
 
-test "a gap at the start may be 5% of the peak, counted from where the grips have settled" {
+test "a gap at the start may be 5% of the peak, counted from the least stress that counts as loaded" {
   expect modulus_of(starting_with([40.0, 48.0, 50.0, 52.0])) succeeds
   expect modulus_of(starting_with([40.1, 48.0, 50.0, 52.0])) fails :starts_sparsely(_, _)
 }
