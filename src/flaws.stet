@@ -44,13 +44,19 @@ fn Stretch.margin(self, stress: F64, share: F64) -> F64 {
   (share + slope_errors * @fit.uncertainty) * stress + point_scatters * @fit.scatter
 }
 
-// Whether a point is above the stretch's line, by more than the margin.
+// Whether a point is above the stretch's line, by more than the margin. One that isn't loaded has a
+// height of NaN, which fails any comparison, so this busy test needn't ask.
 fn Stretch.has_above(self, point: Point, margin: F64) -> Bool {
-  @fit.line.height_of(point) > margin and point.is_loaded()
+  claim if result { point.is_loaded() }
+
+  @fit.line.height_of(point) > margin
 }
 
+// The same for a point under the line.
 fn Stretch.has_under(self, point: Point, margin: F64) -> Bool {
-  @fit.line.height_of(point) < -margin and point.is_loaded()
+  claim if result { point.is_loaded() }
+
+  @fit.line.height_of(point) < -margin
 }
 
 // Whether the curve starts under the line, and then rises more than twice as steeply. No permitted
