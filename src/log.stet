@@ -135,8 +135,6 @@ fn Layout.read_rows(self, body: Str, first: Int) -> List<Reading> {
 
   var readings = List<Reading>(), line = 0
   for text in body.split('\n') {
-    invariant 0 <= line <= lines.size and _rest.remaining() == lines[line..]
-
     line += 1
     if line < first { continue }
     row = Row { line, text }

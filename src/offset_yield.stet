@@ -44,11 +44,13 @@ fn unbroken_size(curve: Curve, modulus: F64) -> Size {
   peak_stress = curve.peak_stress()
   var size = curve.peak + 1, furthest = -F64.infinity()
   for at in curve.peak + 1..curve.points.size {
-    // `furthest` is the most progress so far, and `size` ends at the last step that's shown whole.
-    // These say `not (… > …)` because the prover has to allow for a NaN in any Curve.
+    // `furthest` is the most progress so far. The prover has to allow for a NaN in any Curve, so
+    // this says `not (… > …)`.
     invariant every i in curve.peak..at - 1 { not (progress(curve.points[i], modulus) > furthest) }
     invariant furthest == -F64.infinity()
       or any i in curve.peak..at - 1 { progress(curve.points[i], modulus) == furthest }
+
+    // `size` ends at the last step that's shown whole.
     invariant size == curve.peak + 1 or shows_it_whole(curve, modulus, size - 1)
 
     // This stops before any point that isn't loaded, so both strains are known below.

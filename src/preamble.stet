@@ -21,6 +21,7 @@ fn Columns.preamble(self, body: Str) -> Preamble {
   var unit_rows = List<UnitRow>(), remarks = List<Row>()
   var has_notes = false, has_unmarked_units = false, line = 0
   for text in body.split('\n') {
+    // None of the lines so far is a reading.
     invariant 0 <= line <= lines.size and _rest.remaining() == lines[line..]
     invariant every at in 0..line { @may_skip(Row { line: at + 1, text: lines[at] }) }
 
